@@ -1,0 +1,41 @@
+// IP addresses, laid out as C's socket structures have them.
+
+import addr
+
+pub type Family = ipv6 | ipv4
+
+pub fn Family.other(self) -> Family {
+  if self is :ipv6 { :ipv4 } else { :ipv6 }
+}
+
+// The bytes of sin6_addr, and sin6_scope_id, which is 0 unless the address is link-local.
+pub data Ipv6 { bytes: [u8; 16], scope: u32 = 0 }
+
+// An IP address, with its bytes in network order.
+pub type Address = ipv6(Ipv6) | ipv4([u8; 4])
+
+pub fn Address.family(self) -> Family {
+  if self is :ipv6(_) { :ipv6 } else { :ipv4 }
+}
+
+const mapped_prefix: [u8; 12] = [0, 0, 0, 0, 0, 0, 0, 0, 0, 0, 0xff, 0xff]
+
+// Turns ::ffff:192.0.2.1 into 192.0.2.1. Some resolvers give both, and they're the same machine.
+pub fn Address.unmapped(self) -> Address {
+  :ipv6(Ipv6 { bytes, .. }) = self else return self
+  if not bytes.starts_with(mapped_prefix) { return self }
+  :ipv4([bytes[12], bytes[13], bytes[14], bytes[15]])
+}
+
+// Reads a host that's written as an address. Returns none for a name.
+pub fn parse(host: [u8]) -> Address? {
+  match try addr.parse(host) {
+    :v4(number) => :ipv4(number.be_bytes())
+    :v6(high, low) => {
+      var bytes: [u8; 16] = [0; 16]
+      for i, byte in high.be_bytes() { bytes[i] = byte }
+      for i, byte in low.be_bytes() { bytes[8 + i] = byte }
+      :ipv6(Ipv6 { bytes })
+    }
+  }
+}

@@ -1,0 +1,11 @@
+// Short names for the values that tests use.
+
+import ./addresses { Address, Ipv6 }
+
+// 192.0.2.n
+pub fn v4(n: u8) -> Address { :ipv4([192, 0, 2, n]) }
+
+// 2001:db8::n
+pub fn v6(n: u8) -> Address {
+  :ipv6(Ipv6 { bytes: [0x20, 0x01, 0x0d, 0xb8, 0, 0, 0, 0, 0, 0, 0, 0, 0, 0, 0, n] })
+}
