@@ -1,6 +1,7 @@
 // Short names for the values that tests use.
 
 import ./addresses { Address, Ipv6 }
+import ./routes { Route }
 
 // 192.0.2.n
 pub fn v4(n: u8) -> Address { :ipv4([192, 0, 2, n]) }
@@ -9,3 +10,7 @@ pub fn v4(n: u8) -> Address { :ipv4([192, 0, 2, n]) }
 pub fn v6(n: u8) -> Address {
   :ipv6(Ipv6 { bytes: [0x20, 0x01, 0x0d, 0xb8, 0, 0, 0, 0, 0, 0, 0, 0, 0, 0, 0, n] })
 }
+
+pub fn at(ms: Int) -> Moment { Moment.epoch() + ms * 1ms }
+
+pub fn direct(address: Address) -> Route { Route { via: :direct, address, port: 443 } }

@@ -1,0 +1,145 @@
+// The record of a race's attempts: which are running, which one won and which are still to close.
+
+import ./routes { Route, Via }
+import ./settings { Settings }
+
+// Why an attempt lost. The numbers are the caller's own error codes.
+pub type Loss = connect_failed(Int) | handshake_failed(Int) | timed_out | race_ended
+
+// A loser is `closing` until the caller has been told to close it.
+pub type Stage = running | won | closing(Loss) | closed(Loss)
+
+pub data Attempt {
+  route: Route,
+  dialed_at: Moment,
+  has_connected: Bool = false,
+  stage: Stage = :running,
+}
+
+// An attempt, as a failure lists it.
+pub data LostAttempt { route: Route, dialed_at: Moment, has_connected: Bool, loss: Loss }
+
+// An attempt's number is its index.
+pub type Attempts { pub readonly all: List<Attempt> = [], pub readonly winner: Size? = none }
+  // There's at most one winner, and nothing runs beside it.
+  claim if @winner is some(winner) {
+    winner < @all.size and @all.all(attempt => attempt.stage is not :running)
+  }
+  claim every number, attempt in @all { (attempt.stage is :won) == (@winner == number) }
+  claim every method except [dial] { @has_same_dials(old self) }
+  claim every method except [dial, close_next] {
+    every number in 0..@all.size { @is_open(number) == (old self).is_open(number) }
+  }
+
+pub fn Attempts.new() -> Attempts { Attempts {} }
+
+// Whether the caller has this attempt's socket: it was told to dial it, and not yet to close it.
+pub spec fn Attempts.is_open(self, number: Int) -> Bool {
+  0 <= number < @all.size and @all[number].stage is not :closed(_)
+}
+
+pub spec fn Attempts.has_same_dials(self, other: Attempts) -> Bool {
+  @all.size == other.all.size and every number, attempt in @all {
+    attempt.route == other.all[number].route and attempt.dialed_at == other.all[number].dialed_at
+  }
+}
+
+pub fn Attempts.is_running(self, number: Int) -> Bool {
+  @all.get(number) is some(attempt) and attempt.stage is :running
+}
+
+pub fn Attempts.running_via(self, via: Via) -> Size {
+  @all.count(attempt => attempt.stage is :running and attempt.route.via == via)
+}
+
+// Records a new attempt, and returns its number.
+pub fn Attempts.dial(edit self, route: Route, now: Moment) -> Size {
+  proved require @winner is none
+
+  @all.push(Attempt { route, dialed_at: now })
+  @all.size - 1
+}
+
+pub fn Attempts.mark_connected(edit self, number: Size) {
+  require @is_running(number)
+
+  @all[number].has_connected = true
+}
+
+pub fn Attempts.lose(edit self, number: Size, loss: Loss) {
+  require @is_running(number)
+
+  @all[number].stage = :closing(loss)
+}
+
+pub fn Attempts.win(edit self, number: Size) {
+  require @is_running(number)
+
+  @lose_all(:race_ended)
+  @all[number].stage = :won
+  @winner = number
+}
+
+// Ends every attempt that's still running.
+pub fn Attempts.lose_all(edit self, loss: Loss) {
+  for edit attempt in @all {
+    if attempt.stage is :running { attempt.stage = :closing(loss) }
+  }
+}
+
+pub fn Attempts.time_out(edit self, settings: Settings, now: Moment) {
+  for edit attempt in @all {
+    if attempt.stage is :running and attempt.dialed_at + settings.attempt_timeout <= now {
+      attempt.stage = :closing(:timed_out)
+    }
+  }
+}
+
+// Returns a loser that the caller hasn't been told to close, and never returns it again.
+pub fn Attempts.close_next(edit self) -> Size? {
+  for number in 0..@all.size {
+    if @all[number].stage is :closing(loss) {
+      @all[number].stage = :closed(loss)
+      return number
+    }
+  }
+
+  none
+}
+
+// When the next attempt may be dialed. Each running attempt has a head start, which a loser gives
+// up.
+pub fn Attempts.next_dial_time(self, settings: Settings) -> Moment? {
+  var time = (try @all.last()).dialed_at + settings.min_dial_gap
+  for attempt in @all {
+    if attempt.stage is not :running { continue }
+    head_start = if attempt.has_connected {
+      settings.handshake_delay
+    } else {
+      settings.attempt_delay
+    }
+
+    time = max(time, attempt.dialed_at + head_start)
+  }
+
+  time
+}
+
+// When the oldest running attempt runs out of time.
+pub fn Attempts.next_timeout(self, settings: Settings) -> Moment? {
+  oldest = try @all.first_where(attempt => attempt.stage is :running)
+  oldest.dialed_at + settings.attempt_timeout
+}
+
+// The attempts that have lost and been closed.
+pub fn Attempts.losers(self) -> List<LostAttempt> {
+  var losers = List<LostAttempt>()
+  for attempt in @all {
+    Attempt { route, dialed_at, has_connected, stage } = attempt
+    if stage is :closed(loss) {
+      losers.push(LostAttempt { route, dialed_at, has_connected, loss })
+    }
+  }
+
+  losers
+}

@@ -1,0 +1,38 @@
+// How patient a race is. The standard delays for addresses are those of RFC 8305.
+
+// Start from `Settings.standard`. Times are in microseconds.
+pub data Settings {
+  // How long an attempt has to connect before the next one is dialed beside it.
+  attempt_delay: Duration = 250ms,
+  // The same for an attempt that has connected and is in its handshake, counted from its dial.
+  handshake_delay: Duration = 1s,
+  // The least time between two dials of a race, even if the first has already failed.
+  min_dial_gap: Duration = 10ms,
+  // How long the other family's addresses wait for the lookup of the preferred family.
+  resolution_delay: Duration = 50ms,
+  // How long the direct way, or a proxy, has before the next proxy is started beside it.
+  fallback_delay: Duration = 2s,
+  // How long an attempt has to connect and finish its handshake.
+  attempt_timeout: Duration = 10s,
+  // How long a race may last.
+  race_timeout: Duration = 30s,
+  // How many attempts a race runs at once on one host, which is the server or a proxy.
+  max_attempts_at_once: Int = 8,
+}
+
+export fn Settings.standard() -> Settings { Settings {} }
+
+pub type BadSettings = negative_delay | zero_or_negative_time | no_attempts_allowed
+
+pub fn Settings.problem(self) -> BadSettings? {
+  if @attempt_delay < 0s or @handshake_delay < 0s or @resolution_delay < 0s {
+    return :negative_delay
+  }
+
+  if @min_dial_gap <= 0s or @fallback_delay <= 0s or @attempt_timeout <= 0s or @race_timeout <= 0s {
+    return :zero_or_negative_time
+  }
+
+  if @max_attempts_at_once < 1 { return :no_attempts_allowed }
+  none
+}

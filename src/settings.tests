@@ -1,0 +1,21 @@
+test "settings that would flood the network or never dial are refused" {
+  expect Settings.standard().problem() is none
+  expect Settings { attempt_delay: 0s, handshake_delay: 0s, resolution_delay: 0s }.problem() is none
+  expect Settings { max_attempts_at_once: 1 }.problem() is none
+  expect Settings { max_attempts_at_once: 0 }.problem() == :no_attempts_allowed
+
+  negative = each(
+    Settings { attempt_delay: -1us },
+    Settings { handshake_delay: -1us },
+    Settings { resolution_delay: -1us },
+  )
+  expect negative.problem() == :negative_delay
+
+  zero = each(
+    Settings { min_dial_gap: 0s },
+    Settings { fallback_delay: 0s },
+    Settings { attempt_timeout: 0s },
+    Settings { race_timeout: 0s },
+  )
+  expect zero.problem() == :zero_or_negative_time
+}
