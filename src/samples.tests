@@ -1,7 +1,7 @@
 // Short names for the values that tests use.
 
 import ./addresses { Address, Ipv6 }
-import ./routes { Route }
+import ./routes { Endpoint, Route }
 
 // 192.0.2.n
 pub fn v4(n: u8) -> Address { :ipv4([192, 0, 2, n]) }
@@ -14,3 +14,5 @@ pub fn v6(n: u8) -> Address {
 pub fn at(ms: Int) -> Moment { Moment.epoch() + ms * 1ms }
 
 pub fn direct(address: Address) -> Route { Route { via: :direct, address, port: 443 } }
+
+pub fn endpoint(host: Str, port: u16 = 443) -> Endpoint { Endpoint { host: copy host.bytes, port } }

@@ -1,0 +1,99 @@
+// One host in a race, which is the server or a proxy: its lookups, and the addresses that they
+// found.
+
+import ./addresses { Address, Family }
+import ./order { Order }
+import ./routes { Endpoint }
+
+// How far a lookup has come. The number is the caller's own error code.
+pub type LookupState = unsent | pending | answered | failed(Int)
+
+pub data Lookup { family: Family, state: LookupState = :unsent }
+
+// The first dial waits briefly for the preferred family, if the other one is answered first.
+type Hold = until_answered | until(Moment) | released
+
+pub type Lane {
+  pub readonly endpoint: Endpoint,
+  // In the order that they're sent. A host that's written as an address has none.
+  pub readonly lookups: List<Lookup>,
+  pub readonly order: Order,
+  pub readonly last_dialed_at: Moment? = none,
+  preferred: Family,
+  hold: Hold,
+}
+  claim every method { @endpoint == old @endpoint }
+  claim every method {
+    every address: Address {
+      if (old @order).has_given(address) { @order.has_given(address) }
+    }
+  }
+
+pub fn Lane.new(endpoint: Endpoint) -> Lane {
+  preferred = Family.ipv6
+  var order = Order.new(preferred)
+  if addresses.parse(endpoint.host) is some(address) {
+    order.add(address.unmapped())
+    return Lane { endpoint, lookups: [], order, preferred, hold: :released }
+  }
+
+  lookups: List<Lookup> = [Lookup { family: preferred }, Lookup { family: preferred.other() }]
+  Lane { endpoint, lookups, order, preferred, hold: :until_answered }
+}
+
+// Returns a family that hasn't been looked up, and counts its lookup as sent.
+pub fn Lane.send_lookup(edit self) -> Family? {
+  index = try @lookups.find_where(lookup => lookup.state is :unsent)
+  @lookups[index].state = :pending
+  @lookups[index].family
+}
+
+pub fn Lane.has_sent(self, family: Family) -> Bool {
+  @lookups.any(lookup => lookup.family == family and lookup.state is not :unsent)
+}
+
+// Adds what a lookup found. If this starts a wait for the preferred family, that ends at
+// `hold_until`.
+pub fn Lane.add(edit self, found: [Address], hold_until: Moment) {
+  // No answer is dropped.
+  claim every address in found {
+    @order.is_waiting(address.unmapped()) or @order.has_given(address.unmapped())
+  }
+
+  for spelling in found {
+    address = spelling.unmapped()
+    @order.add(address)
+    if address.family() == @preferred {
+      @hold = :released
+    } else if @hold is :until_answered {
+      @hold = :until(hold_until)
+    }
+  }
+}
+
+// Records how a lookup ended, unless it had ended already.
+pub fn Lane.end_lookup(edit self, family: Family, ending: LookupState) {
+  for edit lookup in @lookups {
+    if lookup.family == family and lookup.state is :pending { lookup.state = ending }
+  }
+
+  if family == @preferred { @hold = :released }
+}
+
+// The first time, from `now` on, when it has an address to give. Returns none if no address is
+// waiting.
+pub fn Lane.ready_time(self, now: Moment) -> Moment? {
+  if @order.is_empty() { return none }
+  if @hold is :until(time) { max(time, now) } else { now }
+}
+
+pub fn Lane.give(edit self, now: Moment) -> Address? {
+  address = try @order.give()
+  @last_dialed_at = now
+  address
+}
+
+// Whether every address has been given, and no lookup can find more.
+pub fn Lane.is_spent(self) -> Bool {
+  @order.is_empty() and @lookups.all(lookup => lookup.state is :answered | :failed(_))
+}
