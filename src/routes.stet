@@ -10,3 +10,49 @@ pub data Route { via: Via, address: Address, port: u16 }
 
 // A host is a name, or an IP address as text with no brackets.
 pub data Endpoint { host: List<u8>, port: u16 }
+
+// `direct_first` falls back to the proxies, if there are any. `proxy_only` never dials the server
+// or looks up its name. That one is zero in C, so leaving the field out can't bypass a proxy.
+pub type Policy = proxy_only | direct_first
+
+// A server to reach, and the proxies that are configured for it, in the order to try them.
+pub data Request { server: Endpoint, policy: Policy, proxies: List<Endpoint> = [] }
+
+// A bad endpoint has port 0, or a host that's empty or has a space or a control character.
+pub type BadRequest = bad_server | bad_proxy(Size) | no_proxy
+
+// A zero byte would have a C resolver look up a different name, and a line break would add to a
+// proxy's handshake.
+fn Endpoint.is_valid(self) -> Bool {
+  @port != 0 and not @host.is_empty() and @host.all(byte => byte > ' ' and byte != 0x7f)
+}
+
+pub fn Request.problem(self) -> BadRequest? {
+  if not @server.is_valid() { return :bad_server }
+  if @proxies.find_where(proxy => not proxy.is_valid()) is some(index) { return :bad_proxy(index) }
+  if @policy is :proxy_only and @proxies.is_empty() { return :no_proxy }
+  none
+}
+
+// The host to look up and dial for this way. Returns none if the request doesn't allow it.
+pub fn Request.endpoint(self, via: Via) -> read Endpoint? {
+  claim if via is :direct {
+    result == if @policy is :proxy_only { none } else { @server }
+  }
+
+  claim if via is :proxy(index) { result == @proxies.get(index) }
+
+  match via {
+    :direct if @policy is :direct_first => @server
+    :direct => none
+    :proxy(index) => @proxies.get(index)
+  }
+}
+
+// The ways that the request allows, in its own order.
+pub fn Request.ways(self) -> List<Via> {
+  var ways = List<Via>()
+  if @policy is :direct_first { ways.push(:direct) }
+  for index in 0..@proxies.size { ways.push(:proxy(index)) }
+  ways
+}

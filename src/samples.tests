@@ -1,7 +1,7 @@
 // Short names for the values that tests use.
 
 import ./addresses { Address, Ipv6 }
-import ./routes { Endpoint, Route }
+import ./routes { Endpoint, Policy, Request, Route }
 
 // 192.0.2.n
 pub fn v4(n: u8) -> Address { :ipv4([192, 0, 2, n]) }
@@ -16,3 +16,12 @@ pub fn at(ms: Int) -> Moment { Moment.epoch() + ms * 1ms }
 pub fn direct(address: Address) -> Route { Route { via: :direct, address, port: 443 } }
 
 pub fn endpoint(host: Str, port: u16 = 443) -> Endpoint { Endpoint { host: copy host.bytes, port } }
+
+// A request for example.com:443, with these proxies on port 3128.
+pub fn request(policy: Policy = :direct_first, proxies: [Str] = []) -> Request {
+  Request {
+    server: endpoint("example.com"),
+    policy,
+    proxies: proxies.map(host => endpoint(host, 3128)),
+  }
+}

@@ -1,0 +1,116 @@
+// What a race looks up and dials next. It starts with one way, and falls back to the others in
+// turn.
+
+import ./addresses { Address, Family }
+import ./attempts { Attempts }
+import ./lanes { Lane, LookupState }
+import ./routes { Request, Route, Via }
+import ./settings { Settings }
+
+pub type Plan {
+  pub readonly request: Request,
+  // The ways that have been started, oldest first.
+  pub readonly lanes: Map<Via, Lane> = Map(),
+  unstarted: List<Via>,
+  latest: Start? = none,
+}
+  // A lane has the host that the request gives for its way, so a forbidden way has no lane.
+  claim every via, lane in @lanes { @request.endpoint(via) == lane.endpoint }
+  claim every via in @unstarted { @request.endpoint(via) is not none and not @lanes.has(via) }
+  claim every j in 0..@unstarted.size {
+    every i in 0..j { @unstarted[i] != @unstarted[j] }
+  }
+  claim every method { @request == old @request }
+  claim every method {
+    every route: Route {
+      if (old self).has_given(route) { @has_given(route) }
+    }
+  }
+
+data Start { via: Via, time: Moment }
+
+// A way that has an address to dial at this time.
+pub data Turn { via: Via, time: Moment }
+
+pub fn Plan.new(request: Request) -> Plan { Plan { request, unstarted: request.ways() } }
+
+pub spec fn Plan.has_given(self, route: Route) -> Bool {
+  @lanes.get(route.via) is some(lane) and lane.order.has_given(route.address)
+}
+
+// When the next way is due, which is at once if the latest one has failed. Returns none if they've
+// all been started.
+pub fn Plan.fallback_time(self, attempts: Attempts, settings: Settings, now: Moment) -> Moment? {
+  if @unstarted.is_empty() { return none }
+  latest = @latest else return now
+  if @has_failed(latest.via, attempts) { now } else { latest.time + settings.fallback_delay }
+}
+
+pub fn Plan.fall_back(edit self, now: Moment) {
+  require not @unstarted.is_empty()
+
+  via = @unstarted.remove(0)
+  @lanes[via] = Lane.new(@request.endpoint(via) else panic("a request allows its own ways"))
+  @latest = Start { via, time: now }
+}
+
+fn Plan.has_failed(self, via: Via, attempts: Attempts) -> Bool {
+  @lanes.get(via) is some(lane) and lane.is_spent() and attempts.running_via(via) == 0
+}
+
+// Whether every way has been started and has failed.
+pub fn Plan.is_exhausted(self, attempts: Attempts) -> Bool {
+  @unstarted.is_empty() and @lanes.all((via, _) => @has_failed(via, attempts))
+}
+
+// Returns a lookup that hasn't been sent, and counts it as sent. Only the latest way can have one,
+// since a race sends its lookups before it falls back.
+pub fn Plan.send_lookup(edit self) -> (Via, Family)? {
+  via = (try @latest).via
+  edit lane = @lanes.get(via) else panic("a way gets its lane as it starts")
+  (via, try lane.send_lookup())
+}
+
+pub fn Plan.has_sent(self, via: Via, family: Family) -> Bool {
+  @lanes.get(via) is some(lane) and lane.has_sent(family)
+}
+
+pub fn Plan.add(edit self, via: Via, found: [Address], hold_until: Moment) {
+  require @lanes.has(via)
+
+  @lanes[via].add(found, hold_until)
+}
+
+pub fn Plan.end_lookup(edit self, via: Via, family: Family, ending: LookupState) {
+  require @lanes.has(via)
+
+  @lanes[via].end_lookup(family, ending)
+}
+
+// The way that can dial soonest. Of those that can at the same time, it's the one whose last dial
+// was longest ago, so a long list of dead addresses can't starve a proxy.
+pub fn Plan.next_turn(self, attempts: Attempts, settings: Settings, now: Moment) -> Turn? {
+  var best: Turn? = none, best_last_dial = Moment.epoch()
+  for via, lane in @lanes {
+    time = lane.ready_time(now) else continue
+    if attempts.running_via(via) >= settings.max_attempts_at_once { continue }
+    last_dial = lane.last_dialed_at else long_ago
+    if best is some(turn) and (turn.time, best_last_dial) <= (time, last_dial) { continue }
+    (best, best_last_dial) = (Turn { via, time }, last_dial)
+  }
+
+  best
+}
+
+// The earliest time there is, so that a way that hasn't dialed yet goes first.
+const long_ago = Moment.epoch() - Duration.from_ms(Int.max_value())
+
+// Gives out this way's next route. No route is given twice.
+pub fn Plan.give(edit self, via: Via, now: Moment) -> Route? {
+  claim if result is some(route) {
+    route.via == via and @has_given(route) and not (old self).has_given(route)
+  }
+
+  edit lane = @lanes.get(via) else return none
+  Route { via, address: try lane.give(now), port: lane.endpoint.port }
+}

@@ -1,0 +1,61 @@
+import ./samples { at, direct, request, v4 }
+
+const standard = Settings {}
+
+test "the next way is due after a delay, or as soon as the latest one has failed" {
+  var plan = Plan.new(request(:proxy_only, ["192.0.2.1", "192.0.2.2"])), attempts = Attempts.new()
+  expect plan.fallback_time(attempts, standard, at(5)) == at(5)
+  plan.fall_back(at(5))
+  route = plan.give(:proxy(0), at(5)) else panic("the proxy is an address")
+  expect route == Route { via: :proxy(0), address: v4(1), port: 3128 }
+  number = attempts.dial(route, at(5))
+  expect plan.fallback_time(attempts, standard, at(30)) == at(2005)
+
+  attempts.lose(number, :connect_failed(111))
+  expect plan.fallback_time(attempts, standard, at(30)) == at(30)
+    and not plan.is_exhausted(attempts)
+  plan.fall_back(at(30))
+  expect plan.fallback_time(attempts, standard, at(30)) is none and not plan.is_exhausted(attempts)
+  _ = plan.give(:proxy(1), at(30))
+  expect plan.is_exhausted(attempts)
+}
+
+test "a proxy isn't looked up until it's needed" {
+  var plan = Plan.new(request(:direct_first, ["proxy"]))
+  plan.fall_back(at(0))
+  expect plan.send_lookup() == (:direct, :ipv6) and plan.send_lookup() == (:direct, :ipv4)
+  expect plan.send_lookup() is none and not plan.has_sent(:proxy(0), :ipv6)
+  plan.fall_back(at(2000))
+  expect plan.send_lookup() == (:proxy(0), :ipv6) and plan.has_sent(:proxy(0), :ipv6)
+}
+
+// The server and a proxy have both been started, and have three addresses each.
+fn two_lanes() -> Plan {
+  var plan = Plan.new(request(:direct_first, ["proxy"]))
+  for via in plan.request.ways() {
+    plan.fall_back(at(0))
+    plan.add(via, [v4(1), v4(2), v4(3)], at(0))
+  }
+
+  plan
+}
+
+test "the ways that have started take turns" {
+  var plan = two_lanes(), turns = List<Via>()
+  for ms in 0..9 {
+    turn = plan.next_turn(Attempts.new(), standard, at(ms)) else break
+    _ = plan.give(turn.via, at(ms))
+    turns.push(turn.via)
+  }
+
+  expect turns == [:direct, :proxy(0), :direct, :proxy(0), :direct, :proxy(0)]
+}
+
+test "a host that has its fill of attempts doesn't hold up another" {
+  var attempts = Attempts.new()
+  _ = attempts.dial(direct(v4(9)), at(0))
+  expect two_lanes().next_turn(attempts, Settings { max_attempts_at_once: 2 }, at(0))?.via
+    == :direct
+  expect two_lanes().next_turn(attempts, Settings { max_attempts_at_once: 1 }, at(0))?.via
+    == :proxy(0)
+}
