@@ -71,6 +71,10 @@ pub fn Plan.send_lookup(edit self) -> (Via, Family)? {
   (via, try lane.send_lookup())
 }
 
+pub fn Plan.host(self, via: Via) -> [u8] {
+  (@request.endpoint(via) else panic("only a way that's allowed is started")).host
+}
+
 pub fn Plan.has_sent(self, via: Via, family: Family) -> Bool {
   @lanes.get(via) is some(lane) and lane.has_sent(family)
 }

@@ -1,0 +1,147 @@
+// One race. Reports only record what happened, and `next` works out what to do about it.
+
+import ./addresses { Address }
+import ./attempts { Attempts }
+import ./lanes { LookupState }
+import ./messages {
+  AttemptId, Connection, Failure, Instruction, LookupId, LookupResult, Progress, Query, RaceId,
+  Reason, Receipt,
+}
+import ./plan { Plan }
+import ./routes { Request, Via }
+import ./settings { Settings }
+
+pub type Race {
+  pub readonly id: RaceId,
+  pub readonly settings: Settings,
+  pub readonly deadline: Moment,
+  pub readonly plan: Plan,
+  pub readonly attempts: Attempts,
+  defeat: Reason? = none,
+  // Whether the caller has been told how it ended.
+  pub readonly is_over: Bool = false,
+}
+
+pub fn Race.new(id: RaceId, request: Request, settings: Settings, now: Moment) -> Race {
+  deadline = now + settings.race_timeout
+  Race { id, settings, deadline, plan: Plan.new(request), attempts: Attempts.new() }
+}
+
+// The first decision stands, though the caller only hears of it once the losers are closed.
+fn Race.is_decided(self) -> Bool { @attempts.winner is not none or @defeat is not none }
+
+// Records what a lookup found, and the state that it's now in.
+pub fn Race.report_lookup(
+  edit self,
+  id: LookupId,
+  found: [Address],
+  state: LookupState,
+  now: Moment,
+) -> Receipt {
+  if not @plan.has_sent(id.via, id.family) { return :unknown }
+  if @is_decided() { return :stale }
+
+  @plan.add(id.via, found, now + @settings.resolution_delay)
+  if state is not :pending { @plan.end_lookup(id.via, id.family, state) }
+  :accepted
+}
+
+pub fn Race.report_attempt(edit self, number: Int, progress: Progress) -> Receipt {
+  if not 0 <= number < @attempts.all.size { return :unknown }
+  if not @attempts.is_running(number) { return :stale }
+
+  if progress is not :connect_failed(_) { @attempts.mark_connected(number) }
+  match progress {
+    :connected => {}
+    :connect_failed(code) => @attempts.lose(number, :connect_failed(code))
+    :handshake_failed(code) => @attempts.lose(number, :handshake_failed(code))
+    :handshake_succeeded => @attempts.win(number)
+  }
+
+  :accepted
+}
+
+pub fn Race.give_up(edit self, reason: Reason) -> Receipt {
+  if @is_decided() { return :stale }
+
+  @attempts.lose_all(:race_ended)
+  @defeat = reason
+  :accepted
+}
+
+// Returns the next thing for the caller to do, and counts it as done.
+pub fn Race.next(edit self, now: Moment) -> Instruction {
+  if @is_over { return :idle }
+
+  @attempts.time_out(@settings, now)
+  if @plan.is_exhausted(@attempts) { _ = @give_up(:exhausted) }
+  if now >= @deadline { _ = @give_up(:timed_out) }
+
+  if @attempts.close_next() is some(number) { return :close(AttemptId { race: @id, number }) }
+
+  if @attempts.winner is some(number) {
+    @is_over = true
+    return :won(@connection(number))
+  }
+
+  if @defeat is some(reason) {
+    @is_over = true
+    return :failed(@failure(reason))
+  }
+
+  @advance(now)
+}
+
+// Starts the lookup or the dial that's due, or else says when one will be.
+fn Race.advance(edit self, now: Moment) -> Instruction {
+  proved require not @is_decided() and not @is_over
+
+  var wake = @deadline
+  loop {
+    if @plan.send_lookup() is some((via, family)) {
+      id = LookupId { race: @id, via, family }
+      return :look_up(Query { id, host: @plan.host(via) })
+    }
+
+    fallback = @plan.fallback_time(@attempts, @settings, now) else break
+    if fallback > now {
+      wake = min(wake, fallback)
+      break
+    }
+
+    @plan.fall_back(now)
+  }
+
+  if @plan.next_turn(@attempts, @settings, now) is some(turn) {
+    time = max(turn.time, @attempts.next_dial_time(@settings) else now)
+    if time <= now { return :dial(@dial(turn.via, now)) }
+    wake = min(wake, time)
+  }
+
+  if @attempts.next_timeout(@settings) is some(timeout) { wake = min(wake, timeout) }
+  :wake_at(wake)
+}
+
+fn Race.dial(edit self, via: Via, now: Moment) -> Connection {
+  proved require not @is_decided() and not @is_over
+
+  route = @plan.give(via, now) else panic("a way only has a turn if an address is waiting")
+  @connection(@attempts.dial(route, now))
+}
+
+fn Race.connection(self, number: Size) -> Connection {
+  require number < @attempts.all.size
+
+  Connection { attempt: AttemptId { race: @id, number }, route: @attempts.all[number].route }
+}
+
+fn Race.failure(self, reason: Reason) -> Failure {
+  var lookups = List<LookupResult>()
+  for via, lane in @plan.lanes {
+    for lookup in lane.lookups {
+      lookups.push(LookupResult { via, family: lookup.family, state: lookup.state })
+    }
+  }
+
+  Failure { race: @id, reason, attempts: @attempts.losers(), lookups }
+}
