@@ -1,1 +1,116 @@
 // Races the routes to a server, for a C program that keeps the resolver, the sockets and the clock.
+//
+// Start a race, and call `next` and do what it says until it returns `wake_at` or `idle`. Call it
+// again in the same way after each report, and when the wake-up is due. Each `now` is a reading of
+// your monotonic clock, in microseconds.
+
+import ./src/addresses { Address }
+import ./src/lanes { LookupState }
+import ./src/messages { AttemptId, Instruction, LookupId, Progress, RaceId, Receipt }
+import ./src/race { Race }
+import ./src/routes { BadRequest, Request }
+import ./src/schedule { Schedule }
+import ./src/settings { BadSettings, Settings }
+import ./src/time { long_ago }
+
+// Runs any number of races. It drops each one as it ends.
+pub type Racer {
+  settings: Settings,
+  races: Map<RaceId, Race> = Map(),
+  schedule: Schedule = Schedule.new(),
+  last_id: RaceId = 0,
+}
+
+export fn Racer.new(settings: Settings) -> Racer fails BadSettings {
+  if settings.problem() is some(problem) { fail problem }
+  Racer { settings }
+}
+
+// Begins a race, with its own copy of the request.
+export fn Racer.start(edit self, request: Request, now: Moment) -> RaceId fails BadRequest {
+  if request.problem() is some(problem) { fail problem }
+
+  @last_id += 1
+  @races[@last_id] = Race.new(@last_id, request, @settings, now)
+  @schedule.set(@last_id, long_ago)
+  @last_id
+}
+
+// Returns the next thing to do, and counts it as done. You may make reports between two calls, as
+// when a dial fails at once.
+export fn Racer.next(edit self, now: Moment) -> Instruction {
+  loop {
+    (due, id) = @schedule.first() else return :idle
+    if due > now { return :wake_at(due) }
+
+    edit race = @races.get(id) else panic("only a running race is scheduled")
+    instruction = race.next(now)
+    if instruction is :wake_at(time) {
+      @schedule.set(id, time)
+      continue
+    }
+
+    if race.is_over {
+      _ = @races.swap_remove(id)
+      @schedule.remove(id)
+    }
+
+    return instruction
+  }
+}
+
+// Reports the addresses that a lookup found, best first. There may be none. If your resolver
+// answers in parts, set `is_more_coming` on all but the last.
+export fn Racer.lookup_answered(
+  edit self,
+  lookup: LookupId,
+  found: [Address],
+  is_more_coming: Bool,
+  now: Moment,
+) -> Receipt {
+  state: LookupState = if is_more_coming { :pending } else { :answered }
+  @report(lookup.race, (edit race) => race.report_lookup(lookup, found, state, now))
+}
+
+export fn Racer.lookup_failed(edit self, lookup: LookupId, code: Int, now: Moment) -> Receipt {
+  @report(lookup.race, (edit race) => race.report_lookup(lookup, [], :failed(code), now))
+}
+
+// Reports that a socket has connected. If that's accepted, begin your handshake on it.
+export fn Racer.connected(edit self, attempt: AttemptId) -> Receipt {
+  @report_attempt(attempt, :connected)
+}
+
+// Reports that a socket couldn't be made, or couldn't connect. Wait to be told to close it.
+export fn Racer.connect_failed(edit self, attempt: AttemptId, code: Int) -> Receipt {
+  @report_attempt(attempt, :connect_failed(code))
+}
+
+// Reports that a socket is ready for use, after all of its handshakes, with a proxy and with the
+// server. The first such report wins. If you have no handshake, call this as soon as it connects.
+export fn Racer.handshake_succeeded(edit self, attempt: AttemptId) -> Receipt {
+  @report_attempt(attempt, :handshake_succeeded)
+}
+
+// Reports that a handshake failed. Wait to be told to close the socket.
+export fn Racer.handshake_failed(edit self, attempt: AttemptId, code: Int) -> Receipt {
+  @report_attempt(attempt, :handshake_failed(code))
+}
+
+// Has a race close its attempts and fail. If it's already decided, this is stale, and it still ends
+// as it was going to.
+export fn Racer.cancel(edit self, id: RaceId) -> Receipt {
+  @report(id, (edit race) => race.give_up(:canceled))
+}
+
+fn Racer.report_attempt(edit self, attempt: AttemptId, progress: Progress) -> Receipt {
+  @report(attempt.race, (edit race) => race.report_attempt(attempt.number, progress))
+}
+
+// Hands a report to its race, which is then due at once.
+fn Racer.report(edit self, id: RaceId, deliver: fn(edit Race) -> Receipt) -> Receipt {
+  edit race = @races.get(id) else return if 1 <= id <= @last_id { :stale } else { :unknown }
+  receipt = deliver(edit race)
+  if receipt is :accepted { @schedule.set(id, long_ago) }
+  receipt
+}

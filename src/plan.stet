@@ -6,6 +6,7 @@ import ./attempts { Attempts }
 import ./lanes { Lane, LookupState }
 import ./routes { Request, Route, Via }
 import ./settings { Settings }
+import ./time { long_ago }
 
 pub type Plan {
   pub readonly request: Request,
@@ -105,9 +106,6 @@ pub fn Plan.next_turn(self, attempts: Attempts, settings: Settings, now: Moment)
 
   best
 }
-
-// The earliest time there is, so that a way that hasn't dialed yet goes first.
-const long_ago = Moment.epoch() - Duration.from_ms(Int.max_value())
 
 // Gives out this way's next route. No route is given twice.
 pub fn Plan.give(edit self, via: Via, now: Moment) -> Route? {

@@ -1,0 +1,68 @@
+import ./src/messages { Connection, Failure }
+import ./src/samples { at, direct, endpoint, request, v4, v6 }
+
+fn literal(host: Str) -> Request { Request { server: endpoint(host), policy: :direct_first } }
+
+fn Racer.expect_dial(edit self, ms: Int, address: Address) -> AttemptId {
+  :dial(dial) = @next(at(ms)) else panic("expected a dial")
+  expect dial.route.address == address
+  dial.attempt
+}
+
+fn Racer.expect_lookup(edit self, ms: Int) -> LookupId {
+  :look_up(query) = @next(at(ms)) else panic("expected a lookup")
+  query.id
+}
+
+test "bad settings and bad requests are refused" {
+  expect Racer.new(Settings { min_dial_gap: 0s }) fails :zero_or_negative_time
+  var racer = Racer.new(Settings {})
+  expect racer.start(request(:proxy_only), at(0)) fails :no_proxy
+  expect racer.next(at(0)) == :idle
+}
+
+test "races run side by side, and share one wake-up" {
+  var racer = Racer.new(Settings {})
+  expect racer.start(literal("192.0.2.1"), at(0)) == 1
+  first = racer.expect_dial(0, v4(1))
+  expect racer.start(literal("192.0.2.2"), at(5)) == 2
+  second = racer.expect_dial(5, v4(2))
+  expect racer.next(at(5)) == :wake_at(at(10_000))
+
+  expect racer.handshake_succeeded(first) == :accepted
+  expect racer.next(at(9)) == :won(Connection { attempt: first, route: direct(v4(1)) })
+  expect racer.next(at(9)) == :wake_at(at(10_005))
+
+  expect racer.cancel(2) == :accepted and racer.next(at(20)) == :close(second)
+  expect racer.next(at(20)) is :failed(Failure { race: 2, reason: :canceled, .. })
+  expect racer.next(at(20)) == :idle and racer.races.is_empty()
+}
+
+test "a report on a race that's over is stale, and one on no race is unknown" {
+  var racer = Racer.new(Settings {})
+  id = racer.start(request(), at(0))
+  lookup = racer.expect_lookup(0)
+  _ = racer.cancel(id)
+  expect racer.lookup_answered(lookup, [v6(1)], false, at(1)) == :stale
+  expect racer.next(at(1)) is :failed(_)
+  expect racer.lookup_answered(lookup, [v6(1)], false, at(2)) == :stale
+    and racer.cancel(id) == :stale
+  expect racer.cancel(each(-1, 0, 2)) == :unknown and racer.next(at(2)) == :idle
+}
+
+test "a race waits for the rest of an answer, and a failure says how each lookup ended" {
+  var racer = Racer.new(Settings {})
+  _ = racer.start(request(), at(0))
+  (six, four) = (racer.expect_lookup(0), racer.expect_lookup(0))
+  _ = racer.lookup_failed(six, -2, at(1))
+  _ = racer.lookup_answered(four, [v4(1)], true, at(1))
+  attempt = racer.expect_dial(1, v4(1))
+  _ = racer.connect_failed(attempt, 111)
+  expect racer.next(at(2)) == :close(attempt) and racer.next(at(2)) == :wake_at(at(30_000))
+
+  _ = racer.lookup_answered(four, [v4(1)], false, at(20))
+  :failed(failure) = racer.next(at(20)) else panic("expected a failure")
+  expect failure.reason == :exhausted and failure.attempts.size == 1
+  expect failure.lookups.map(lookup => (lookup.family, lookup.state))
+    == [(:ipv6, :failed(-2)), (:ipv4, :answered)]
+}
