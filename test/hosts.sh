@@ -1,0 +1,16 @@
+#!/bin/sh
+# Builds the library for C, and runs the C programs against it. It runs in the package's folder.
+set -e
+
+stet build --lib c racer.stet -o dist/c
+
+compile() {
+  name=$1
+  shift
+  cc -O2 -g -Wall -Wextra -Werror "$@" -iquote dist/c "hosts/c/$name.c" \
+    dist/c/racer_rt.c dist/c/libracer.a -pthread -o "dist/$name"
+}
+
+# The sanitizer also reports memory that isn't freed.
+compile api_test -fsanitize=address,undefined -fno-sanitize-recover=all
+dist/api_test
