@@ -16,14 +16,16 @@ import ./src/time { long_ago }
 // Runs any number of races. It drops each one as it ends.
 pub type Racer {
   settings: Settings,
+  network: List<u8>,
   races: Map<RaceId, Race> = Map(),
   schedule: Schedule = Schedule.new(),
   last_id: RaceId = 0,
 }
 
-export fn Racer.new(settings: Settings) -> Racer fails BadSettings {
+// The network's name is any bytes that tell it from others, such as its SSID and its gateway.
+export fn Racer.new(settings: Settings, network: [u8]) -> Racer fails BadSettings {
   if settings.problem() is some(problem) { fail problem }
-  Racer { settings }
+  Racer { settings, network }
 }
 
 // Begins a race, with its own copy of the request.
@@ -101,6 +103,18 @@ export fn Racer.handshake_failed(edit self, attempt: AttemptId, code: Int) -> Re
 // as it was going to.
 export fn Racer.cancel(edit self, id: RaceId) -> Receipt {
   @report(id, (edit race) => race.give_up(:canceled))
+}
+
+// Reports the name of the network that the machine is now on. If that's a change, each undecided
+// race closes its attempts and begins again.
+export fn Racer.network_changed(edit self, network: [u8]) {
+  if network == @network { return }
+
+  @network = network
+  for id, edit race in @races {
+    race.change_network()
+    @schedule.set(id, long_ago)
+  }
 }
 
 fn Racer.report_attempt(edit self, attempt: AttemptId, progress: Progress) -> Receipt {

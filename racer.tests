@@ -15,14 +15,14 @@ fn Racer.expect_lookup(edit self, ms: Int) -> LookupId {
 }
 
 test "bad settings and bad requests are refused" {
-  expect Racer.new(Settings { min_dial_gap: 0s }) fails :zero_or_negative_time
-  var racer = Racer.new(Settings {})
+  expect Racer.new(Settings { min_dial_gap: 0s }, "home") fails :zero_or_negative_time
+  var racer = Racer.new(Settings {}, "home")
   expect racer.start(request(:proxy_only), at(0)) fails :no_proxy
   expect racer.next(at(0)) == :idle
 }
 
 test "races run side by side, and share one wake-up" {
-  var racer = Racer.new(Settings {})
+  var racer = Racer.new(Settings {}, "home")
   expect racer.start(literal("192.0.2.1"), at(0)) == 1
   first = racer.expect_dial(0, v4(1))
   expect racer.start(literal("192.0.2.2"), at(5)) == 2
@@ -39,7 +39,7 @@ test "races run side by side, and share one wake-up" {
 }
 
 test "a report on a race that's over is stale, and one on no race is unknown" {
-  var racer = Racer.new(Settings {})
+  var racer = Racer.new(Settings {}, "home")
   id = racer.start(request(), at(0))
   lookup = racer.expect_lookup(0)
   _ = racer.cancel(id)
@@ -51,7 +51,7 @@ test "a report on a race that's over is stale, and one on no race is unknown" {
 }
 
 test "a race waits for the rest of an answer, and a failure says how each lookup ended" {
-  var racer = Racer.new(Settings {})
+  var racer = Racer.new(Settings {}, "home")
   _ = racer.start(request(), at(0))
   (six, four) = (racer.expect_lookup(0), racer.expect_lookup(0))
   _ = racer.lookup_failed(six, -2, at(1))
@@ -65,4 +65,16 @@ test "a race waits for the rest of an answer, and a failure says how each lookup
   expect failure.reason == :exhausted and failure.attempts.size == 1
   expect failure.lookups.map(lookup => (lookup.family, lookup.state))
     == [(:ipv6, :failed(-2)), (:ipv4, :answered)]
+}
+
+test "every race begins again on a new network, and none does on the same one" {
+  var racer = Racer.new(Settings {}, "home")
+  for host in ["192.0.2.1", "192.0.2.2"] { _ = racer.start(literal(host), at(0)) }
+  (first, second) = (racer.expect_dial(0, v4(1)), racer.expect_dial(0, v4(2)))
+  racer.network_changed("home")
+  expect racer.next(at(50)) == :wake_at(at(10_000))
+
+  racer.network_changed("office")
+  expect racer.next(at(50)) == :close(first) and racer.expect_dial(50, v4(1)).number == 1
+  expect racer.next(at(50)) == :close(second) and racer.expect_dial(50, v4(2)).number == 1
 }

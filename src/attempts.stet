@@ -4,7 +4,12 @@ import ./routes { Route, Via }
 import ./settings { Settings }
 
 // Why an attempt lost. The numbers are the caller's own error codes.
-pub type Loss = connect_failed(Int) | handshake_failed(Int) | timed_out | race_ended
+pub type Loss =
+  | connect_failed(Int)
+  | handshake_failed(Int)
+  | timed_out
+  | network_changed
+  | race_ended
 
 // A loser is `closing` until the caller has been told to close it.
 pub type Stage = running | won | closing(Loss) | closed(Loss)

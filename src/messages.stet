@@ -11,8 +11,9 @@ pub type RaceId = Int
 // A race's attempts are numbered from 0, in the order that they're dialed.
 pub data AttemptId { race: RaceId, number: Int }
 
-// Keep a copy of this, and pass it back with the lookup's answer.
-pub data LookupId { race: RaceId, via: Via, family: Family }
+// Keep a copy of this, and pass it back with the lookup's answer. The round is the number of times
+// that the network had changed during the race.
+pub data LookupId { race: RaceId, round: Int, via: Via, family: Family }
 
 // Asks for the host's addresses in `id.family`. The host has no zero byte after it.
 pub data Query { id: LookupId, host: List<u8> }
@@ -29,7 +30,7 @@ pub data Failure {
   reason: Reason,
   // Every attempt of the race, with its number as its index.
   attempts: List<LostAttempt>,
-  // These explain a failure that has few attempts, or none.
+  // The lookups on the latest network. They explain a failure that has few attempts, or none.
   lookups: List<LookupResult>,
 }
 

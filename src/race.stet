@@ -17,6 +17,8 @@ pub type Race {
   pub readonly deadline: Moment,
   pub readonly plan: Plan,
   pub readonly attempts: Attempts,
+  // How many times the network has changed.
+  round: Size = 0,
   defeat: Reason? = none,
   // Whether the caller has been told how it ended.
   pub readonly is_over: Bool = false,
@@ -38,7 +40,8 @@ pub fn Race.report_lookup(
   state: LookupState,
   now: Moment,
 ) -> Receipt {
-  if not @plan.has_sent(id.via, id.family) { return :unknown }
+  if 0 <= id.round < @round { return :stale }
+  if id.round != @round or not @plan.has_sent(id.via, id.family) { return :unknown }
   if @is_decided() { return :stale }
 
   @plan.add(id.via, found, now + @settings.resolution_delay)
@@ -67,6 +70,16 @@ pub fn Race.give_up(edit self, reason: Reason) -> Receipt {
   @attempts.lose_all(:race_ended)
   @defeat = reason
   :accepted
+}
+
+// Begins again, since the old network's sockets are dead and its answers may not hold here. The
+// deadline stays, so a network that keeps changing can't keep a race going.
+pub fn Race.change_network(edit self) {
+  if @is_decided() { return }
+
+  @attempts.lose_all(:network_changed)
+  @plan = Plan.new(@plan.request)
+  @round += 1
 }
 
 // Returns the next thing for the caller to do, and counts it as done.
@@ -99,7 +112,7 @@ fn Race.advance(edit self, now: Moment) -> Instruction {
   var wake = @deadline
   loop {
     if @plan.send_lookup() is some((via, family)) {
-      id = LookupId { race: @id, via, family }
+      id = LookupId { race: @id, round: @round, via, family }
       return :look_up(Query { id, host: @plan.host(via) })
     }
 

@@ -34,7 +34,8 @@ fn Race.run(edit self, ms: Int) -> Text {
 }
 
 fn Race.answer(edit self, ms: Int, family: Family, found: [Address], via: Via = :direct) {
-  expect @report_lookup(LookupId { race: 1, via, family }, found, :answered, at(ms)) == :accepted
+  expect @report_lookup(LookupId { race: 1, round: @round, via, family }, found, :answered, at(ms))
+    == :accepted
 }
 
 fn Race.tell(edit self, number: Int, progress: Progress) {
@@ -89,7 +90,7 @@ test "a slow server falls back to a proxy, and can still win" {
 test "a proxy-only race fails without touching the server" {
   var race = Race.new(1, request(:proxy_only, ["192.0.2.8", "192.0.2.9"]), Settings {}, at(0))
   expect race.run(0) == "dial v4(8):3128, wake 2000"
-  forged = LookupId { race: 1, via: :direct, family: :ipv4 }
+  forged = LookupId { race: 1, round: 0, via: :direct, family: :ipv4 }
   expect race.report_lookup(forged, [v4(1)], :answered, at(0)) == :unknown
   race.tell(0, :connect_failed(111))
   expect race.run(50) == "close 0, dial v4(9):3128, wake 10050"
@@ -111,4 +112,30 @@ test "a full host waits for an attempt to end, and a cancel closes the rest" {
   expect race.run(10_000) == "close 0, dial v6(3):443, wake 10250"
   expect race.give_up(:canceled) == :accepted and race.report_attempt(3, :connected) == :unknown
   expect race.run(10_001) == "close 1, close 2, canceled [timed_out, race_ended, race_ended]"
+}
+
+test "a new network starts the lookups again, and keeps the gap, the deadline and the record" {
+  var race = started()
+  race.answer(0, :ipv6, [v6(1)])
+  expect race.run(0) == "dial v6(1):443, wake 10000"
+  race.change_network()
+  expect race.report_attempt(0, :handshake_succeeded) == :stale
+  expect race.run(1) == "close 0, look up example.com ipv6, look up example.com ipv4, wake 30000"
+
+  earlier = LookupId { race: 1, round: 0, via: :direct, family: :ipv4 }
+  expect race.report_lookup(earlier, [v4(1)], :answered, at(2)) == :stale
+  expect race.report_lookup(LookupId { ..earlier, round: each(-1, 2) }, [], :answered, at(2))
+    == :unknown
+  race.answer(2, :ipv6, [v6(1)])
+  expect race.run(2) == "wake 10" and race.run(25_000) == "dial v6(1):443, wake 30000"
+  expect race.run(30_000) == "close 1, timed_out [network_changed, race_ended]"
+}
+
+test "a new network doesn't undo a win" {
+  var race = started()
+  race.answer(0, :ipv6, [v6(1)])
+  _ = race.run(0)
+  race.tell(0, :handshake_succeeded)
+  race.change_network()
+  expect race.run(1) == "won 0"
 }

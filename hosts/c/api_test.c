@@ -16,6 +16,10 @@ static void fail(int line, const char *condition) {
 static racer_Racer racer;
 static racer_Moment now;
 
+static racer_Bytes bytes(const char *text) {
+  return (racer_Bytes){(const uint8_t *)text, strlen(text)};
+}
+
 static racer_Endpoint endpoint(const char *host, uint16_t port) {
   return (racer_Endpoint){.host = {(uint8_t *)host, strlen(host), 0}, .port = port};
 }
@@ -104,6 +108,24 @@ static void test_a_proxy_only_failure(void) {
   racer_drop_Instruction(&end);
 }
 
+static void test_a_network_change(void) {
+  int64_t race = start((racer_Request){.server = endpoint("example.com", 443), .policy = racer_Policy_direct_first});
+  answer(expect_lookup("example.com", racer_Family_ipv6), (racer_Address[]){link_local(3)}, 1);
+  racer_LookupId slow = expect_lookup("example.com", racer_Family_ipv4);
+  next(racer_Instruction_dial);
+
+  racer_Racer_network_changed(&racer, bytes("office"));
+  EXPECT(answer(slow, (racer_Address[]){v4(1)}, 1) == racer_Receipt_stale);
+  next(racer_Instruction_close);
+  expect_lookup("example.com", racer_Family_ipv6);
+
+  EXPECT(racer_Racer_cancel(&racer, race) == racer_Receipt_accepted);
+  racer_Instruction end = next(racer_Instruction_failed);
+  EXPECT(end.failed.reason == racer_Reason_canceled && end.failed.attempts.size == 1);
+  EXPECT(end.failed.attempts.data[0].loss.kind == racer_Loss_network_changed);
+  racer_drop_Instruction(&end);
+}
+
 static void test_odd_hosts(void) {
   racer_Request empty = {.server = {.port = 443}, .policy = racer_Policy_direct_first};
   racer_IntOrBadRequest refused = racer_Racer_start(&racer, &empty, now);
@@ -116,7 +138,7 @@ static void test_odd_hosts(void) {
 
 static void run(void (*test)(void)) {
   racer_Settings settings = racer_Settings_standard();
-  racer_RacerOrBadSettings made = racer_Racer_new(&settings);
+  racer_RacerOrBadSettings made = racer_Racer_new(&settings, bytes("home"));
   EXPECT(made.kind == racer_RacerOrBadSettings_ok);
   racer = made.ok;
   test();
@@ -127,6 +149,7 @@ static void run(void (*test)(void)) {
 int main(void) {
   run(test_an_unreachable_first_address);
   run(test_a_proxy_only_failure);
+  run(test_a_network_change);
   run(test_odd_hosts);
   puts("The C interface works.");
 }
