@@ -6,6 +6,7 @@
 
 import ./src/addresses { Address }
 import ./src/lanes { LookupState }
+import ./src/memory { Memory }
 import ./src/messages { AttemptId, Instruction, LookupId, Progress, RaceId, Receipt }
 import ./src/race { Race }
 import ./src/routes { BadRequest, Request }
@@ -13,10 +14,11 @@ import ./src/schedule { Schedule }
 import ./src/settings { BadSettings, Settings }
 import ./src/time { long_ago }
 
-// Runs any number of races. It drops each one as it ends.
+// Runs any number of races, and remembers what won on each network. It drops a race as it ends.
 pub type Racer {
   settings: Settings,
   network: List<u8>,
+  memory: Memory,
   races: Map<RaceId, Race> = Map(),
   schedule: Schedule = Schedule.new(),
   last_id: RaceId = 0,
@@ -25,7 +27,7 @@ pub type Racer {
 // The network's name is any bytes that tell it from others, such as its SSID and its gateway.
 export fn Racer.new(settings: Settings, network: [u8]) -> Racer fails BadSettings {
   if settings.problem() is some(problem) { fail problem }
-  Racer { settings, network }
+  Racer { settings, network, memory: Memory.new(settings) }
 }
 
 // Begins a race, with its own copy of the request.
@@ -33,7 +35,8 @@ export fn Racer.start(edit self, request: Request, now: Moment) -> RaceId fails 
   if request.problem() is some(problem) { fail problem }
 
   @last_id += 1
-  @races[@last_id] = Race.new(@last_id, request, @settings, now)
+  remembered = @memory.recall(@network, request, now)
+  @races[@last_id] = Race.new(@last_id, request, @settings, @network, remembered, now)
   @schedule.set(@last_id, long_ago)
   @last_id
 }
@@ -53,11 +56,21 @@ export fn Racer.next(edit self, now: Moment) -> Instruction {
     }
 
     if race.is_over {
+      learn(edit @memory, race, instruction, now)
       _ = @races.swap_remove(id)
       @schedule.remove(id)
     }
 
     return instruction
+  }
+}
+
+// A race that was canceled says nothing about its routes.
+fn learn(edit memory: Memory, race: Race, ending: Instruction, now: Moment) {
+  if ending is :won(connection) {
+    memory.remember(race.network, race.plan.request, connection.route, now)
+  } else if ending is :failed(failure) and failure.reason is not :canceled {
+    memory.forget(race.network, race.plan.request)
   }
 }
 
@@ -107,12 +120,12 @@ export fn Racer.cancel(edit self, id: RaceId) -> Receipt {
 
 // Reports the name of the network that the machine is now on. If that's a change, each undecided
 // race closes its attempts and begins again.
-export fn Racer.network_changed(edit self, network: [u8]) {
+export fn Racer.network_changed(edit self, network: [u8], now: Moment) {
   if network == @network { return }
 
   @network = network
   for id, edit race in @races {
-    race.change_network()
+    race.change_network(network, @memory.recall(network, race.plan.request, now))
     @schedule.set(id, long_ago)
   }
 }

@@ -71,10 +71,68 @@ test "every race begins again on a new network, and none does on the same one" {
   var racer = Racer.new(Settings {}, "home")
   for host in ["192.0.2.1", "192.0.2.2"] { _ = racer.start(literal(host), at(0)) }
   (first, second) = (racer.expect_dial(0, v4(1)), racer.expect_dial(0, v4(2)))
-  racer.network_changed("home")
+  racer.network_changed("home", at(50))
   expect racer.next(at(50)) == :wake_at(at(10_000))
 
-  racer.network_changed("office")
+  racer.network_changed("office", at(50))
   expect racer.next(at(50)) == :close(first) and racer.expect_dial(50, v4(1)).number == 1
   expect racer.next(at(50)) == :close(second) and racer.expect_dial(50, v4(2)).number == 1
+}
+
+// Runs the races to their ends. Every name has four addresses, and only `working` takes a
+// connection. Returns the addresses that were dialed.
+fn Racer.finish(edit self, working: Address?, start: Moment = at(0)) -> List<Address> {
+  var dialed = List<Address>(), now = start
+  loop {
+    match @next(now) {
+      :idle => return dialed
+      :wake_at(time) => now = time
+      :look_up(query) => {
+        found = if query.id.family is :ipv6 { [v6(1), v6(2)] } else { [v4(1), v4(2)] }
+        _ = @lookup_answered(query.id, found, false, now)
+      }
+      :dial(dial) => {
+        dialed.push(dial.route.address)
+        if dial.route.address == working { _ = @handshake_succeeded(dial.attempt) }
+      }
+      :close(_) | :won(_) | :failed(_) => {}
+    }
+  }
+}
+
+fn Racer.visit(edit self, working: Address?, now: Moment = at(0)) -> List<Address> {
+  _ = @start(request(), now)
+  @finish(working, now)
+}
+
+test "what worked is dialed first, on that network alone" {
+  var racer = Racer.new(Settings {}, "home")
+  expect racer.visit(v4(2)) == [v6(1), v4(1), v6(2), v4(2)] and racer.visit(v4(2)) == [v4(2)]
+  racer.network_changed("office", at(0))
+  expect racer.visit(v6(2)) == [v6(1), v4(1), v6(2)]
+
+  // A race that's carried home uses what worked there.
+  _ = racer.start(request(), at(0))
+  racer.network_changed("home", at(0))
+  expect racer.finish(v4(2)) == [v4(2)]
+  expect racer.visit(v6(1), at(0) + 2h) == [v6(1)]
+}
+
+test "a failure forgets what worked, and a cancel doesn't" {
+  var racer = Racer.new(Settings {}, "home")
+  _ = racer.visit(v4(2))
+  _ = racer.cancel(racer.start(request(), at(0)))
+  expect racer.finish(none) == []
+  expect racer.visit(none) == [v4(2), v6(1), v4(1), v6(2)]
+  expect racer.visit(v6(1)) == [v6(1)]
+}
+
+test "a win is remembered for the network that it was on, though it's heard of on the next" {
+  var racer = Racer.new(Settings {}, "home")
+  _ = racer.start(literal("192.0.2.1"), at(0))
+  _ = racer.handshake_succeeded(racer.expect_dial(0, v4(1)))
+  racer.network_changed("office", at(1))
+  expect racer.next(at(1)) is :won(_)
+  expect racer.memory.recall("home", literal("192.0.2.1"), at(1)) == direct(v4(1))
+  expect racer.memory.recall("office", literal("192.0.2.1"), at(1)) is none
 }

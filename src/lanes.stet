@@ -29,9 +29,10 @@ pub type Lane {
     }
   }
 
-pub fn Lane.new(endpoint: Endpoint) -> Lane {
-  preferred = Family.ipv6
-  var order = Order.new(preferred)
+// IPv6 is preferred, unless the address that won last time is IPv4.
+pub fn Lane.new(endpoint: Endpoint, favorite: Address? = none) -> Lane {
+  preferred = favorite?.family() else :ipv6
+  var order = Order.new(preferred, favorite)
   if addresses.parse(endpoint.host) is some(address) {
     order.add(address.unmapped())
     return Lane { endpoint, lookups: [], order, preferred, hold: :released }

@@ -6,13 +6,17 @@ import ./addresses { Address, Family }
 pub type Order {
   // The family that's dialed next, if it has an address waiting.
   pub readonly turn: Family,
+  // The address that won last time. It goes first, but only once a lookup has found it again.
+  favorite: Address?,
   // Every address that was ever added, and whether it's still waiting.
   known: Map<Address, Bool> = Map(),
   waiting: Size = 0,
 }
   claim @waiting == @known.values().count(is_waiting => is_waiting)
 
-pub fn Order.new(first: Family) -> Order { Order { turn: first } }
+pub fn Order.new(first: Family, favorite: Address? = none) -> Order {
+  Order { turn: first, favorite }
+}
 
 pub spec fn Order.is_waiting(self, address: Address) -> Bool { @known.get(address) == true }
 pub spec fn Order.has_given(self, address: Address) -> Bool { @known.get(address) == false }
@@ -44,11 +48,16 @@ pub fn Order.give(edit self) -> Address? {
     result == other or @known.get(other) == (old @known).get(other)
   }
 
-  address = try (@first_waiting(@turn) else @first_waiting(@turn.other()))
+  address = try (@waiting_favorite() else @first_waiting(@turn) else @first_waiting(@turn.other()))
   @known[address] = false
   @waiting -= 1
   @turn = address.family().other()
   address
+}
+
+fn Order.waiting_favorite(self) -> Address? {
+  favorite = try @favorite
+  if @known.get(favorite) == true { favorite } else { none }
 }
 
 fn Order.first_waiting(self, family: Family) -> Address? {

@@ -27,6 +27,13 @@ test "a late family goes next, and nothing is repeated" {
   expect order.is_empty()
 }
 
+test "a favorite goes first, but only if it has been found" {
+  var order = Order.new(:ipv4, v4(3))
+  expect order.give() is none
+  for address in [v6(1), v4(1), v4(2), v4(3)] { order.add(address) }
+  expect order.drain() == [v4(3), v6(1), v4(1), v4(2)]
+}
+
 type Few = u8 where it < 4
 type Step = add_v4(Few) | add_v6(Few) | give
 

@@ -13,6 +13,7 @@ pub type Plan {
   // The ways that have been started, oldest first.
   pub readonly lanes: Map<Via, Lane> = Map(),
   unstarted: List<Via>,
+  remembered: Route?,
   latest: Start? = none,
 }
   // A lane has the host that the request gives for its way, so a forbidden way has no lane.
@@ -33,7 +34,16 @@ data Start { via: Via, time: Moment }
 // A way that has an address to dial at this time.
 pub data Turn { via: Via, time: Moment }
 
-pub fn Plan.new(request: Request) -> Plan { Plan { request, unstarted: request.ways() } }
+// The way that's remembered goes first, and the others keep their order.
+pub fn Plan.new(request: Request, remembered: Route? = none) -> Plan {
+  var unstarted = request.ways()
+  if remembered is some(route) and unstarted.find(route.via) is some(index) {
+    _ = unstarted.remove(index)
+    unstarted.insert(0, route.via)
+  }
+
+  Plan { request, unstarted, remembered }
+}
 
 pub spec fn Plan.has_given(self, route: Route) -> Bool {
   @lanes.get(route.via) is some(lane) and lane.order.has_given(route.address)
@@ -51,7 +61,9 @@ pub fn Plan.fall_back(edit self, now: Moment) {
   require not @unstarted.is_empty()
 
   via = @unstarted.remove(0)
-  @lanes[via] = Lane.new(@request.endpoint(via) else panic("a request allows its own ways"))
+  endpoint = @request.endpoint(via) else panic("a request allows its own ways")
+  favorite = if @remembered?.via == via { @remembered?.address } else { none }
+  @lanes[via] = Lane.new(endpoint, favorite)
   @latest = Start { via, time: now }
 }
 

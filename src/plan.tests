@@ -59,3 +59,16 @@ test "a host that has its fill of attempts doesn't hold up another" {
   expect two_lanes().next_turn(attempts, Settings { max_attempts_at_once: 1 }, at(0))?.via
     == :proxy(0)
 }
+
+test "a remembered way goes first, unless the request forbids it" {
+  remembered = Route { via: :proxy(1), address: v4(1), port: 3128 }
+  var plan = Plan.new(request(:direct_first, ["a", "b", "c"]), remembered)
+  expect plan.unstarted == [:proxy(1), :direct, :proxy(0), :proxy(2)]
+  plan.fall_back(at(0))
+  expect plan.send_lookup() == (:proxy(1), :ipv4)
+  plan.fall_back(at(0))
+  expect plan.send_lookup() == (:direct, :ipv6)
+
+  expect Plan.new(request(:proxy_only, ["a"]), each(direct(v4(1)), remembered)).unstarted
+    == [:proxy(0)]
+}

@@ -8,13 +8,15 @@ import ./messages {
   Reason, Receipt,
 }
 import ./plan { Plan }
-import ./routes { Request, Via }
+import ./routes { Request, Route, Via }
 import ./settings { Settings }
 
 pub type Race {
   pub readonly id: RaceId,
   pub readonly settings: Settings,
   pub readonly deadline: Moment,
+  // The network that it's running on, or that it was decided on.
+  pub readonly network: List<u8>,
   pub readonly plan: Plan,
   pub readonly attempts: Attempts,
   // How many times the network has changed.
@@ -24,9 +26,23 @@ pub type Race {
   pub readonly is_over: Bool = false,
 }
 
-pub fn Race.new(id: RaceId, request: Request, settings: Settings, now: Moment) -> Race {
+pub fn Race.new(
+  id: RaceId,
+  request: Request,
+  settings: Settings,
+  network: [u8],
+  remembered: Route?,
+  now: Moment,
+) -> Race {
   deadline = now + settings.race_timeout
-  Race { id, settings, deadline, plan: Plan.new(request), attempts: Attempts.new() }
+  Race {
+    id,
+    settings,
+    deadline,
+    network,
+    plan: Plan.new(request, remembered),
+    attempts: Attempts.new(),
+  }
 }
 
 // The first decision stands, though the caller only hears of it once the losers are closed.
@@ -74,11 +90,12 @@ pub fn Race.give_up(edit self, reason: Reason) -> Receipt {
 
 // Begins again, since the old network's sockets are dead and its answers may not hold here. The
 // deadline stays, so a network that keeps changing can't keep a race going.
-pub fn Race.change_network(edit self) {
+pub fn Race.change_network(edit self, network: [u8], remembered: Route?) {
   if @is_decided() { return }
 
   @attempts.lose_all(:network_changed)
-  @plan = Plan.new(@plan.request)
+  @network = network
+  @plan = Plan.new(@plan.request, remembered)
   @round += 1
 }
 

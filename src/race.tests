@@ -2,7 +2,7 @@ import ./addresses { Family }
 import ./samples { at, request, v4, v6 }
 
 fn started(wanted: Request = request(), settings: Settings = Settings {}) -> Race {
-  var race = Race.new(1, wanted, settings, at(0))
+  var race = Race.new(1, wanted, settings, "home", none, at(0))
   expect race.run(0).starts_with("look up")
   race
 }
@@ -43,7 +43,7 @@ fn Race.tell(edit self, number: Int, progress: Progress) {
 }
 
 test "an unreachable first address costs a quarter of a second" {
-  var race = Race.new(1, request(), Settings {}, at(0))
+  var race = Race.new(1, request(), Settings {}, "home", none, at(0))
   expect race.run(0) == "look up example.com ipv6, look up example.com ipv4, wake 30000"
   race.answer(20, :ipv6, [v6(1), v6(2)])
   race.answer(20, :ipv4, [v4(1)])
@@ -88,7 +88,8 @@ test "a slow server falls back to a proxy, and can still win" {
 }
 
 test "a proxy-only race fails without touching the server" {
-  var race = Race.new(1, request(:proxy_only, ["192.0.2.8", "192.0.2.9"]), Settings {}, at(0))
+  var race =
+    Race.new(1, request(:proxy_only, ["192.0.2.8", "192.0.2.9"]), Settings {}, "home", none, at(0))
   expect race.run(0) == "dial v4(8):3128, wake 2000"
   forged = LookupId { race: 1, round: 0, via: :direct, family: :ipv4 }
   expect race.report_lookup(forged, [v4(1)], :answered, at(0)) == :unknown
@@ -118,7 +119,7 @@ test "a new network starts the lookups again, and keeps the gap, the deadline an
   var race = started()
   race.answer(0, :ipv6, [v6(1)])
   expect race.run(0) == "dial v6(1):443, wake 10000"
-  race.change_network()
+  race.change_network("office", none)
   expect race.report_attempt(0, :handshake_succeeded) == :stale
   expect race.run(1) == "close 0, look up example.com ipv6, look up example.com ipv4, wake 30000"
 
@@ -136,6 +137,6 @@ test "a new network doesn't undo a win" {
   race.answer(0, :ipv6, [v6(1)])
   _ = race.run(0)
   race.tell(0, :handshake_succeeded)
-  race.change_network()
+  race.change_network("office", none)
   expect race.run(1) == "won 0"
 }

@@ -114,7 +114,7 @@ static void test_a_network_change(void) {
   racer_LookupId slow = expect_lookup("example.com", racer_Family_ipv4);
   next(racer_Instruction_dial);
 
-  racer_Racer_network_changed(&racer, bytes("office"));
+  racer_Racer_network_changed(&racer, bytes("office"), now);
   EXPECT(answer(slow, (racer_Address[]){v4(1)}, 1) == racer_Receipt_stale);
   next(racer_Instruction_close);
   expect_lookup("example.com", racer_Family_ipv6);

@@ -1,0 +1,50 @@
+import ./samples { at, direct, endpoint, request, v4 }
+
+const proxied = Route { via: :proxy(0), address: :ipv4([192, 0, 2, 9]), port: 3128 }
+
+test "a route is only recalled for the same request on the same network" {
+  var memory = Memory.new(Settings {})
+  wanted = request(:direct_first, ["proxy"])
+  memory.remember("home", wanted, direct(v4(1)), at(0))
+  memory.remember("office", wanted, proxied, at(0))
+  expect memory.recall("home", wanted, at(1)) == direct(v4(1))
+  expect memory.recall("cafe", wanted, at(1)) is none
+
+  shouted = Request { ..request(:direct_first, ["PROXY"]), server: endpoint("Example.COM") }
+  expect memory.recall("office", shouted, at(1)) == proxied
+
+  other = each(request(:proxy_only, ["proxy"]), request(), Request {
+    ..wanted,
+    server: endpoint("example.com", 80),
+  })
+
+  expect memory.recall("home", other, at(1)) is none
+
+  memory.forget("home", wanted)
+  expect memory.recall("home", wanted, at(1)) is none
+    and memory.recall("office", wanted, at(1)) == proxied
+}
+
+test "only a win by another way, or after the lifetime, starts a new lifetime" {
+  var memory = Memory.new(Settings { memory_lifetime: 100ms })
+  memory.remember("home", request(), direct(v4(1)), at(0))
+  memory.remember("home", request(), direct(v4(2)), at(90))
+  expect memory.recall("home", request(), at(99)) == direct(v4(2))
+  expect memory.recall("home", request(), at(100)) is none
+
+  memory.remember("home", request(), direct(v4(2)), at(100))
+  expect memory.recall("home", request(), at(150)) == direct(v4(2))
+  memory.remember("home", request(), proxied, at(150))
+  expect memory.recall("home", request(), at(249)) == proxied
+}
+
+test "a full memory drops what was used longest ago, and one of size 0 keeps nothing" {
+  var memory = Memory.new(Settings { memory_size: 2 })
+  var off = Memory.new(Settings { memory_size: 0 })
+  for network in ["a", "b", "a", "c"] { memory.remember(network, request(), proxied, at(0)) }
+  expect ["a", "b", "c"].map(network => memory.recall(network, request(), at(0)) is none)
+    == [false, true, false]
+
+  off.remember("a", request(), proxied, at(0))
+  expect off.recall("a", request(), at(0)) is none
+}
