@@ -21,6 +21,12 @@ pub data Attempt {
   stage: Stage = :running,
 }
 
+pub spec fn Attempt.has_had_head_start(self, settings: Settings, now: Moment) -> Bool {
+  if @stage is not :running { return true }
+  if @has_connected { return @dialed_at + settings.handshake_delay <= now }
+  @dialed_at + settings.attempt_delay <= now
+}
+
 // An attempt, as a failure lists it.
 pub data LostAttempt { route: Route, dialed_at: Moment, has_connected: Bool, loss: Loss }
 
@@ -92,7 +98,15 @@ pub fn Attempts.lose_all(edit self, loss: Loss) {
   }
 }
 
+pub spec fn Attempts.are_in_time(self, settings: Settings, now: Moment) -> Bool {
+  every attempt in @all {
+    if attempt.stage is :running { now < attempt.dialed_at + settings.attempt_timeout }
+  }
+}
+
 pub fn Attempts.time_out(edit self, settings: Settings, now: Moment) {
+  claim @are_in_time(settings, now)
+
   for edit attempt in @all {
     if attempt.stage is :running and attempt.dialed_at + settings.attempt_timeout <= now {
       attempt.stage = :closing(:timed_out)
@@ -115,6 +129,14 @@ pub fn Attempts.close_next(edit self) -> Size? {
 // When the next attempt may be dialed. Each running attempt has a head start, which a loser gives
 // up.
 pub fn Attempts.next_dial_time(self, settings: Settings) -> Moment? {
+  claim if @all.last() is some(last) {
+    result is some(time) and last.dialed_at + settings.min_dial_gap <= time
+  }
+
+  claim if result is some(time) {
+    @all.all(attempt => attempt.has_had_head_start(settings, time))
+  }
+
   var time = (try @all.last()).dialed_at + settings.min_dial_gap
   for attempt in @all {
     if attempt.stage is not :running { continue }
@@ -138,6 +160,10 @@ pub fn Attempts.next_timeout(self, settings: Settings) -> Moment? {
 
 // The attempts that have lost and been closed.
 pub fn Attempts.losers(self) -> List<LostAttempt> {
+  claim if @all.all(attempt => attempt.stage is :closed(_)) {
+    result.size == @all.size and every number, loser in result { loser.route == @all[number].route }
+  }
+
   var losers = List<LostAttempt>()
   for attempt in @all {
     Attempt { route, dialed_at, has_connected, stage } = attempt

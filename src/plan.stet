@@ -35,7 +35,7 @@ data Start { via: Via, time: Moment }
 pub data Turn { via: Via, time: Moment }
 
 // The way that's remembered goes first, and the others keep their order.
-pub fn Plan.new(request: Request, remembered: Route? = none) -> Plan {
+pub fn Plan.new(take request: Request, remembered: Route? = none) -> Plan {
   var unstarted = request.ways()
   if remembered is some(route) and unstarted.find(route.via) is some(index) {
     _ = unstarted.remove(index)

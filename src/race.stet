@@ -8,6 +8,7 @@ import ./messages {
   Reason, Receipt,
 }
 import ./plan { Plan }
+import ./promises
 import ./routes { Request, Route, Via }
 import ./settings { Settings }
 
@@ -24,6 +25,36 @@ pub type Race {
   defeat: Reason? = none,
   // Whether the caller has been told how it ended.
   pub readonly is_over: Bool = false,
+  // The number of the first attempt since the network last changed.
+  pub readonly round_start: ProofOnly<Size> = proof_only(0),
+}
+  // A race can't both win and fail, and nothing runs once it has failed.
+  claim if @defeat is not none {
+    @attempts.winner is none and @attempts.all.all(attempt => attempt.stage is not :running)
+  }
+  // The plan knows of each attempt on this network, and so won't give its route again.
+  claim @round_start <= @attempts.all.size
+  claim every number in @round_start..@attempts.all.size {
+    @plan.has_given(@attempts.all[number].route)
+  }
+  claim every method { @has_same_terms(old self) }
+  claim every method except [change_network] { @round_start == old @round_start }
+  // Only an instruction opens a socket, closes one or ends the race.
+  claim every method except [next, advance, dial] { @has_same_sockets(old self) }
+
+pub spec fn Race.has_same_terms(self, other: Race) -> Bool {
+  @id == other.id
+    and @settings == other.settings
+    and @deadline == other.deadline
+    and @plan.request == other.plan.request
+}
+
+pub spec fn Race.has_same_sockets(self, other: Race) -> Bool {
+  @is_over == other.is_over
+    and @attempts.has_same_dials(other.attempts)
+    and every number in 0..@attempts.all.size {
+      @attempts.is_open(number) == other.attempts.is_open(number)
+    }
 }
 
 pub fn Race.new(
@@ -97,10 +128,14 @@ pub fn Race.change_network(edit self, network: [u8], remembered: Route?) {
   @network = network
   @plan = Plan.new(@plan.request, remembered)
   @round += 1
+  @round_start = proof_only(@attempts.all.size)
 }
 
 // Returns the next thing for the caller to do, and counts it as done.
 pub fn Race.next(edit self, now: Moment) -> Instruction {
+  claim promises.is_fair(old self, result, now)
+  claim promises.is_recorded(old self, self, result, now)
+
   if @is_over { return :idle }
 
   @attempts.time_out(@settings, now)
@@ -124,7 +159,11 @@ pub fn Race.next(edit self, now: Moment) -> Instruction {
 
 // Starts the lookup or the dial that's due, or else says when one will be.
 fn Race.advance(edit self, now: Moment) -> Instruction {
-  proved require not @is_decided() and not @is_over
+  proved require not @is_decided() and not @is_over and now < @deadline
+  proved require @attempts.are_in_time(@settings, now)
+  claim result is :look_up(_) | :dial(_) | :wake_at(_)
+  claim promises.is_fair(old self, result, now)
+  claim promises.is_recorded(old self, self, result, now)
 
   var wake = @deadline
   loop {

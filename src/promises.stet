@@ -1,0 +1,102 @@
+// What each instruction promises the caller. These are only for claims, and share no code with the
+// race.
+
+import ./attempts { Attempts }
+import ./messages { Connection, Failure, Instruction, Query }
+import ./race { Race }
+import ./routes { Request, Route }
+
+// Whether a race that's in this state may give this instruction now.
+pub spec fn is_fair(race: Race, instruction: Instruction, now: Moment) -> Bool {
+  if race.is_over { return instruction is :idle }
+
+  match instruction {
+    :idle => false
+    :wake_at(time) => now < time <= race.deadline
+    :look_up(query) =>
+      now < race.deadline and query.id.race == race.id and may_look_up(race.plan.request, query)
+    :dial(dial) => now < race.deadline
+      and dial.attempt.race == race.id
+      and dial.attempt.number == race.attempts.all.size
+      and may_dial(race.plan.request, dial.route)
+      and is_new(race, dial.route)
+      and is_spaced(race, now)
+    :close(attempt) => attempt.race == race.id
+      and race.attempts.is_open(attempt.number)
+      and race.attempts.all[attempt.number].stage is not :won
+    :won(winner) => winner.attempt.race == race.id and is_only_one_open(race.attempts, winner)
+    :failed(failure) => failure.race == race.id and lists_all_closed(race.attempts, failure)
+  }
+}
+
+// **Proxy only.** The server's name isn't looked up, since even that would give it away.
+spec fn may_look_up(request: Request, query: Query) -> Bool {
+  match query.id.via {
+    :direct => request.policy is :direct_first and query.host == request.server.host
+    :proxy(index) => index < request.proxies.size and query.host == request.proxies[index].host
+  }
+}
+
+// **Proxy only.** Nor is it dialed.
+spec fn may_dial(request: Request, route: Route) -> Bool {
+  match route.via {
+    :direct => request.policy is :direct_first and route.port == request.server.port
+    :proxy(index) => index < request.proxies.size and route.port == request.proxies[index].port
+  }
+}
+
+// **No repeats.** No attempt on this network had the same address, by the same way.
+spec fn is_new(race: Race, route: Route) -> Bool {
+  every number in race.round_start..race.attempts.all.size {
+    race.attempts.all[number].route.via != route.via
+      or race.attempts.all[number].route.address != route.address
+  }
+}
+
+// **No flooding.** The least gap has passed since the last dial, and each running attempt has had
+// its head start.
+spec fn is_spaced(race: Race, now: Moment) -> Bool {
+  last = race.attempts.all.last() else return true
+  last.dialed_at + race.settings.min_dial_gap <= now
+    and race.attempts.all.all(attempt => attempt.has_had_head_start(race.settings, now))
+}
+
+// **Closed once.** The winner is open, and every other attempt has been closed.
+spec fn is_only_one_open(attempts: Attempts, winner: Connection) -> Bool {
+  attempts.is_open(winner.attempt.number)
+    and attempts.all[winner.attempt.number].route == winner.route
+    and every number in 0..attempts.all.size {
+      number == winner.attempt.number or not attempts.is_open(number)
+    }
+}
+
+// **One ending.** A failure lists every attempt, and they've all been closed.
+spec fn lists_all_closed(attempts: Attempts, failure: Failure) -> Bool {
+  failure.attempts.size == attempts.all.size and every number, attempt in attempts.all {
+    not attempts.is_open(number) and failure.attempts[number].route == attempt.route
+  }
+}
+
+// Whether the race's record changed by just what the instruction says. `is_fair` goes by that
+// record, so this is what rules out a second close or a second ending.
+pub spec fn is_recorded(before: Race, after: Race, instruction: Instruction, now: Moment) -> Bool {
+  (was, is_now) = (before.attempts, after.attempts)
+  count = was.all.size
+  if after.is_over != (instruction is :idle | :won(_) | :failed(_)) { return false }
+
+  has_right_size = if instruction is :dial(dial) {
+    is_now.all.size == count + 1
+      and is_now.is_open(count)
+      and is_now.all[count].route == dial.route
+      and is_now.all[count].dialed_at == now
+  } else {
+    is_now.all.size == count
+  }
+
+  has_right_size and every number in 0..count {
+    is_now.all[number].route == was.all[number].route
+      and is_now.all[number].dialed_at == was.all[number].dialed_at
+      and is_now.is_open(number)
+        == (was.is_open(number) and not (instruction is :close(closed) and closed.number == number))
+  }
+}
