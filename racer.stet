@@ -4,10 +4,13 @@
 // again in the same way after each report, and when the wake-up is due. Each `now` is a reading of
 // your monotonic clock, in microseconds.
 
+must only panic explicitly
+
 import ./src/addresses { Address }
 import ./src/lanes { LookupState }
 import ./src/memory { Memory }
 import ./src/messages { AttemptId, Instruction, LookupId, Progress, RaceId, Receipt }
+import ./src/promises
 import ./src/race { Race }
 import ./src/routes { BadRequest, Request }
 import ./src/schedule { Schedule }
@@ -21,7 +24,21 @@ pub type Racer {
   memory: Memory,
   races: Map<RaceId, Race> = Map(),
   schedule: Schedule = Schedule.new(),
-  last_id: RaceId = 0,
+  last_id: Size = 0,
+}
+  claim every id, race in @races { race.id == id and 1 <= id <= @last_id and not race.is_over }
+  // Exactly the running races are scheduled, and none for later than its deadline.
+  claim every id, race in @races { @schedule.due.get(id) is some(due) and due <= race.deadline }
+  claim every id, _ in @schedule.due { @races.has(id) }
+  claim every method { @last_id >= old @last_id and @settings == old @settings }
+  // A report never opens or closes a socket, ends a race or changes its request.
+  claim every pub method except [start, next] {
+    every id: RaceId { @has_kept(old self, id) }
+  }
+
+spec fn Racer.has_kept(self, before: Racer, id: RaceId) -> Bool {
+  was = before.races.get(id) else return not @races.has(id)
+  @races.get(id) is some(race) and race.has_same_terms(was) and race.has_same_sockets(was)
 }
 
 // The network's name is any bytes that tell it from others, such as its SSID and its gateway.
@@ -32,6 +49,17 @@ export fn Racer.new(settings: Settings, network: [u8]) -> Racer fails BadSetting
 
 // Begins a race, with its own copy of the request.
 export fn Racer.start(edit self, request: Request, now: Moment) -> RaceId fails BadRequest {
+  claim fails == (request.problem() is not none)
+  claim every id: RaceId { (succeeds and id == result) or @has_kept(old self, id) }
+  claim if succeeds {
+    result > old @last_id
+      and @races.get(result) is some(race)
+      and race.plan.request == request
+      and race.settings == @settings
+      and race.deadline == now + @settings.race_timeout
+      and race.attempts.all.is_empty()
+  }
+
   if request.problem() is some(problem) { fail problem }
 
   @last_id += 1
@@ -44,7 +72,36 @@ export fn Racer.start(edit self, request: Request, now: Moment) -> RaceId fails 
 // Returns the next thing to do, and counts it as done. You may make reports between two calls, as
 // when a dial fails at once.
 export fn Racer.next(edit self, now: Moment) -> Instruction {
+  // **No hanging.** While a race is running there's a wake-up, which is never after its deadline.
+  claim if result is :idle {
+    every id: RaceId { not @races.has(id) }
+  }
+
+  claim if result is :wake_at(time) {
+    now < time and every _, race in @races { time <= race.deadline }
+  }
+
+  // Any other instruction keeps its promises, and is recorded. An ending drops the race.
+  claim if promises.subject(result) is some(id) {
+    (old @races).get(id) is some(before)
+      and promises.is_fair(before, result, now)
+      and if result is :won(_) | :failed(_) {
+        not @races.has(id)
+      } else {
+        @races.get(id) is some(after)
+          and after.has_same_terms(before)
+          and promises.is_recorded(before, after, result, now)
+      }
+  }
+
+  claim every id: RaceId { promises.subject(result) == id or @has_kept(old self, id) }
+
   loop {
+    invariant every id: RaceId { @has_kept(old self, id) }
+    invariant every id, race in @races {
+      identical((old @races).get(id), race) or (@schedule.due.get(id) is some(time) and time > now)
+    }
+
     (due, id) = @schedule.first() else return :idle
     if due > now { return :wake_at(due) }
 

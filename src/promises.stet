@@ -2,9 +2,20 @@
 // race.
 
 import ./attempts { Attempts }
-import ./messages { Connection, Failure, Instruction, Query }
+import ./messages { Connection, Failure, Instruction, Query, RaceId }
 import ./race { Race }
 import ./routes { Request, Route }
+
+// The race that an instruction is about.
+pub spec fn subject(instruction: Instruction) -> RaceId? {
+  match instruction {
+    :idle | :wake_at(_) => none
+    :look_up(query) => query.id.race
+    :dial(connection) | :won(connection) => connection.attempt.race
+    :close(attempt) => attempt.race
+    :failed(failure) => failure.race
+  }
+}
 
 // Whether a race that's in this state may give this instruction now.
 pub spec fn is_fair(race: Race, instruction: Instruction, now: Moment) -> Bool {
