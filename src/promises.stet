@@ -35,8 +35,12 @@ pub spec fn is_fair(race: Race, instruction: Instruction, now: Moment) -> Bool {
     :close(attempt) => attempt.race == race.id
       and race.attempts.is_open(attempt.number)
       and race.attempts.all[attempt.number].stage is not :won
-    :won(winner) => winner.attempt.race == race.id and is_only_one_open(race.attempts, winner)
-    :failed(failure) => failure.race == race.id and lists_all_closed(race.attempts, failure)
+    :won(winner) => winner.attempt.race == race.id
+      and race.attempts.winner == winner.attempt.number
+      and is_only_one_open(race.attempts, winner)
+    :failed(failure) => failure.race == race.id
+      and race.attempts.winner is none
+      and lists_all_closed(race.attempts, failure)
   }
 }
 

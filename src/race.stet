@@ -39,6 +39,7 @@ pub type Race {
   }
   claim every method { @has_same_terms(old self) }
   claim every method except [change_network] { @round_start == old @round_start }
+  claim every method except [report_attempt] { @attempts.winner == old @attempts.winner }
   // Only an instruction opens a socket, closes one or ends the race.
   claim every method except [next, advance, dial] { @has_same_sockets(old self) }
 
@@ -97,6 +98,13 @@ pub fn Race.report_lookup(
 }
 
 pub fn Race.report_attempt(edit self, number: Int, progress: Progress) -> Receipt {
+  // The winner is the first running attempt whose handshake succeeds.
+  claim if progress is :handshake_succeeded and (old @attempts).is_running(number) {
+    old @attempts.winner is none and @attempts.winner is some(winner) and winner == number
+  } else {
+    @attempts.winner == old @attempts.winner
+  }
+
   if not 0 <= number < @attempts.all.size { return :unknown }
   if not @attempts.is_running(number) { return :stale }
 
