@@ -14,3 +14,6 @@ compile() {
 # The sanitizer also reports memory that isn't freed.
 compile api_test -fsanitize=address,undefined -fno-sanitize-recover=all
 dist/api_test
+
+compile connect
+python3 -B hosts/c/connect_test.py

@@ -1,0 +1,90 @@
+"""Runs the small caller against real sockets on the loopback address."""
+import select
+import socket
+import subprocess
+import threading
+import unittest
+
+
+class ConnectTest(unittest.TestCase):
+    def bound(self, host="127.0.0.1", port=0):
+        """A socket that refuses connections until it listens."""
+        server = self.enterContext(socket.socket())
+        server.bind((host, port))
+        return server, server.getsockname()[1]
+
+    def listening(self, host="127.0.0.1", port=0):
+        server, port = self.bound(host, port)
+        server.listen()
+        return server, port
+
+    def unreachable(self):
+        """A port that drops packets, since its queue of connections is full."""
+        server, port = self.bound()
+        server.listen(0)
+        self.enterContext(socket.create_connection(("127.0.0.1", port)))
+        select.select([server], [], [], 10)
+        return port
+
+    def proxy(self, reply):
+        """Answers one CONNECT. Returns its port, and a list that gets the request's first line."""
+        server, port = self.listening()
+        server.settimeout(20)
+        asked = []
+
+        def serve():
+            with server.accept()[0] as client:
+                asked.append(client.recv(4096).split(b"\r\n")[0].decode())
+                client.sendall(reply)
+
+        threading.Thread(target=serve, daemon=True).start()
+        return port, asked
+
+    def connect(self, arguments, status):
+        """Returns the steps that it prints, and the time of each."""
+        done = subprocess.run(["dist/connect", *arguments.split()], capture_output=True, text=True, timeout=40)
+        self.assertEqual(done.returncode, status, done.stdout + done.stderr)
+        lines = [line.rpartition(" ms ") for line in done.stdout.splitlines()]
+        return [step.strip() for _, _, step in lines], [int(time) for time, _, _ in lines if time]
+
+    def test_an_unreachable_first_address(self):
+        port = self.unreachable()
+        self.listening("127.0.0.2", port)
+        steps, times = self.connect(f"--address 127.0.0.1 --address 127.0.0.2 app.test {port}", 0)
+        self.assertEqual(steps, [
+            "look up app.test (IPv6)", "look up app.test (IPv4)",
+            f"dial 127.0.0.1:{port}", f"dial 127.0.0.2:{port}",
+            f"close 127.0.0.1:{port}", f"won 127.0.0.2:{port}",
+        ])
+        self.assertGreaterEqual(times[3], 250)
+
+    def test_an_unreachable_server_falls_back_to_a_proxy(self):
+        port = self.unreachable()
+        proxy, asked = self.proxy(b"HTTP/1.1 200 OK\r\n\r\n")
+        steps, times = self.connect(f"--proxy 127.0.0.1 {proxy} 127.0.0.1 {port}", 0)
+        self.assertEqual(steps, [
+            f"dial 127.0.0.1:{port}", f"dial 127.0.0.1:{proxy} (proxy)",
+            f"close 127.0.0.1:{port}", f"won 127.0.0.1:{proxy} (proxy)",
+        ])
+        self.assertGreaterEqual(times[1], 2000)
+        self.assertEqual(asked, [f"CONNECT 127.0.0.1:{port} HTTP/1.1"])
+
+    def test_a_proxy_only_failure_lists_its_attempts_and_spares_the_server(self):
+        server, port = self.listening()
+        _, closed = self.bound()
+        rude, _ = self.proxy(b"HTTP/1.1 403 Forbidden\r\n\r\n")
+        steps, _ = self.connect(f"--proxy-only --proxy 127.0.0.1 {closed} --proxy 127.0.0.1 {rude} 127.0.0.1 {port}", 1)
+        self.assertEqual(steps, [
+            f"dial 127.0.0.1:{closed} (proxy)", f"close 127.0.0.1:{closed} (proxy)",
+            f"dial 127.0.0.1:{rude} (proxy)", f"close 127.0.0.1:{rude} (proxy)",
+            "failed: no route works",
+            f"127.0.0.1:{closed} (proxy): Connection refused", f"127.0.0.1:{rude} (proxy): HTTP status 403",
+        ])
+        self.assertEqual(select.select([server], [], [], 0)[0], [])
+
+    def test_bad_arguments(self):
+        for arguments in ["", "app.test", "app.test 65536", "--proxy app.test 80", "--proxy-only app.test 80"]:
+            self.assertEqual(self.connect(arguments, 2), ([], []))
+
+
+unittest.main()
