@@ -17,3 +17,6 @@ dist/api_test
 
 compile connect
 python3 -B hosts/c/connect_test.py
+
+compile scale_test
+dist/scale_test
