@@ -59,8 +59,8 @@ pub fn Attempts.is_running(self, number: Int) -> Bool {
   @all.get(number) is some(attempt) and attempt.stage is :running
 }
 
-pub fn Attempts.running_via(self, via: Via) -> Size {
-  @all.count(attempt => attempt.stage is :running and attempt.route.via == via)
+pub fn Attempts.is_running_via(self, via: Via) -> Bool {
+  @all.any(attempt => attempt.stage is :running and attempt.route.via == via)
 }
 
 // Records a new attempt, and returns its number.

@@ -38,5 +38,5 @@ test "an attempt times out exactly when its time is up" {
   expect attempts.close_all() == [0] and attempts.next_timeout(Settings {}) == at(10_250)
   attempts.time_out(Settings {}, at(10_250))
   expect attempts.close_all() == [1]
-  expect attempts.running_via(:direct) == 1 and attempts.running_via(:proxy(0)) == 0
+  expect attempts.is_running_via(:direct) and not attempts.is_running_via(:proxy(0))
 }

@@ -68,7 +68,7 @@ pub fn Plan.fall_back(edit self, now: Moment) {
 }
 
 fn Plan.has_failed(self, via: Via, attempts: Attempts) -> Bool {
-  @lanes.get(via) is some(lane) and lane.is_spent() and attempts.running_via(via) == 0
+  @lanes.get(via) is some(lane) and lane.is_spent() and not attempts.is_running_via(via)
 }
 
 // Whether every way has been started and has failed.
@@ -106,11 +106,10 @@ pub fn Plan.end_lookup(edit self, via: Via, family: Family, ending: LookupState)
 
 // The way that can dial soonest. Of those that can at the same time, it's the one whose last dial
 // was longest ago, so a long list of dead addresses can't starve a proxy.
-pub fn Plan.next_turn(self, attempts: Attempts, settings: Settings, now: Moment) -> Turn? {
+pub fn Plan.next_turn(self, now: Moment) -> Turn? {
   var best: Turn? = none, best_last_dial = Moment.epoch()
   for via, lane in @lanes {
     time = lane.ready_time(now) else continue
-    if attempts.running_via(via) >= settings.max_attempts_at_once { continue }
     last_dial = lane.last_dialed_at else long_ago
     if best is some(turn) and (turn.time, best_last_dial) <= (time, last_dial) { continue }
     (best, best_last_dial) = (Turn { via, time }, last_dial)

@@ -43,21 +43,12 @@ fn two_lanes() -> Plan {
 test "the ways that have started take turns" {
   var plan = two_lanes(), turns = List<Via>()
   for ms in 0..9 {
-    turn = plan.next_turn(Attempts.new(), standard, at(ms)) else break
+    turn = plan.next_turn(at(ms)) else break
     _ = plan.give(turn.via, at(ms))
     turns.push(turn.via)
   }
 
   expect turns == [:direct, :proxy(0), :direct, :proxy(0), :direct, :proxy(0)]
-}
-
-test "a host that has its fill of attempts doesn't hold up another" {
-  var attempts = Attempts.new()
-  _ = attempts.dial(direct(v4(9)), at(0))
-  expect two_lanes().next_turn(attempts, Settings { max_attempts_at_once: 2 }, at(0))?.via
-    == :direct
-  expect two_lanes().next_turn(attempts, Settings { max_attempts_at_once: 1 }, at(0))?.via
-    == :proxy(0)
 }
 
 test "a remembered way goes first, unless the request forbids it" {

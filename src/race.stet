@@ -189,7 +189,7 @@ fn Race.advance(edit self, now: Moment) -> Instruction {
     @plan.fall_back(now)
   }
 
-  if @plan.next_turn(@attempts, @settings, now) is some(turn) {
+  if @plan.next_turn(now) is some(turn) {
     time = max(turn.time, @attempts.next_dial_time(@settings) else now)
     if time <= now { return :dial(@dial(turn.via, now)) }
     wake = min(wake, time)

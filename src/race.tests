@@ -1,8 +1,8 @@
 import ./addresses { Family }
 import ./samples { at, request, v4, v6 }
 
-fn started(wanted: Request = request(), settings: Settings = Settings {}) -> Race {
-  var race = Race.new(1, wanted, settings, "home", none, at(0))
+fn started(wanted: Request = request()) -> Race {
+  var race = Race.new(1, wanted, Settings {}, "home", none, at(0))
   expect race.run(0).starts_with("look up")
   race
 }
@@ -106,10 +106,21 @@ test "a late wake-up or a clock that steps back doesn't cause a burst" {
   expect race.run(100) == "wake 5250"
 }
 
-test "a full host waits for an attempt to end, and a cancel closes the rest" {
-  var race = started(settings: Settings { max_attempts_at_once: 2 })
+test "many silent addresses don't hold up a late one of the other family" {
+  var race = started()
+  race.answer(0, :ipv6, List.filled_by(20, n => v6(u8(n))))
+  for n in 0..12 {
+    expect race.run(250 * n) == "dial v6({n}):443, wake {250 * n + 250}"
+  }
+
+  race.answer(2900, :ipv4, [v4(1)])
+  expect race.run(3000) == "dial v4(1):443, wake 3250"
+}
+
+test "a cancel closes the attempts that haven't timed out" {
+  var race = started()
   race.answer(0, :ipv6, [v6(1), v6(2), v6(3)])
-  expect race.run(0) == "dial v6(1):443, wake 250" and race.run(250) == "dial v6(2):443, wake 10000"
+  expect race.run(0) == "dial v6(1):443, wake 250" and race.run(250) == "dial v6(2):443, wake 500"
   expect race.run(10_000) == "close 0, dial v6(3):443, wake 10250"
   expect race.give_up(:canceled) == :accepted and race.report_attempt(3, :connected) == :unknown
   expect race.run(10_001) == "close 1, close 2, canceled [timed_out, race_ended, race_ended]"

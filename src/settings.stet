@@ -16,8 +16,6 @@ pub data Settings {
   attempt_timeout: Duration = 10s,
   // How long a race may last.
   race_timeout: Duration = 30s,
-  // How many attempts a race runs at once on one host, which is the server or a proxy.
-  max_attempts_at_once: Int = 8,
   // How long a route that won is tried first.
   memory_lifetime: Duration = 1h,
   // How many routes are remembered, over all networks. With 0, none is.
@@ -26,11 +24,7 @@ pub data Settings {
 
 export fn Settings.standard() -> Settings { Settings {} }
 
-pub type BadSettings =
-  | negative_delay
-  | zero_or_negative_time
-  | no_attempts_allowed
-  | negative_memory
+pub type BadSettings = negative_delay | zero_or_negative_time | negative_memory
 
 pub fn Settings.problem(self) -> BadSettings? {
   if @attempt_delay < 0s or @handshake_delay < 0s or @resolution_delay < 0s {
@@ -41,7 +35,6 @@ pub fn Settings.problem(self) -> BadSettings? {
     return :zero_or_negative_time
   }
 
-  if @max_attempts_at_once < 1 { return :no_attempts_allowed }
   if @memory_lifetime < 0s or @memory_size < 0 { return :negative_memory }
   none
 }

@@ -1,8 +1,6 @@
-test "settings that would flood the network or never dial are refused" {
+test "settings that would flood the network or make no sense are refused" {
   expect Settings.standard().problem() is none
   expect Settings { attempt_delay: 0s, handshake_delay: 0s, resolution_delay: 0s }.problem() is none
-  expect Settings { max_attempts_at_once: 1 }.problem() is none
-  expect Settings { max_attempts_at_once: 0 }.problem() == :no_attempts_allowed
   expect Settings { memory_lifetime: 0s, memory_size: 0 }.problem() is none
   expect each(Settings { memory_lifetime: -1us }, Settings { memory_size: -1 }).problem()
     == :negative_memory

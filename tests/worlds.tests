@@ -17,9 +17,8 @@ data Zone { delay: Delay, listed: List<Index>, machines: [Machine; 3] }
 data Host { ipv6: Zone, ipv4: Zone }
 
 type ProxyCount = Int where 0 <= it <= 2
-type Limit = Int where 1 <= it <= 6
 
-data World { hosts: [Host; 3], proxy_count: ProxyCount, policy: Policy, limit: Limit }
+data World { hosts: [Host; 3], proxy_count: ProxyCount, policy: Policy }
   where policy is :direct_first or proxy_count > 0
 
 fn World.zone(self, via: Via, family: Family) -> Zone {
@@ -96,7 +95,6 @@ fn Client.race(edit self, edit racer: Racer) -> Ending {
 fn Client.dial(edit self, dial: Connection) {
   expect @world.allowed_routes().has(dial.route)
   expect @dials.all(((time, route)) => route != dial.route and time + 10ms <= @now)
-  expect @open.count((_, route) => route.via == dial.route.via) < @world.limit
   @dials.push((@now, dial.route))
   @open[dial.attempt] = dial.route
   @inbox.push((@now + @world.machine(dial.route).delay * 1ms, :connection(dial)))
@@ -138,7 +136,7 @@ test "given time, a race finds a working route if there is one, and else tries t
   second: World,
 ) {
   // The second race has a memory of the first, in a network that may have changed without notice.
-  var racer = Racer.new(Settings { race_timeout: 10m, max_attempts_at_once: first.limit }, "home")
+  var racer = Racer.new(Settings { race_timeout: 10m }, "home")
   var now = at(0)
   for world in [first, World { ..first, hosts: second.hosts }] {
     var client = Client { world, now }
@@ -156,8 +154,7 @@ test "given time, a race finds a working route if there is one, and else tries t
   }
 }
 
-test "a dead route costs no more than its head start" (drawn: World) {
-  world = World { ..drawn, limit: 6 }
+test "a dead route costs no more than its head start" (world: World) {
   var racer = Racer.new(Settings {}, "home"), client = Client { world, now: at(0) }
   ending = client.race(edit racer)
   expect client.now <= at(30_000)

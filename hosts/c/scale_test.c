@@ -81,7 +81,7 @@ int main(void) {
   // One DNS reply holds about 4,000 addresses. There's time for one dial each 10 ms, for 30 s.
   run((Load){"8,192 addresses that refuse", .races = 1, .addresses = 4096, .is_refused = true, .winner = -1, .dials = 3000});
 
-  // Eight run at once, for 10 s each.
-  run((Load){"8,192 silent addresses", .races = 1, .addresses = 4096, .winner = -1, .dials = 24});
+  // Each has its 250 ms.
+  run((Load){"8,192 silent addresses", .races = 1, .addresses = 4096, .winner = -1, .dials = 120});
   run((Load){"1,000 proxies that refuse", .races = 1, .proxies = 1000, .addresses = 1, .is_refused = true, .winner = -1, .dials = 2002});
 }
