@@ -35,6 +35,17 @@ pub type Racer {
   claim every pub method except [start, next] {
     every id: RaceId { @has_kept(old self, id) }
   }
+  // Only a network change lets an address be dialed again, and only a handshake makes a winner.
+  claim every pub method except [network_changed] {
+    every id, race in @races {
+      if (old @races).get(id) is some(was) { race.round_start == was.round_start }
+    }
+  }
+  claim every pub method except [handshake_succeeded] {
+    every id, race in @races {
+      race.attempts.winner == (old @races).get(id)?.attempts.winner
+    }
+  }
 
 spec fn Racer.has_kept(self, before: Racer, id: RaceId) -> Bool {
   was = before.races.get(id) else return not @races.has(id)
