@@ -19,3 +19,30 @@
 5. **No hanging.** An address that doesn't answer never holds up the rest, and a race is over by its
    deadline.
 6. **No flooding.** A race's dials are spaced out, whatever I report and however late I wake it.
+
+## Other rules
+- Proxies are given with each request, so they can differ by destination. A race keeps its list
+  through a network change. The library doesn't know their protocols.
+- A proxy's name is only looked up when the race falls back to it. That's at once if the way before
+  it has no addresses, lookups or attempts left.
+- Earlier ways go on beside later ones, and take turns to dial.
+- A host that's written as an address isn't looked up. ::ffff:192.0.2.1 is dialed as 192.0.2.1.
+- Each family keeps the resolver's order. No address is filtered out, not even 0.0.0.0.
+- A lookup has no timeout of its own, so a race whose addresses have all failed waits for it until
+  the deadline. Addresses that are reported after a lookup's last answer still join.
+- Dials are spaced within a race, and not across races. There's no cap on open sockets, but the
+  standard delays keep a race to about 40.
+- Time only runs out in `next`, so a handshake that's reported late, but before that call, wins.
+- The first decision stands. A cancel or a network change doesn't undo a win that hasn't been
+  announced yet.
+- A clock that steps back only delays things.
+- Reporting the network's current name again does nothing. To restart races on the same network,
+  put something that has changed, such as the local address, in its name.
+- A route is remembered for one network and one request: its host, port, policy and proxies, with
+  ASCII case ignored. The memory isn't saved, and ends with the Racer.
+- A remembered proxy goes ahead of the direct way. A remembered address goes first only if a new
+  lookup finds it again.
+- Winning again by the same way doesn't extend `memory_lifetime`, so the usual order is tried again
+  that often. A failure forgets the route, and a cancel doesn't.
+- A report on any lookup or attempt of a race that has ended is `stale`, even if it was never given
+  out.

@@ -1,2 +1,100 @@
 # racer
-Staggers name lookups, connection attempts and proxy fallbacks, for a client that's written in C.
+A library for C that finds the first working route to a server, so that a client doesn't hang when
+the first address is unreachable. It interleaves IPv6 and IPv4, staggers its attempts, falls back to
+proxies, and remembers what worked on each network. You keep the resolver, the sockets and the
+clock. You report what happens, and it tells you what to look up, dial and close, and when to wake it.
+
+## Try it
+    stet build --lib c racer.stet -o dist/c
+    cc -O2 -iquote dist/c hosts/c/connect.c dist/c/racer_rt.c dist/c/libracer.a -pthread -o dist/connect
+
+[hosts/c/connect.c](hosts/c/connect.c) is a small caller for Linux, with real sockets and HTTP
+proxies. It prints each step. With a server on 127.0.0.1:8000, and none on the other address:
+
+    $ dist/connect --address 127.0.0.2 --address 127.0.0.1 app.test 8000
+        0 ms  look up app.test (IPv6)
+        0 ms  look up app.test (IPv4)
+        0 ms  dial 127.0.0.2:8000
+        0 ms  close 127.0.0.2:8000
+       10 ms  dial 127.0.0.1:8000
+       10 ms  won 127.0.0.1:8000
+
+`--address` stands in for DNS. It also takes `--proxy HOST PORT` and `--proxy-only`.
+
+## Calling it
+dist/c/racer.h documents each type and call. Make one `Racer`, and start as many races as you like.
+Times are microseconds on your monotonic clock.
+
+```c
+racer_Settings settings = racer_Settings_standard();
+racer_RacerOrBadSettings made = racer_Racer_new(&settings, (racer_Bytes){(const uint8_t *)"home", 4});
+if (made.kind != racer_RacerOrBadSettings_ok) return 1;
+racer_Racer racer = made.ok;
+
+racer_Request request = {
+  .server = {.host = {(uint8_t *)"example.com", 11, 0}, .port = 443},
+  .policy = racer_Policy_direct_first,  // Or proxy_only. Either way, list any proxies in .proxies.
+};
+if (racer_Racer_start(&racer, &request, now()).kind != racer_IntOrBadRequest_ok) return 1;
+
+for (racer_Instruction next; (next = racer_Racer_next(&racer, now())).kind != racer_Instruction_idle;) {
+  obey(&racer, &next);  // This is yours to write, from the table below.
+  racer_drop_Instruction(&next);
+}
+racer_drop_Racer(&racer);
+```
+
+| Instruction | What you do | What you report, by `racer_Racer_…` |
+|-|-|-|
+| `look_up` | Resolve a host, for one family | `lookup_answered` or `lookup_failed` |
+| `dial` | Open a socket, connect, and do your handshakes | `connected` or `connect_failed`, then `handshake_succeeded` or `handshake_failed` |
+| `close` | Close that socket. Close none by yourself, even one that failed | |
+| `won` | Keep that socket | |
+| `failed` | Show the attempts and lookups that it lists | |
+| `wake_at` | Ask again at that time, or after any report | |
+| `idle` | Nothing, since no race is running | |
+
+You can also call `network_changed` or `cancel` at any time. A report that comes too late is
+harmless, and returns `stale`. Use a Racer from one thread at a time. Dropping it gives no
+instructions, so cancel its races first, and do what they say.
+
+| Setting | Standard | What it is |
+|-|-|-|
+| `resolution_delay` | 50 ms | How long IPv4 addresses wait for the IPv6 lookup, or the reverse if IPv4 won last time |
+| `attempt_delay` | 250 ms | An attempt's head start on the next, which it gives up by failing |
+| `handshake_delay` | 1 s | Its head start if it has connected |
+| `min_dial_gap` | 10 ms | The least time between two dials of a race |
+| `fallback_delay` | 2 s | The head start of the server, or of a proxy, on the next proxy |
+| `attempt_timeout`, `race_timeout` | 10 s, 30 s | When an attempt, and a race, are given up |
+| `memory_lifetime`, `memory_size` | 1 h, 1,024 | How long a winning route goes first, and how many are kept |
+
+[NOTES.md](NOTES.md) has the finer rules.
+
+## What's proved
+These hold for the exported calls, with any reports in any order. The claims are in racer.stet and
+src/promises.stet.
+- A race ends at most once, and gives no instruction after that. A failure lists every attempt.
+- By the time a race ends, you've been told to close each losing attempt exactly once. You're never
+  told to close the winner, and a race only has a winner after you report a successful handshake.
+- A race doesn't dial an address twice by the same way, unless you've called `network_changed` in between.
+- A proxy-only race only looks up its proxies' hosts, and each of its dials is marked as one of
+  those proxies and has that proxy's port. That the address is the proxy's too is only tested.
+- A race's dials are at least `min_dial_gap` apart, and each running attempt gets its head start.
+- While a race is running you're never told `idle`, and a wake-up is in the future and no later than
+  its deadline. From its deadline on, a race only closes its attempts and ends.
+
+## What's only tested
+- That a race finds a working route, and how soon, and that it tries every address, however late the
+  answer, before it fails as `exhausted`. These and the rules above are tried in generated networks,
+  and the rules also with a caller that reports in any order.
+- The order of the addresses and the proxies, the other delays, the reasons in a failure, what a
+  network change restarts, the memory of routes, and that each call returns.
+- The C side: the interface under the address sanitizer, and the small caller on loopback IPv4 sockets.
+  The caller doesn't watch for network changes. 100,000 races at once take about half a second and
+  200 MB in all.
+
+## What's checked as it runs
+Bad settings and bad requests are refused, and an id that was never given out returns `unknown`. A
+value that its C type doesn't allow, such as a bad `kind` or a time beyond ±2⁵⁹, aborts the process,
+unless you call through `racer_TRY`. So does running out of memory, or a bug that breaks one of the
+library's few checks on its own bookkeeping.
