@@ -22,13 +22,35 @@ const mapped_prefix: [u8; 12] = [0, 0, 0, 0, 0, 0, 0, 0, 0, 0, 0xff, 0xff]
 
 // Turns ::ffff:192.0.2.1 into 192.0.2.1. Some resolvers give both, and they're the same machine.
 pub fn Address.unmapped(self) -> Address {
+  // Any other address is left as it is, scope and all, so no two machines become one.
+  claim if self is :ipv6(six) and is_mapped(six.bytes) {
+    result is :ipv4(four) and every i in 0..4 { four[i] == six.bytes[12 + i] }
+  } else {
+    result == self
+  }
+
   :ipv6(Ipv6 { bytes, .. }) = self else return self
   if not bytes.starts_with(mapped_prefix) { return self }
   :ipv4([bytes[12], bytes[13], bytes[14], bytes[15]])
 }
 
+// RFC 4291, section 2.5.5.2: 80 zero bits and then 16 one bits.
+spec fn is_mapped(bytes: [u8; 16]) -> Bool {
+  every i in 0..12 {
+    bytes[i] == if i < 10 { 0 } else { 0xff }
+  }
+}
+
 // Reads a host that's written as an address. Returns none for a name.
 pub fn parse(host: [u8]) -> Address? {
+  claim match addr.parse(host) {
+    none => result is none
+    some(:v4(number)) => result == Address.ipv4(number.be_bytes())
+    some(:v6(high, low)) => result is some(:ipv6(six)) and six.scope == 0 and every i in 0..8 {
+      six.bytes[i] == high.be_bytes()[i] and six.bytes[8 + i] == low.be_bytes()[i]
+    }
+  }
+
   match try addr.parse(host) {
     :v4(number) => :ipv4(number.be_bytes())
     :v6(high, low) => {

@@ -10,3 +10,9 @@ test "only a mapped address is turned into IPv4" {
   other = parse(each("192.0.2.1", "::1", "64:ff9b::192.0.2.1", "1::ffff:192.0.2.1"))
   expect other?.unmapped() == other
 }
+
+test "any address is read back from its text" (four: [u8; 4], bytes: [u8; 16]) {
+  expect parse(four.map(byte => "{byte}").join(".")) == Address.ipv4(four)
+  groups = List.filled_by(8, i => "{bytes[2 * i].hex(2)}{bytes[2 * i + 1].hex(2)}")
+  expect parse(groups.join(":")) == Address.ipv6(Ipv6 { bytes })
+}

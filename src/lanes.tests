@@ -1,4 +1,4 @@
-import ./samples { at, endpoint, v4, v6 }
+import ./samples { at, endpoint, link_local, v4, v6 }
 
 // A lane whose two lookups are under way.
 fn looking_up() -> Lane {
@@ -41,6 +41,13 @@ test "a mapped address isn't a second address" {
   var lane = looking_up()
   lane.add([addresses.parse("::ffff:192.0.2.1") else panic("it's an address"), v4(1)], at(50))
   expect lane.give(at(50)) == v4(1) and lane.give(at(50)) is none
+}
+
+test "a link-local address is a different one on each interface" {
+  var lane = looking_up()
+  lane.add([link_local(2), link_local(7), link_local(2)], at(50))
+  expect lane.give(at(0)) == link_local(2) and lane.give(at(0)) == link_local(7)
+  expect lane.give(at(0)) is none
 }
 
 test "a lane is spent once both lookups have ended and its addresses are given" {

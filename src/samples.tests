@@ -11,6 +11,11 @@ pub fn v6(n: u8) -> Address {
   :ipv6(Ipv6 { bytes: [0x20, 0x01, 0x0d, 0xb8, 0, 0, 0, 0, 0, 0, 0, 0, 0, 0, 0, n] })
 }
 
+// fe80::1, on this interface.
+pub fn link_local(scope: u32) -> Address {
+  :ipv6(Ipv6 { bytes: [0xfe, 0x80, 0, 0, 0, 0, 0, 0, 0, 0, 0, 0, 0, 0, 0, 1], scope })
+}
+
 pub fn at(ms: Int) -> Moment { Moment.epoch() + ms * 1ms }
 
 pub fn direct(address: Address) -> Route { Route { via: :direct, address, port: 443 } }
