@@ -136,3 +136,40 @@ test "a win is remembered for the network that it was on, though it's heard of o
   expect racer.memory.recall("home", literal("192.0.2.1"), at(1)) == direct(v4(1))
   expect racer.memory.recall("office", literal("192.0.2.1"), at(1)) is none
 }
+
+test "a race that moves and then wins is remembered for the network that it moved to" {
+  var racer = Racer.new(Settings {}, "home")
+  _ = racer.start(request(), at(0))
+  racer.network_changed("office", at(0))
+  expect racer.finish(v4(2)) == [v6(1), v4(1), v6(2), v4(2)] and racer.visit(v4(2)) == [v4(2)]
+  racer.network_changed("home", at(0))
+  expect racer.visit(v6(1)) == [v6(1)]
+}
+
+test "a failure forgets the route of the network that it was on, though it's heard of on the next" {
+  var racer = Racer.new(Settings {}, "office")
+  _ = racer.visit(v4(1))
+  racer.network_changed("home", at(0))
+  _ = racer.visit(v4(2))
+
+  // The race is decided at its deadline, and then still has an attempt to close.
+  _ = racer.start(request(), at(0))
+  (four, _) = (racer.expect_lookup(0), racer.expect_lookup(0))
+  _ = racer.lookup_answered(four, [v4(2)], false, at(0))
+  attempt = racer.expect_dial(0, v4(2))
+  expect racer.next(at(30_000)) == :close(attempt)
+  racer.network_changed("office", at(30_000))
+  expect racer.next(at(30_000)) is :failed(_)
+
+  expect racer.visit(v4(1), at(30_000)) == [v4(1)]
+  racer.network_changed("home", at(30_000))
+  expect racer.visit(v6(1), at(30_000)) == [v6(1)]
+}
+
+test "a race that runs out of time forgets what worked too" {
+  var racer = Racer.new(Settings {}, "home")
+  _ = racer.visit(v4(2))
+  _ = racer.start(request(), at(0))
+  expect racer.next(at(30_000)) is :failed(Failure { reason: :timed_out, .. })
+  expect racer.visit(v6(1), at(30_000)) == [v6(1)]
+}

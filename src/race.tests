@@ -1,8 +1,8 @@
 import ./addresses { Family }
 import ./samples { at, request, v4, v6 }
 
-fn started(wanted: Request = request()) -> Race {
-  var race = Race.new(1, wanted, Settings {}, "home", none, at(0))
+fn started(wanted: Request = request(), settings: Settings = Settings {}) -> Race {
+  var race = Race.new(1, wanted, settings, "home", none, at(0))
   expect race.run(0).starts_with("look up")
   race
 }
@@ -68,6 +68,29 @@ test "a late answer joins the order, and a failure lists every attempt" {
   expect race.run(100) == "close 1, dial v4(2):443, wake 10100"
   expect race.run(10_100)
     == "close 2, exhausted [connect_failed(111), handshake_failed(7), timed_out]"
+}
+
+test "an address that comes after its lookup's last answer still joins" {
+  var race = started()
+  race.answer(10, :ipv6, [v6(1)])
+  race.answer(20, :ipv6, [v6(1), v6(2)])
+  expect race.run(20) == "dial v6(1):443, wake 270"
+  expect race.run(270) == "dial v6(2):443, wake 10020"
+}
+
+test "IPv4 waits for IPv6 as long as the settings say" {
+  ms = each(1, 49, 51, 7000)
+  var race = started(settings: Settings { resolution_delay: ms * 1ms })
+  race.answer(10, :ipv4, [v4(1)])
+  expect race.run(10) == "wake {10 + ms}" and race.run(9 + ms) == "wake {10 + ms}"
+  expect race.run(10 + ms) == "dial v4(1):443, wake {10_010 + ms}"
+}
+
+test "a proxy waits for the server as long as the settings say" {
+  ms = each(1, 1999, 2001, 15_000)
+  var race = started(request(:direct_first, ["192.0.2.9"]), Settings { fallback_delay: ms * 1ms })
+  expect race.run(ms - 1) == "wake {ms}"
+  expect race.run(ms) == "dial v4(9):3128, wake {10_000 + ms}"
 }
 
 test "a race waits for a lookup until its deadline" {
