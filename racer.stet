@@ -27,6 +27,9 @@ pub type Racer {
   last_id: Size = 0,
 }
   claim every id, race in @races { race.id == id and 1 <= id <= @last_id and not race.is_over }
+  claim every _, race in @races {
+    if promises.is_undecided(race) { race.network == @network }
+  }
   // Exactly the running races are scheduled, and none for later than its deadline.
   claim every id, race in @races { @schedule.due.get(id) is some(due) and due <= race.deadline }
   claim every id, _ in @schedule.due { @races.has(id) }
@@ -38,7 +41,7 @@ pub type Racer {
   // Only a network change lets an address be dialed again, and only a handshake makes a winner.
   claim every pub method except [network_changed] {
     every id, race in @races {
-      if (old @races).get(id) is some(was) { race.round_start == was.round_start }
+      if (old @races).get(id) is some(was) { race.is_in_same_round(was) }
     }
   }
   claim every pub method except [handshake_succeeded] {
@@ -46,10 +49,17 @@ pub type Racer {
       race.attempts.winner == (old @races).get(id)?.attempts.winner
     }
   }
+  claim every pub method except [next, network_changed] {
+    every id, race in @races { race.asked == ((old @races).get(id)?.asked else []) }
+  }
 
 spec fn Racer.has_kept(self, before: Racer, id: RaceId) -> Bool {
   was = before.races.get(id) else return not @races.has(id)
   @races.get(id) is some(race) and race.has_same_terms(was) and race.has_same_sockets(was)
+}
+
+spec fn Racer.awaits(self, lookup: LookupId) -> Bool {
+  @races.get(lookup.race) is some(race) and promises.is_awaited(race, lookup)
 }
 
 // The network's name is any bytes that tell it from others, such as its SSID and its gateway.
@@ -69,6 +79,7 @@ export fn Racer.start(edit self, request: Request, now: Moment) -> RaceId fails 
       and race.settings == @settings
       and race.deadline == now + @settings.race_timeout
       and race.attempts.all.is_empty()
+      and promises.is_undecided(race)
   }
 
   if request.problem() is some(problem) { fail problem }
@@ -106,9 +117,16 @@ export fn Racer.next(edit self, now: Moment) -> Instruction {
   }
 
   claim every id: RaceId { promises.subject(result) == id or @has_kept(old self, id) }
+  claim every id, race in @races {
+    promises.subject(result) == id or (old @races).get(id) is some(was) and race.asked == was.asked
+  }
 
   loop {
     invariant every id: RaceId { @has_kept(old self, id) }
+    invariant every id, race in @races {
+      (old @races).get(id) is some(was) and race.is_in_same_round(was) and race.asked == was.asked
+    }
+
     invariant every id, race in @races {
       identical((old @races).get(id), race) or (@schedule.due.get(id) is some(time) and time > now)
     }
@@ -151,11 +169,15 @@ export fn Racer.lookup_answered(
   is_more_coming: Bool,
   now: Moment,
 ) -> Receipt {
+  claim (result is :accepted) == (old self).awaits(lookup)
+
   state: LookupState = if is_more_coming { :pending } else { :answered }
   @report(lookup.race, (edit race) => race.report_lookup(lookup, found, state, now))
 }
 
 export fn Racer.lookup_failed(edit self, lookup: LookupId, code: Int, now: Moment) -> Receipt {
+  claim (result is :accepted) == (old self).awaits(lookup)
+
   @report(lookup.race, (edit race) => race.report_lookup(lookup, [], :failed(code), now))
 }
 
@@ -189,6 +211,15 @@ export fn Racer.cancel(edit self, id: RaceId) -> Receipt {
 // Reports the name of the network that the machine is now on. If that's a change, each undecided
 // race closes its attempts and begins again.
 export fn Racer.network_changed(edit self, network: [u8], now: Moment) {
+  claim @network == network
+  claim if network == old @network {
+    identical(self, old self)
+  } else {
+    every id, race in @races {
+      (old @races).get(id) is some(was) and promises.has_moved(was, race, network)
+    }
+  }
+
   if network == @network { return }
 
   @network = network

@@ -22,7 +22,13 @@ pub type Lane {
   preferred: Family,
   hold: Hold,
 }
+  claim every j in 0..@lookups.size {
+    every i in 0..j { @lookups[i].family != @lookups[j].family }
+  }
   claim every method { @endpoint == old @endpoint }
+  claim every method except [send_lookup] {
+    every family: Family { @has_sent(family) == (old self).has_sent(family) }
+  }
   claim every method {
     every address: Address {
       if (old @order).has_given(address) { @order.has_given(address) }
@@ -44,6 +50,11 @@ pub fn Lane.new(endpoint: Endpoint, favorite: Address? = none) -> Lane {
 
 // Returns a family that hasn't been looked up, and counts its lookup as sent.
 pub fn Lane.send_lookup(edit self) -> Family? {
+  claim if result is some(family) { not (old self).has_sent(family) }
+  claim every family: Family {
+    @has_sent(family) == ((old self).has_sent(family) or result == family)
+  }
+
   index = try @lookups.find_where(lookup => lookup.state is :unsent)
   @lookups[index].state = :pending
   @lookups[index].family
@@ -74,6 +85,8 @@ pub fn Lane.add(edit self, found: [Address], hold_until: Moment) {
 
 // Records how a lookup ended, unless it had ended already.
 pub fn Lane.end_lookup(edit self, family: Family, ending: LookupState) {
+  proved require ending is not :unsent
+
   for edit lookup in @lookups {
     if lookup.family == family and lookup.state is :pending { lookup.state = ending }
   }

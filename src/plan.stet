@@ -28,6 +28,11 @@ pub type Plan {
       if (old self).has_given(route) { @has_given(route) }
     }
   }
+  claim every method except [send_lookup] {
+    every via: Via {
+      every family: Family { @has_sent(via, family) == (old self).has_sent(via, family) }
+    }
+  }
 
 data Start { via: Via, time: Moment }
 
@@ -79,6 +84,13 @@ pub fn Plan.is_exhausted(self, attempts: Attempts) -> Bool {
 // Returns a lookup that hasn't been sent, and counts it as sent. Only the latest way can have one,
 // since a race sends its lookups before it falls back.
 pub fn Plan.send_lookup(edit self) -> (Via, Family)? {
+  claim if result is some((via, family)) { not (old self).has_sent(via, family) }
+  claim every via: Via {
+    every family: Family {
+      @has_sent(via, family) == ((old self).has_sent(via, family) or result == (via, family))
+    }
+  }
+
   via = (try @latest).via
   edit lane = @lanes.get(via) else panic("a way gets its lane as it starts")
   (via, try lane.send_lookup())
@@ -99,6 +111,7 @@ pub fn Plan.add(edit self, via: Via, found: [Address], hold_until: Moment) {
 }
 
 pub fn Plan.end_lookup(edit self, via: Via, family: Family, ending: LookupState) {
+  proved require ending is not :unsent
   require @lanes.has(via)
 
   @lanes[via].end_lookup(family, ending)

@@ -2,7 +2,7 @@
 // race.
 
 import ./attempts { Attempts }
-import ./messages { Connection, Failure, Instruction, Query, RaceId }
+import ./messages { Connection, Failure, Instruction, LookupId, Query, RaceId }
 import ./race { Race }
 import ./routes { Request, Route }
 
@@ -24,8 +24,11 @@ pub spec fn is_fair(race: Race, instruction: Instruction, now: Moment) -> Bool {
   match instruction {
     :idle => false
     :wake_at(time) => now < time <= race.deadline
-    :look_up(query) =>
-      now < race.deadline and query.id.race == race.id and may_look_up(race.plan.request, query)
+    :look_up(query) => now < race.deadline
+      and query.id.race == race.id
+      and query.id.round == race.round
+      and not race.asked.has(query.id)
+      and may_look_up(race.plan.request, query)
     :dial(dial) => now < race.deadline
       and dial.attempt.race == race.id
       and dial.attempt.number == race.attempts.all.size
@@ -99,6 +102,9 @@ pub spec fn is_recorded(before: Race, after: Race, instruction: Instruction, now
   count = was.all.size
   if after.is_over != (instruction is :idle | :won(_) | :failed(_)) { return false }
 
+  asked = if instruction is :look_up(query) { before.asked + [query.id] } else { before.asked }
+  if after.asked != asked { return false }
+
   has_right_size = if instruction is :dial(dial) {
     is_now.all.size == count + 1
       and is_now.is_open(count)
@@ -114,4 +120,25 @@ pub spec fn is_recorded(before: Race, after: Race, instruction: Instruction, now
       and is_now.is_open(number)
         == (was.is_open(number) and not (instruction is :close(closed) and closed.number == number))
   }
+}
+
+pub spec fn is_undecided(race: Race) -> Bool {
+  race.attempts.winner is none and race.defeat is none
+}
+
+// Whether the race has to accept an answer to this lookup, however many it has had already.
+pub spec fn is_awaited(race: Race, lookup: LookupId) -> Bool {
+  is_undecided(race) and race.asked.has(lookup)
+}
+
+// An undecided race begins a new round, so no lookup's id is used on two networks.
+pub spec fn has_moved(before: Race, after: Race, network: [u8]) -> Bool {
+  if not is_undecided(before) { return identical(after, before) }
+
+  is_undecided(after)
+    and after.network == network
+    and after.round == before.round + 1
+    and after.round_start == after.attempts.all.size
+    and after.asked.is_empty()
+    and after.attempts.all.all(attempt => attempt.stage is not :running)
 }

@@ -21,12 +21,14 @@ pub type Race {
   pub readonly plan: Plan,
   pub readonly attempts: Attempts,
   // How many times the network has changed.
-  round: Size = 0,
-  defeat: Reason? = none,
+  pub readonly round: Size = 0,
+  pub readonly defeat: Reason? = none,
   // Whether the caller has been told how it ended.
   pub readonly is_over: Bool = false,
   // The number of the first attempt since the network last changed.
   pub readonly round_start: ProofOnly<Size> = proof_only(0),
+  // The lookups that the caller has been told to make since then.
+  pub readonly asked: ProofOnly<List<LookupId>> = proof_only([]),
 }
   // A race can't both win and fail, and nothing runs once it has failed.
   claim if @defeat is not none {
@@ -37,8 +39,16 @@ pub type Race {
   claim every number in @round_start..@attempts.all.size {
     @plan.has_given(@attempts.all[number].route)
   }
+  // The plan has sent just the lookups that the caller was asked for.
+  claim every lookup: LookupId {
+    @asked.has(lookup)
+      == (lookup.race == @id
+        and lookup.round == @round
+        and @plan.has_sent(lookup.via, lookup.family))
+  }
   claim every method { @has_same_terms(old self) }
-  claim every method except [change_network] { @round_start == old @round_start }
+  claim every method except [change_network] { @is_in_same_round(old self) }
+  claim every method except [change_network, next, advance] { @asked == old @asked }
   claim every method except [report_attempt] { @attempts.winner == old @attempts.winner }
   // Only an instruction opens a socket, closes one or ends the race.
   claim every method except [next, advance, dial] { @has_same_sockets(old self) }
@@ -48,6 +58,10 @@ pub spec fn Race.has_same_terms(self, other: Race) -> Bool {
     and @settings == other.settings
     and @deadline == other.deadline
     and @plan.request == other.plan.request
+}
+
+pub spec fn Race.is_in_same_round(self, other: Race) -> Bool {
+  @network == other.network and @round == other.round and @round_start == other.round_start
 }
 
 pub spec fn Race.has_same_sockets(self, other: Race) -> Bool {
@@ -88,6 +102,9 @@ pub fn Race.report_lookup(
   state: LookupState,
   now: Moment,
 ) -> Receipt {
+  proved require state is not :unsent
+  claim if id.race == @id { (result is :accepted) == promises.is_awaited(old self, id) }
+
   if 0 <= id.round < @round { return :stale }
   if id.round != @round or not @plan.has_sent(id.via, id.family) { return :unknown }
   if @is_decided() { return :stale }
@@ -130,6 +147,8 @@ pub fn Race.give_up(edit self, reason: Reason) -> Receipt {
 // Begins again, since the old network's sockets are dead and its answers may not hold here. The
 // deadline stays, so a network that keeps changing can't keep a race going.
 pub fn Race.change_network(edit self, network: [u8], remembered: Route?) {
+  claim promises.has_moved(old self, self, network)
+
   if @is_decided() { return }
 
   @attempts.lose_all(:network_changed)
@@ -137,6 +156,7 @@ pub fn Race.change_network(edit self, network: [u8], remembered: Route?) {
   @plan = Plan.new(@plan.request, remembered)
   @round += 1
   @round_start = proof_only(@attempts.all.size)
+  @asked = proof_only([])
 }
 
 // Returns the next thing for the caller to do, and counts it as done.
@@ -177,6 +197,7 @@ fn Race.advance(edit self, now: Moment) -> Instruction {
   loop {
     if @plan.send_lookup() is some((via, family)) {
       id = LookupId { race: @id, round: @round, via, family }
+      @asked = proof_only(@asked + [id])
       return :look_up(Query { id, host: @plan.host(via) })
     }
 
