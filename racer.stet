@@ -52,6 +52,10 @@ pub type Racer {
   claim every pub method except [next, network_changed] {
     every id, race in @races { race.asked == ((old @races).get(id)?.asked else []) }
   }
+  // Only an answer adds to the addresses that a race has found.
+  claim every pub method except [lookup_answered, network_changed] {
+    every id, race in @races { race.found == ((old @races).get(id)?.found else []) }
+  }
 
 spec fn Racer.has_kept(self, before: Racer, id: RaceId) -> Bool {
   was = before.races.get(id) else return not @races.has(id)
@@ -124,7 +128,10 @@ export fn Racer.next(edit self, now: Moment) -> Instruction {
   loop {
     invariant every id: RaceId { @has_kept(old self, id) }
     invariant every id, race in @races {
-      (old @races).get(id) is some(was) and race.is_in_same_round(was) and race.asked == was.asked
+      (old @races).get(id) is some(was)
+        and race.is_in_same_round(was)
+        and race.asked == was.asked
+        and race.found == was.found
     }
 
     invariant every id, race in @races {
@@ -170,6 +177,14 @@ export fn Racer.lookup_answered(
   now: Moment,
 ) -> Receipt {
   claim (result is :accepted) == (old self).awaits(lookup)
+  claim every id, race in @races {
+    (old @races).get(id) is some(was)
+      and if result is :accepted and id == lookup.race {
+        promises.has_joined(was, race, lookup.via, found)
+      } else {
+        identical(race, was)
+      }
+  }
 
   state: LookupState = if is_more_coming { :pending } else { :answered }
   @report(lookup.race, (edit race) => race.report_lookup(lookup, found, state, now))

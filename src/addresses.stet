@@ -41,6 +41,11 @@ spec fn is_mapped(bytes: [u8; 16]) -> Bool {
   }
 }
 
+// Whether a lookup's answer has this address, in either of its spellings.
+pub spec fn lists(answer: [Address], address: Address) -> Bool {
+  any spelling in answer { spelling.unmapped() == address }
+}
+
 // Reads a host that's written as an address. Returns none for a name.
 pub fn parse(host: [u8]) -> Address? {
   claim match addr.parse(host) {

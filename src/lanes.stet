@@ -26,6 +26,9 @@ pub type Lane {
     every i in 0..j { @lookups[i].family != @lookups[j].family }
   }
   claim every method { @endpoint == old @endpoint }
+  claim every method except [add] {
+    every address: Address { @order.has(address) == (old @order).has(address) }
+  }
   claim every method except [send_lookup] {
     every family: Family { @has_sent(family) == (old self).has_sent(family) }
   }
@@ -37,6 +40,8 @@ pub type Lane {
 
 // IPv6 is preferred, unless the address that won last time is IPv4.
 pub fn Lane.new(endpoint: Endpoint, favorite: Address? = none) -> Lane {
+  claim every address: Address { result.order.has(address) == endpoint.is_written_as(address) }
+
   preferred = favorite?.family() else :ipv6
   var order = Order.new(preferred, favorite)
   if addresses.parse(endpoint.host) is some(address) {
@@ -67,9 +72,9 @@ pub fn Lane.has_sent(self, family: Family) -> Bool {
 // Adds what a lookup found. If this starts a wait for the preferred family, that ends at
 // `hold_until`.
 pub fn Lane.add(edit self, found: [Address], hold_until: Moment) {
-  // No answer is dropped.
-  claim every address in found {
-    @order.is_waiting(address.unmapped()) or @order.has_given(address.unmapped())
+  // No answer is dropped, and no address is made up.
+  claim every address: Address {
+    @order.has(address) == ((old @order).has(address) or addresses.lists(found, address))
   }
 
   for spelling in found {

@@ -20,6 +20,7 @@ pub fn Order.new(first: Family, favorite: Address? = none) -> Order {
 
 pub spec fn Order.is_waiting(self, address: Address) -> Bool { @known.get(address) == true }
 pub spec fn Order.has_given(self, address: Address) -> Bool { @known.get(address) == false }
+pub spec fn Order.has(self, address: Address) -> Bool { @known.has(address) }
 
 pub fn Order.is_empty(self) -> Bool {
   claim result == every address: Address { not @is_waiting(address) }

@@ -28,6 +28,11 @@ pub type Plan {
       if (old self).has_given(route) { @has_given(route) }
     }
   }
+  claim every method except [fall_back, add] {
+    every via: Via {
+      every address: Address { @has(via, address) == (old self).has(via, address) }
+    }
+  }
   claim every method except [send_lookup] {
     every via: Via {
       every family: Family { @has_sent(via, family) == (old self).has_sent(via, family) }
@@ -54,6 +59,11 @@ pub spec fn Plan.has_given(self, route: Route) -> Bool {
   @lanes.get(route.via) is some(lane) and lane.order.has_given(route.address)
 }
 
+// Whether this way has the address, either waiting or given.
+pub spec fn Plan.has(self, via: Via, address: Address) -> Bool {
+  @lanes.get(via) is some(lane) and lane.order.has(address)
+}
+
 // When the next way is due, which is at once if the latest one has failed. Returns none if they've
 // all been started.
 pub fn Plan.fallback_time(self, attempts: Attempts, settings: Settings, now: Moment) -> Moment? {
@@ -64,6 +74,13 @@ pub fn Plan.fallback_time(self, attempts: Attempts, settings: Settings, now: Mom
 
 pub fn Plan.fall_back(edit self, now: Moment) {
   require not @unstarted.is_empty()
+  claim every via: Via {
+    every address: Address {
+      @has(via, address)
+        == ((old self).has(via, address)
+          or (via == (old @unstarted)[0] and @request.is_written_as(via, address)))
+    }
+  }
 
   via = @unstarted.remove(0)
   endpoint = @request.endpoint(via) else panic("a request allows its own ways")
@@ -106,6 +123,12 @@ pub fn Plan.has_sent(self, via: Via, family: Family) -> Bool {
 
 pub fn Plan.add(edit self, via: Via, found: [Address], hold_until: Moment) {
   require @lanes.has(via)
+  claim every way: Via {
+    every address: Address {
+      @has(way, address)
+        == ((old self).has(way, address) or (way == via and addresses.lists(found, address)))
+    }
+  }
 
   @lanes[via].add(found, hold_until)
 }
@@ -134,7 +157,10 @@ pub fn Plan.next_turn(self, now: Moment) -> Turn? {
 // Gives out this way's next route. No route is given twice.
 pub fn Plan.give(edit self, via: Via, now: Moment) -> Route? {
   claim if result is some(route) {
-    route.via == via and @has_given(route) and not (old self).has_given(route)
+    route.via == via
+      and @has_given(route)
+      and not (old self).has_given(route)
+      and (old self).has(via, route.address)
   }
 
   edit lane = @lanes.get(via) else return none

@@ -1,10 +1,11 @@
 // What each instruction promises the caller. These are only for claims, and share no code with the
 // race.
 
+import ./addresses { Address }
 import ./attempts { Attempts }
 import ./messages { Connection, Failure, Instruction, LookupId, Query, RaceId }
 import ./race { Race }
-import ./routes { Request, Route }
+import ./routes { Request, Route, Via }
 
 // The race that an instruction is about.
 pub spec fn subject(instruction: Instruction) -> RaceId? {
@@ -33,6 +34,7 @@ pub spec fn is_fair(race: Race, instruction: Instruction, now: Moment) -> Bool {
       and dial.attempt.race == race.id
       and dial.attempt.number == race.attempts.all.size
       and may_dial(race.plan.request, dial.route)
+      and belongs_to(race, dial.route.via, dial.route.address)
       and is_new(race, dial.route)
       and is_spaced(race, now)
     :close(attempt) => attempt.race == race.id
@@ -60,6 +62,16 @@ spec fn may_dial(request: Request, route: Route) -> Bool {
   match route.via {
     :direct => request.policy is :direct_first and route.port == request.server.port
     :proxy(index) => index < request.proxies.size and route.port == request.proxies[index].port
+  }
+}
+
+// **Proxy only.** The address is this way's own. Its host is written as that address, or a lookup
+// of its host has found it on this network.
+spec fn belongs_to(race: Race, via: Via, address: Address) -> Bool {
+  request = race.plan.request
+  race.found.has((via, address)) or match via {
+    :direct => request.policy is :direct_first and request.server.is_written_as(address)
+    :proxy(index) => request.proxies.get(index) is some(proxy) and proxy.is_written_as(address)
   }
 }
 
@@ -131,6 +143,11 @@ pub spec fn is_awaited(race: Race, lookup: LookupId) -> Bool {
   is_undecided(race) and race.asked.has(lookup)
 }
 
+// **Late answers join.** The answer's addresses are added to those that were found for its way.
+pub spec fn has_joined(before: Race, after: Race, via: Via, answer: [Address]) -> Bool {
+  after.found == before.found + answer.map(address => (via, address.unmapped()))
+}
+
 // An undecided race begins a new round, so no lookup's id is used on two networks.
 pub spec fn has_moved(before: Race, after: Race, network: [u8]) -> Bool {
   if not is_undecided(before) { return identical(after, before) }
@@ -140,5 +157,6 @@ pub spec fn has_moved(before: Race, after: Race, network: [u8]) -> Bool {
     and after.round == before.round + 1
     and after.round_start == after.attempts.all.size
     and after.asked.is_empty()
+    and after.found.is_empty()
     and after.attempts.all.all(attempt => attempt.stage is not :running)
 }

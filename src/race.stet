@@ -29,6 +29,8 @@ pub type Race {
   pub readonly round_start: ProofOnly<Size> = proof_only(0),
   // The lookups that the caller has been told to make since then.
   pub readonly asked: ProofOnly<List<LookupId>> = proof_only([]),
+  // The addresses in the answers to those lookups that were accepted.
+  pub readonly found: ProofOnly<List<(Via, Address)>> = proof_only([]),
 }
   // A race can't both win and fail, and nothing runs once it has failed.
   claim if @defeat is not none {
@@ -46,7 +48,17 @@ pub type Race {
         and lookup.round == @round
         and @plan.has_sent(lookup.via, lookup.family))
   }
+  // Each way that has started has just the addresses that were found for it, or written as its
+  // host.
+  claim every via: Via {
+    every address: Address {
+      @plan.has(via, address)
+        == (@found.has((via, address))
+          or (@plan.lanes.has(via) and @plan.request.is_written_as(via, address)))
+    }
+  }
   claim every method { @has_same_terms(old self) }
+  claim every method except [change_network, report_lookup] { @found == old @found }
   claim every method except [change_network] { @is_in_same_round(old self) }
   claim every method except [change_network, next, advance] { @asked == old @asked }
   claim every method except [report_attempt] { @attempts.winner == old @attempts.winner }
@@ -104,12 +116,18 @@ pub fn Race.report_lookup(
 ) -> Receipt {
   proved require state is not :unsent
   claim if id.race == @id { (result is :accepted) == promises.is_awaited(old self, id) }
+  claim if result is :accepted {
+    promises.has_joined(old self, self, id.via, found)
+  } else {
+    identical(self, old self)
+  }
 
   if 0 <= id.round < @round { return :stale }
   if id.round != @round or not @plan.has_sent(id.via, id.family) { return :unknown }
   if @is_decided() { return :stale }
 
   @plan.add(id.via, found, now + @settings.resolution_delay)
+  @found = proof_only(@found + found.map(address => (id.via, address.unmapped())))
   if state is not :pending { @plan.end_lookup(id.via, id.family, state) }
   :accepted
 }
@@ -157,6 +175,7 @@ pub fn Race.change_network(edit self, network: [u8], remembered: Route?) {
   @round += 1
   @round_start = proof_only(@attempts.all.size)
   @asked = proof_only([])
+  @found = proof_only([])
 }
 
 // Returns the next thing for the caller to do, and counts it as done.

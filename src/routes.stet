@@ -11,6 +11,10 @@ pub data Route { via: Via, address: Address, port: u16 }
 // A host is a name, or an IP address as text with no brackets.
 pub data Endpoint { host: List<u8>, port: u16 }
 
+pub spec fn Endpoint.is_written_as(self, address: Address) -> Bool {
+  addresses.parse(@host) is some(written) and written.unmapped() == address
+}
+
 // `direct_first` falls back to the proxies, if there are any. `proxy_only` never dials the server
 // or looks up its name. That one is zero in C, so leaving the field out can't bypass a proxy.
 pub type Policy = proxy_only | direct_first
@@ -47,6 +51,10 @@ pub fn Request.endpoint(self, via: Via) -> read Endpoint? {
     :direct => none
     :proxy(index) => @proxies.get(index)
   }
+}
+
+pub spec fn Request.is_written_as(self, via: Via, address: Address) -> Bool {
+  @endpoint(via) is some(endpoint) and endpoint.is_written_as(address)
 }
 
 // The ways that the request allows, in its own order.
