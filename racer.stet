@@ -52,14 +52,24 @@ pub type Racer {
   claim every pub method except [next, network_changed] {
     every id, race in @races { race.asked == ((old @races).get(id)?.asked else []) }
   }
-  // Only an answer adds to the addresses that a race has found.
-  claim every pub method except [lookup_answered, network_changed] {
-    every id, race in @races { race.found == ((old @races).get(id)?.found else []) }
+  // Only the caller's answer finds an address or ends a lookup.
+  claim every pub method except [lookup_answered, lookup_failed, network_changed] {
+    every id, race in @races {
+      race.found == ((old @races).get(id)?.found else [])
+        and race.ended == ((old @races).get(id)?.ended else [])
+    }
   }
 
 spec fn Racer.has_kept(self, before: Racer, id: RaceId) -> Bool {
   was = before.races.get(id) else return not @races.has(id)
   @races.get(id) is some(race) and race.has_same_terms(was) and race.has_same_sockets(was)
+}
+
+// A report changes no race but its own, and that one only if it's accepted.
+spec fn Racer.has_changed_only(self, before: Racer, subject: RaceId, receipt: Receipt) -> Bool {
+  every id: RaceId {
+    (id == subject and receipt is :accepted) or identical(@races.get(id), before.races.get(id))
+  }
 }
 
 spec fn Racer.awaits(self, lookup: LookupId) -> Bool {
@@ -132,6 +142,7 @@ export fn Racer.next(edit self, now: Moment) -> Instruction {
         and race.is_in_same_round(was)
         and race.asked == was.asked
         and race.found == was.found
+        and race.ended == was.ended
     }
 
     invariant every id, race in @races {
@@ -177,13 +188,15 @@ export fn Racer.lookup_answered(
   now: Moment,
 ) -> Receipt {
   claim (result is :accepted) == (old self).awaits(lookup)
-  claim every id, race in @races {
-    (old @races).get(id) is some(was)
-      and if result is :accepted and id == lookup.race {
-        promises.has_joined(was, race, lookup.via, found)
-      } else {
-        identical(race, was)
-      }
+  claim @has_changed_only(old self, lookup.race, result)
+  claim if result is :accepted {
+    promises.has_joined(
+      (old @races)[lookup.race],
+      @races[lookup.race],
+      lookup,
+      found,
+      not is_more_coming,
+    )
   }
 
   state: LookupState = if is_more_coming { :pending } else { :answered }
@@ -192,6 +205,10 @@ export fn Racer.lookup_answered(
 
 export fn Racer.lookup_failed(edit self, lookup: LookupId, code: Int, now: Moment) -> Receipt {
   claim (result is :accepted) == (old self).awaits(lookup)
+  claim @has_changed_only(old self, lookup.race, result)
+  claim if result is :accepted {
+    promises.has_joined((old @races)[lookup.race], @races[lookup.race], lookup, [], is_last: true)
+  }
 
   @report(lookup.race, (edit race) => race.report_lookup(lookup, [], :failed(code), now))
 }

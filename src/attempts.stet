@@ -27,6 +27,11 @@ pub spec fn Attempt.has_had_head_start(self, settings: Settings, now: Moment) ->
   @dialed_at + settings.attempt_delay <= now
 }
 
+// Whether it was given up because its race was decided, and not because it had failed.
+pub spec fn Attempt.was_cut_short(self) -> Bool {
+  @stage is :closing(:race_ended) | :closed(:race_ended)
+}
+
 // An attempt, as a failure lists it.
 pub data LostAttempt { route: Route, dialed_at: Moment, has_connected: Bool, loss: Loss }
 
@@ -161,7 +166,11 @@ pub fn Attempts.next_timeout(self, settings: Settings) -> Moment? {
 // The attempts that have lost and been closed.
 pub fn Attempts.losers(self) -> List<LostAttempt> {
   claim if @all.all(attempt => attempt.stage is :closed(_)) {
-    result.size == @all.size and every number, loser in result { loser.route == @all[number].route }
+    result.size == @all.size and every number, loser in result {
+      loser.route == @all[number].route
+        and loser.dialed_at == @all[number].dialed_at
+        and @all[number].stage == :closed(loser.loss)
+    }
   }
 
   var losers = List<LostAttempt>()

@@ -22,12 +22,18 @@ pub type Lane {
   preferred: Family,
   hold: Hold,
 }
-  claim every j in 0..@lookups.size {
-    every i in 0..j { @lookups[i].family != @lookups[j].family }
+  // A name has one lookup for each family.
+  claim if addresses.parse(@endpoint.host) is none {
+    @lookups.size == 2 and @lookups[0].family != @lookups[1].family
+  } else {
+    @lookups.is_empty()
   }
   claim every method { @endpoint == old @endpoint }
   claim every method except [add] {
     every address: Address { @order.has(address) == (old @order).has(address) }
+  }
+  claim every method except [end_lookup] {
+    every family: Family { @has_ended(family) == (old self).has_ended(family) }
   }
   claim every method except [send_lookup] {
     every family: Family { @has_sent(family) == (old self).has_sent(family) }
@@ -69,6 +75,12 @@ pub fn Lane.has_sent(self, family: Family) -> Bool {
   @lookups.any(lookup => lookup.family == family and lookup.state is not :unsent)
 }
 
+pub spec fn Lane.has_ended(self, family: Family) -> Bool {
+  any lookup in @lookups {
+    lookup.family == family and lookup.state is :answered | :failed(_)
+  }
+}
+
 // Adds what a lookup found. If this starts a wait for the preferred family, that ends at
 // `hold_until`.
 pub fn Lane.add(edit self, found: [Address], hold_until: Moment) {
@@ -91,6 +103,7 @@ pub fn Lane.add(edit self, found: [Address], hold_until: Moment) {
 // Records how a lookup ended, unless it had ended already.
 pub fn Lane.end_lookup(edit self, family: Family, ending: LookupState) {
   proved require ending is not :unsent
+  claim @has_ended(family.other()) == (old self).has_ended(family.other())
 
   for edit lookup in @lookups {
     if lookup.family == family and lookup.state is :pending { lookup.state = ending }

@@ -19,6 +19,10 @@ pub type Plan {
   // A lane has the host that the request gives for its way, so a forbidden way has no lane.
   claim every via, lane in @lanes { @request.endpoint(via) == lane.endpoint }
   claim every via in @unstarted { @request.endpoint(via) is not none and not @lanes.has(via) }
+  // No way is left out.
+  claim every via: Via {
+    if @request.endpoint(via) is not none { @unstarted.has(via) or @lanes.has(via) }
+  }
   claim every j in 0..@unstarted.size {
     every i in 0..j { @unstarted[i] != @unstarted[j] }
   }
@@ -31,6 +35,14 @@ pub type Plan {
   claim every method except [fall_back, add] {
     every via: Via {
       every address: Address { @has(via, address) == (old self).has(via, address) }
+    }
+  }
+  claim every method except [give] {
+    every route: Route { @has_given(route) == (old self).has_given(route) }
+  }
+  claim every method except [end_lookup] {
+    every via: Via {
+      every family: Family { @has_ended(via, family) == (old self).has_ended(via, family) }
     }
   }
   claim every method except [send_lookup] {
@@ -64,6 +76,15 @@ pub spec fn Plan.has(self, via: Via, address: Address) -> Bool {
   @lanes.get(via) is some(lane) and lane.order.has(address)
 }
 
+pub spec fn Plan.has_ended(self, via: Via, family: Family) -> Bool {
+  @lanes.get(via) is some(lane) and lane.has_ended(family)
+}
+
+// Whether every way has been started, has ended its lookups and has given all of its addresses.
+pub spec fn Plan.is_spent(self) -> Bool {
+  @unstarted.is_empty() and every _, lane in @lanes { lane.is_spent() }
+}
+
 // When the next way is due, which is at once if the latest one has failed. Returns none if they've
 // all been started.
 pub fn Plan.fallback_time(self, attempts: Attempts, settings: Settings, now: Moment) -> Moment? {
@@ -95,6 +116,8 @@ fn Plan.has_failed(self, via: Via, attempts: Attempts) -> Bool {
 
 // Whether every way has been started and has failed.
 pub fn Plan.is_exhausted(self, attempts: Attempts) -> Bool {
+  claim result == (@is_spent() and every via, _ in @lanes { not attempts.is_running_via(via) })
+
   @unstarted.is_empty() and @lanes.all((via, _) => @has_failed(via, attempts))
 }
 
@@ -161,6 +184,12 @@ pub fn Plan.give(edit self, via: Via, now: Moment) -> Route? {
       and @has_given(route)
       and not (old self).has_given(route)
       and (old self).has(via, route.address)
+  }
+
+  claim every other: Route {
+    if @has_given(other) and not (old self).has_given(other) {
+      result is some(route) and route.via == other.via and route.address == other.address
+    }
   }
 
   edit lane = @lanes.get(via) else return none

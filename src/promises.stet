@@ -1,7 +1,7 @@
 // What each instruction promises the caller. These are only for claims, and share no code with the
 // race.
 
-import ./addresses { Address }
+import ./addresses { Address, Family }
 import ./attempts { Attempts }
 import ./messages { Connection, Failure, Instruction, LookupId, Query, RaceId }
 import ./race { Race }
@@ -46,6 +46,10 @@ pub spec fn is_fair(race: Race, instruction: Instruction, now: Moment) -> Bool {
     :failed(failure) => failure.race == race.id
       and race.attempts.winner is none
       and lists_all_closed(race.attempts, failure)
+      and if failure.reason is :exhausted {
+        has_tried_everything(race)
+          and every lost in failure.attempts { lost.loss is not :race_ended }
+      }
   }
 }
 
@@ -103,7 +107,38 @@ spec fn is_only_one_open(attempts: Attempts, winner: Connection) -> Bool {
 // **One ending.** A failure lists every attempt, and they've all been closed.
 spec fn lists_all_closed(attempts: Attempts, failure: Failure) -> Bool {
   failure.attempts.size == attempts.all.size and every number, attempt in attempts.all {
-    not attempts.is_open(number) and failure.attempts[number].route == attempt.route
+    not attempts.is_open(number)
+      and failure.attempts[number].route == attempt.route
+      and failure.attempts[number].dialed_at == attempt.dialed_at
+  }
+}
+
+// **Late answers join.** On this network, each name that the request allows has been looked up to
+// the end in both families, and each address that was found or written has been dialed.
+pub spec fn has_tried_everything(race: Race) -> Bool {
+  every via: Via {
+    (every address: Address {
+      if belongs_to(race, via, address) { has_dialed(race, via, address) }
+    })
+      and every family: Family {
+        if has_name(race.plan.request, via) { race.ended.has((via, family)) }
+      }
+  }
+}
+
+spec fn has_name(request: Request, via: Via) -> Bool {
+  match via {
+    :direct => request.policy is :direct_first and addresses.parse(request.server.host) is none
+    :proxy(index) =>
+      request.proxies.get(index) is some(proxy) and addresses.parse(proxy.host) is none
+  }
+}
+
+// Whether an attempt on this network had this address, by this way.
+pub spec fn has_dialed(race: Race, via: Via, address: Address) -> Bool {
+  any number in race.round_start..race.attempts.all.size {
+    race.attempts.all[number].route.via == via
+      and race.attempts.all[number].route.address == address
   }
 }
 
@@ -144,8 +179,16 @@ pub spec fn is_awaited(race: Race, lookup: LookupId) -> Bool {
 }
 
 // **Late answers join.** The answer's addresses are added to those that were found for its way.
-pub spec fn has_joined(before: Race, after: Race, via: Via, answer: [Address]) -> Bool {
-  after.found == before.found + answer.map(address => (via, address.unmapped()))
+pub spec fn has_joined(
+  before: Race,
+  after: Race,
+  lookup: LookupId,
+  answer: [Address],
+  is_last: Bool,
+) -> Bool {
+  after.found == before.found + answer.map(address => (lookup.via, address.unmapped()))
+    and after.ended
+      == if is_last { before.ended + [(lookup.via, lookup.family)] } else { before.ended }
 }
 
 // An undecided race begins a new round, so no lookup's id is used on two networks.
@@ -157,6 +200,7 @@ pub spec fn has_moved(before: Race, after: Race, network: [u8]) -> Bool {
     and after.round == before.round + 1
     and after.round_start == after.attempts.all.size
     and after.asked.is_empty()
+    and after.ended.is_empty()
     and after.found.is_empty()
     and after.attempts.all.all(attempt => attempt.stage is not :running)
 }

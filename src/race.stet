@@ -1,6 +1,6 @@
 // One race. Reports only record what happened, and `next` works out what to do about it.
 
-import ./addresses { Address }
+import ./addresses { Address, Family }
 import ./attempts { Attempts }
 import ./lanes { LookupState }
 import ./messages {
@@ -29,6 +29,8 @@ pub type Race {
   pub readonly round_start: ProofOnly<Size> = proof_only(0),
   // The lookups that the caller has been told to make since then.
   pub readonly asked: ProofOnly<List<LookupId>> = proof_only([]),
+  // Those of them that have failed, or have had their last answer.
+  pub readonly ended: ProofOnly<List<(Via, Family)>> = proof_only([]),
   // The addresses in the answers to those lookups that were accepted.
   pub readonly found: ProofOnly<List<(Via, Address)>> = proof_only([]),
 }
@@ -40,6 +42,20 @@ pub type Race {
   claim @round_start <= @attempts.all.size
   claim every number in @round_start..@attempts.all.size {
     @plan.has_given(@attempts.all[number].route)
+  }
+  claim every number in 0..@round_start { @attempts.all[number].stage is not :running }
+  // Each route that the plan has given was dialed.
+  claim every route: Route {
+    if @plan.has_given(route) { promises.has_dialed(self, route.via, route.address) }
+  }
+  claim if @defeat is some(:exhausted) { @plan.is_spent() }
+  claim if @defeat is some(:exhausted) or promises.is_undecided(self) {
+    every attempt in @attempts.all { not attempt.was_cut_short() }
+  }
+  claim every via: Via {
+    every family: Family {
+      if @plan.has_ended(via, family) { @ended.has((via, family)) }
+    }
   }
   // The plan has sent just the lookups that the caller was asked for.
   claim every lookup: LookupId {
@@ -58,7 +74,9 @@ pub type Race {
     }
   }
   claim every method { @has_same_terms(old self) }
-  claim every method except [change_network, report_lookup] { @found == old @found }
+  claim every method except [change_network, report_lookup] {
+    @found == old @found and @ended == old @ended
+  }
   claim every method except [change_network] { @is_in_same_round(old self) }
   claim every method except [change_network, next, advance] { @asked == old @asked }
   claim every method except [report_attempt] { @attempts.winner == old @attempts.winner }
@@ -117,7 +135,7 @@ pub fn Race.report_lookup(
   proved require state is not :unsent
   claim if id.race == @id { (result is :accepted) == promises.is_awaited(old self, id) }
   claim if result is :accepted {
-    promises.has_joined(old self, self, id.via, found)
+    promises.has_joined(old self, self, id, found, state is not :pending)
   } else {
     identical(self, old self)
   }
@@ -128,7 +146,11 @@ pub fn Race.report_lookup(
 
   @plan.add(id.via, found, now + @settings.resolution_delay)
   @found = proof_only(@found + found.map(address => (id.via, address.unmapped())))
-  if state is not :pending { @plan.end_lookup(id.via, id.family, state) }
+  if state is not :pending {
+    @plan.end_lookup(id.via, id.family, state)
+    @ended = proof_only(@ended + [(id.via, id.family)])
+  }
+
   :accepted
 }
 
@@ -155,6 +177,8 @@ pub fn Race.report_attempt(edit self, number: Int, progress: Progress) -> Receip
 }
 
 pub fn Race.give_up(edit self, reason: Reason) -> Receipt {
+  proved require if reason is :exhausted { @plan.is_exhausted(@attempts) }
+
   if @is_decided() { return :stale }
 
   @attempts.lose_all(:race_ended)
@@ -175,6 +199,7 @@ pub fn Race.change_network(edit self, network: [u8], remembered: Route?) {
   @round += 1
   @round_start = proof_only(@attempts.all.size)
   @asked = proof_only([])
+  @ended = proof_only([])
   @found = proof_only([])
 }
 
@@ -185,6 +210,7 @@ pub fn Race.next(edit self, now: Moment) -> Instruction {
 
   if @is_over { return :idle }
 
+  proof spent_plan_was_tried(self)
   @attempts.time_out(@settings, now)
   if @plan.is_exhausted(@attempts) { _ = @give_up(:exhausted) }
   if now >= @deadline { _ = @give_up(:timed_out) }
@@ -202,6 +228,18 @@ pub fn Race.next(edit self, now: Moment) -> Instruction {
   }
 
   @advance(now)
+}
+
+proof fn spent_plan_was_tried(race: Race) {
+  claim if race.plan.is_spent() { promises.has_tried_everything(race) }
+
+  prove every via: Via {
+    every address: Address {
+      if race.plan.is_spent() and race.plan.has(via, address) {
+        race.plan.has_given(Route { via, address, port: 0 })
+      }
+    }
+  }
 }
 
 // Starts the lookup or the dial that's due, or else says when one will be.

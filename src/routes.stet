@@ -59,8 +59,18 @@ pub spec fn Request.is_written_as(self, via: Via, address: Address) -> Bool {
 
 // The ways that the request allows, in its own order.
 pub fn Request.ways(self) -> List<Via> {
+  claim every via: Via { result.has(via) == (@endpoint(via) is not none) }
+
   var ways = List<Via>()
   if @policy is :direct_first { ways.push(:direct) }
-  for index in 0..@proxies.size { ways.push(:proxy(index)) }
+  for index in 0..@proxies.size {
+    invariant every via: Via {
+      ways.has(via)
+        == if via is :proxy(earlier) { earlier < index } else { @policy is :direct_first }
+    }
+
+    ways.push(:proxy(index))
+  }
+
   ways
 }
