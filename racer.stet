@@ -49,6 +49,10 @@ pub type Racer {
       race.attempts.winner == (old @races).get(id)?.attempts.winner
     }
   }
+  // No report but a cancel makes a race fail.
+  claim every pub method except [next, cancel] {
+    every id, race in @races { race.defeat == (old @races).get(id)?.defeat }
+  }
   claim every pub method except [next, network_changed] {
     every id, race in @races { race.asked == ((old @races).get(id)?.asked else []) }
   }
@@ -76,8 +80,31 @@ spec fn Racer.awaits(self, lookup: LookupId) -> Bool {
   @races.get(lookup.race) is some(race) and promises.is_awaited(race, lookup)
 }
 
+// News of an attempt is accepted exactly if that attempt is running.
+spec fn Racer.has_noted(
+  self,
+  before: Racer,
+  attempt: AttemptId,
+  progress: Progress,
+  receipt: Receipt,
+) -> Bool {
+  @has_changed_only(before, attempt.race, receipt)
+    and if before.races.get(attempt.race) is some(was) and was.attempts.is_running(attempt.number) {
+      receipt is :accepted
+        and @races.get(attempt.race) is some(race)
+        and promises.has_noted(was, race, attempt.number, progress)
+    } else {
+      receipt is not :accepted
+    }
+}
+
 // The network's name is any bytes that tell it from others, such as its SSID and its gateway.
 export fn Racer.new(settings: Settings, network: [u8]) -> Racer fails BadSettings {
+  claim fails == (settings.problem() is not none)
+  claim if succeeds {
+    result.settings == settings and result.network == network and result.races.is_empty()
+  }
+
   if settings.problem() is some(problem) { fail problem }
   Racer { settings, network, memory: Memory.new(settings) }
 }
@@ -85,7 +112,10 @@ export fn Racer.new(settings: Settings, network: [u8]) -> Racer fails BadSetting
 // Begins a race, with its own copy of the request.
 export fn Racer.start(edit self, request: Request, now: Moment) -> RaceId fails BadRequest {
   claim fails == (request.problem() is not none)
-  claim every id: RaceId { (succeeds and id == result) or @has_kept(old self, id) }
+  claim every id: RaceId {
+    (succeeds and id == result) or identical(@races.get(id), (old @races).get(id))
+  }
+
   claim if succeeds {
     result > old @last_id
       and @races.get(result) is some(race)
@@ -127,22 +157,20 @@ export fn Racer.next(edit self, now: Moment) -> Instruction {
         @races.get(id) is some(after)
           and after.has_same_terms(before)
           and promises.is_recorded(before, after, result, now)
+          and promises.is_patient(before, after, now)
       }
   }
 
   claim every id: RaceId { promises.subject(result) == id or @has_kept(old self, id) }
   claim every id, race in @races {
-    promises.subject(result) == id or (old @races).get(id) is some(was) and race.asked == was.asked
+    promises.subject(result) == id
+      or (old @races).get(id) is some(was) and race.has_same_record(was)
   }
 
   loop {
     invariant every id: RaceId { @has_kept(old self, id) }
     invariant every id, race in @races {
-      (old @races).get(id) is some(was)
-        and race.is_in_same_round(was)
-        and race.asked == was.asked
-        and race.found == was.found
-        and race.ended == was.ended
+      (old @races).get(id) is some(was) and race.has_same_record(was)
     }
 
     invariant every id, race in @races {
@@ -215,28 +243,40 @@ export fn Racer.lookup_failed(edit self, lookup: LookupId, code: Int, now: Momen
 
 // Reports that a socket has connected. If that's accepted, begin your handshake on it.
 export fn Racer.connected(edit self, attempt: AttemptId) -> Receipt {
+  claim @has_noted(old self, attempt, :connected, result)
+
   @report_attempt(attempt, :connected)
 }
 
 // Reports that a socket couldn't be made, or couldn't connect. Wait to be told to close it.
 export fn Racer.connect_failed(edit self, attempt: AttemptId, code: Int) -> Receipt {
+  claim @has_noted(old self, attempt, :connect_failed(code), result)
+
   @report_attempt(attempt, :connect_failed(code))
 }
 
 // Reports that a socket is ready for use, after all of its handshakes, with a proxy and with the
 // server. The first such report wins. If you have no handshake, call this as soon as it connects.
 export fn Racer.handshake_succeeded(edit self, attempt: AttemptId) -> Receipt {
+  claim @has_noted(old self, attempt, :handshake_succeeded, result)
+
   @report_attempt(attempt, :handshake_succeeded)
 }
 
 // Reports that a handshake failed. Wait to be told to close the socket.
 export fn Racer.handshake_failed(edit self, attempt: AttemptId, code: Int) -> Receipt {
+  claim @has_noted(old self, attempt, :handshake_failed(code), result)
+
   @report_attempt(attempt, :handshake_failed(code))
 }
 
 // Has a race close its attempts and fail. If it's already decided, this is stale, and it still ends
 // as it was going to.
 export fn Racer.cancel(edit self, id: RaceId) -> Receipt {
+  claim (result is :accepted) == ((old @races).get(id) is some(was) and promises.is_undecided(was))
+  claim @has_changed_only(old self, id, result)
+  claim if result is :accepted { @races[id].defeat == :canceled }
+
   @report(id, (edit race) => race.give_up(:canceled))
 }
 
@@ -262,6 +302,8 @@ export fn Racer.network_changed(edit self, network: [u8], now: Moment) {
 }
 
 fn Racer.report_attempt(edit self, attempt: AttemptId, progress: Progress) -> Receipt {
+  claim @has_noted(old self, attempt, progress, result)
+
   @report(attempt.race, (edit race) => race.report_attempt(attempt.number, progress))
 }
 

@@ -3,7 +3,7 @@
 
 import ./addresses { Address, Family }
 import ./attempts { Attempts }
-import ./messages { Connection, Failure, Instruction, LookupId, Query, RaceId }
+import ./messages { Connection, Failure, Instruction, LookupId, Progress, Query, RaceId, Reason }
 import ./race { Race }
 import ./routes { Request, Route, Via }
 
@@ -46,6 +46,7 @@ pub spec fn is_fair(race: Race, instruction: Instruction, now: Moment) -> Bool {
     :failed(failure) => failure.race == race.id
       and race.attempts.winner is none
       and lists_all_closed(race.attempts, failure)
+      and may_lose(race, failure.reason, now)
       and if failure.reason is :exhausted {
         has_tried_everything(race)
           and every lost in failure.attempts { lost.loss is not :race_ended }
@@ -142,6 +143,24 @@ pub spec fn has_dialed(race: Race, via: Via, address: Address) -> Bool {
   }
 }
 
+// The first decision stands. A race never cancels itself, and only times out at its deadline.
+spec fn may_lose(race: Race, reason: Reason, now: Moment) -> Bool {
+  if race.defeat is some(earlier) { return reason == earlier }
+  reason is :exhausted or (reason is :timed_out and now >= race.deadline)
+}
+
+// Whether `next` gave up nothing without cause. An attempt that might still work is left to run
+// until its timeout, or until the race is decided.
+pub spec fn is_patient(before: Race, after: Race, now: Moment) -> Bool {
+  if after.defeat is some(reason) { return may_lose(before, reason, now) }
+
+  before.defeat is none and every number, attempt in before.attempts.all {
+    if attempt.stage is :running and now < attempt.dialed_at + before.settings.attempt_timeout {
+      after.attempts.all.get(number) == attempt
+    }
+  }
+}
+
 // Whether the race's record changed by just what the instruction says. `is_fair` goes by that
 // record, so this is what rules out a second close or a second ending.
 pub spec fn is_recorded(before: Race, after: Race, instruction: Instruction, now: Moment) -> Bool {
@@ -154,7 +173,8 @@ pub spec fn is_recorded(before: Race, after: Race, instruction: Instruction, now
 
   has_right_size = if instruction is :dial(dial) {
     is_now.all.size == count + 1
-      and is_now.is_open(count)
+      and is_now.is_running(count)
+      and not is_now.all[count].has_connected
       and is_now.all[count].route == dial.route
       and is_now.all[count].dialed_at == now
   } else {
@@ -186,9 +206,27 @@ pub spec fn has_joined(
   answer: [Address],
   is_last: Bool,
 ) -> Bool {
-  after.found == before.found + answer.map(address => (lookup.via, address.unmapped()))
+  identical(after.attempts, before.attempts)
+    and after.found == before.found + answer.map(address => (lookup.via, address.unmapped()))
     and after.ended
       == if is_last { before.ended + [(lookup.via, lookup.family)] } else { before.ended }
+}
+
+// A successful handshake makes its own attempt the winner. Other news touches no other attempt.
+pub spec fn has_noted(before: Race, after: Race, number: Int, progress: Progress) -> Bool {
+  if progress is :handshake_succeeded {
+    return after.attempts.winner is some(winner) and winner == number
+  }
+
+  after.attempts.all.get(number) is some(noted)
+    and (if progress is :connected {
+      noted.stage is :running and noted.has_connected
+    } else {
+      noted.stage is :closing(_)
+    })
+    and every other, attempt in before.attempts.all {
+      other == number or after.attempts.all.get(other) == attempt
+    }
 }
 
 // An undecided race begins a new round, so no lookup's id is used on two networks.

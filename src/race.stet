@@ -80,6 +80,7 @@ pub type Race {
   claim every method except [change_network] { @is_in_same_round(old self) }
   claim every method except [change_network, next, advance] { @asked == old @asked }
   claim every method except [report_attempt] { @attempts.winner == old @attempts.winner }
+  claim every method except [give_up, next] { @defeat == old @defeat }
   // Only an instruction opens a socket, closes one or ends the race.
   claim every method except [next, advance, dial] { @has_same_sockets(old self) }
 
@@ -92,6 +93,19 @@ pub spec fn Race.has_same_terms(self, other: Race) -> Bool {
 
 pub spec fn Race.is_in_same_round(self, other: Race) -> Bool {
   @network == other.network and @round == other.round and @round_start == other.round_start
+}
+
+// Whether nothing that the caller has been told, or has reported, is different.
+pub spec fn Race.has_same_record(self, other: Race) -> Bool {
+  @has_same_terms(other)
+    and @is_in_same_round(other)
+    and @attempts.all == other.attempts.all
+    and @attempts.winner == other.attempts.winner
+    and @defeat == other.defeat
+    and @is_over == other.is_over
+    and @asked == other.asked
+    and @ended == other.ended
+    and @found == other.found
 }
 
 pub spec fn Race.has_same_sockets(self, other: Race) -> Bool {
@@ -162,6 +176,13 @@ pub fn Race.report_attempt(edit self, number: Int, progress: Progress) -> Receip
     @attempts.winner == old @attempts.winner
   }
 
+  claim (result is :accepted) == (old @attempts).is_running(number)
+  claim if result is :accepted {
+    promises.has_noted(old self, self, number, progress)
+  } else {
+    identical(self, old self)
+  }
+
   if not 0 <= number < @attempts.all.size { return :unknown }
   if not @attempts.is_running(number) { return :stale }
 
@@ -207,6 +228,8 @@ pub fn Race.change_network(edit self, network: [u8], remembered: Route?) {
 pub fn Race.next(edit self, now: Moment) -> Instruction {
   claim promises.is_fair(old self, result, now)
   claim promises.is_recorded(old self, self, result, now)
+  claim promises.is_patient(old self, self, now)
+  claim if result is :wake_at(_) { @has_same_record(old self) }
 
   if @is_over { return :idle }
 
@@ -247,6 +270,7 @@ fn Race.advance(edit self, now: Moment) -> Instruction {
   proved require not @is_decided() and not @is_over and now < @deadline
   proved require @attempts.are_in_time(@settings, now)
   claim result is :look_up(_) | :dial(_) | :wake_at(_)
+  claim every number, attempt in old @attempts.all { @attempts.all.get(number) == attempt }
   claim promises.is_fair(old self, result, now)
   claim promises.is_recorded(old self, self, result, now)
 
