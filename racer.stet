@@ -10,7 +10,7 @@ import ./src/addresses { Address }
 import ./src/lanes { LookupState }
 import ./src/memory { Memory }
 import ./src/messages { AttemptId, Instruction, LookupId, Progress, RaceId, Receipt }
-import ./src/promises
+import ./src/promises { Answer }
 import ./src/race { Race }
 import ./src/routes { BadRequest, Request }
 import ./src/schedule { Schedule }
@@ -58,10 +58,7 @@ pub type Racer {
   }
   // Only the caller's answer finds an address or ends a lookup.
   claim every pub method except [lookup_answered, lookup_failed, network_changed] {
-    every id, race in @races {
-      race.found == ((old @races).get(id)?.found else [])
-        and race.ended == ((old @races).get(id)?.ended else [])
-    }
+    every id, race in @races { race.answers == ((old @races).get(id)?.answers else []) }
   }
 
 spec fn Racer.has_kept(self, before: Racer, id: RaceId) -> Bool {
@@ -76,8 +73,18 @@ spec fn Racer.has_changed_only(self, before: Racer, subject: RaceId, receipt: Re
   }
 }
 
-spec fn Racer.awaits(self, lookup: LookupId) -> Bool {
-  @races.get(lookup.race) is some(race) and promises.is_awaited(race, lookup)
+// **Late answers join.** An answer is accepted exactly if its race is undecided, and asked for it
+// on this network.
+spec fn Racer.has_taken(self, before: Racer, answer: Answer, receipt: Receipt) -> Bool {
+  id = answer.lookup.race
+  @has_changed_only(before, id, receipt)
+    and if before.races.get(id) is some(was) and promises.is_awaited(was, answer.lookup) {
+      receipt is :accepted
+        and @races.get(id) is some(race)
+        and promises.has_joined(was, race, answer)
+    } else {
+      receipt is not :accepted
+    }
 }
 
 // News of an attempt is accepted exactly if that attempt is running.
@@ -215,28 +222,18 @@ export fn Racer.lookup_answered(
   is_more_coming: Bool,
   now: Moment,
 ) -> Receipt {
-  claim (result is :accepted) == (old self).awaits(lookup)
-  claim @has_changed_only(old self, lookup.race, result)
-  claim if result is :accepted {
-    promises.has_joined(
-      (old @races)[lookup.race],
-      @races[lookup.race],
-      lookup,
-      found,
-      not is_more_coming,
-    )
-  }
+  claim @has_taken(
+    old self,
+    Answer { lookup, found, is_last: not is_more_coming, time: now },
+    result,
+  )
 
   state: LookupState = if is_more_coming { :pending } else { :answered }
   @report(lookup.race, (edit race) => race.report_lookup(lookup, found, state, now))
 }
 
 export fn Racer.lookup_failed(edit self, lookup: LookupId, code: Int, now: Moment) -> Receipt {
-  claim (result is :accepted) == (old self).awaits(lookup)
-  claim @has_changed_only(old self, lookup.race, result)
-  claim if result is :accepted {
-    promises.has_joined((old @races)[lookup.race], @races[lookup.race], lookup, [], is_last: true)
-  }
+  claim @has_taken(old self, Answer { lookup, found: [], is_last: true, time: now }, result)
 
   @report(lookup.race, (edit race) => race.report_lookup(lookup, [], :failed(code), now))
 }

@@ -7,6 +7,9 @@ import ./messages { Connection, Failure, Instruction, LookupId, Progress, Query,
 import ./race { Race }
 import ./routes { Request, Route, Via }
 
+// A report on a lookup, as the caller made it. A failure is a last answer that found nothing.
+pub spec data Answer { lookup: LookupId, found: List<Address>, is_last: Bool, time: Moment }
+
 // The race that an instruction is about.
 pub spec fn subject(instruction: Instruction) -> RaceId? {
   match instruction {
@@ -74,7 +77,7 @@ spec fn may_dial(request: Request, route: Route) -> Bool {
 // of its host has found it on this network.
 spec fn belongs_to(race: Race, via: Via, address: Address) -> Bool {
   request = race.plan.request
-  race.found.has((via, address)) or match via {
+  has_found(race, via, address) or match via {
     :direct => request.policy is :direct_first and request.server.is_written_as(address)
     :proxy(index) => request.proxies.get(index) is some(proxy) and proxy.is_written_as(address)
   }
@@ -122,7 +125,7 @@ pub spec fn has_tried_everything(race: Race) -> Bool {
       if belongs_to(race, via, address) { has_dialed(race, via, address) }
     })
       and every family: Family {
-        if has_name(race.plan.request, via) { race.ended.has((via, family)) }
+        if has_name(race.plan.request, via) { has_last_answer(race, via, family) }
       }
   }
 }
@@ -132,6 +135,19 @@ spec fn has_name(request: Request, via: Via) -> Bool {
     :direct => request.policy is :direct_first and addresses.parse(request.server.host) is none
     :proxy(index) =>
       request.proxies.get(index) is some(proxy) and addresses.parse(proxy.host) is none
+  }
+}
+
+// Whether a lookup of this way's host has found the address on this network.
+pub spec fn has_found(race: Race, via: Via, address: Address) -> Bool {
+  any answer in race.answers {
+    answer.lookup.via == via and addresses.lists(answer.found, address)
+  }
+}
+
+pub spec fn has_last_answer(race: Race, via: Via, family: Family) -> Bool {
+  any answer in race.answers {
+    answer.lookup.via == via and answer.lookup.family == family and answer.is_last
   }
 }
 
@@ -198,18 +214,9 @@ pub spec fn is_awaited(race: Race, lookup: LookupId) -> Bool {
   is_undecided(race) and race.asked.has(lookup)
 }
 
-// **Late answers join.** The answer's addresses are added to those that were found for its way.
-pub spec fn has_joined(
-  before: Race,
-  after: Race,
-  lookup: LookupId,
-  answer: [Address],
-  is_last: Bool,
-) -> Bool {
-  identical(after.attempts, before.attempts)
-    and after.found == before.found + answer.map(address => (lookup.via, address.unmapped()))
-    and after.ended
-      == if is_last { before.ended + [(lookup.via, lookup.family)] } else { before.ended }
+// **Late answers join.** The answer is kept beside the earlier ones, and stops no attempt.
+pub spec fn has_joined(before: Race, after: Race, answer: Answer) -> Bool {
+  after.answers == before.answers + [answer] and identical(after.attempts, before.attempts)
 }
 
 // A successful handshake makes its own attempt the winner. Other news touches no other attempt.
@@ -238,7 +245,6 @@ pub spec fn has_moved(before: Race, after: Race, network: [u8]) -> Bool {
     and after.round == before.round + 1
     and after.round_start == after.attempts.all.size
     and after.asked.is_empty()
-    and after.ended.is_empty()
-    and after.found.is_empty()
+    and after.answers.is_empty()
     and after.attempts.all.all(attempt => attempt.stage is not :running)
 }

@@ -8,7 +8,7 @@ import ./messages {
   Reason, Receipt,
 }
 import ./plan { Plan }
-import ./promises
+import ./promises { Answer }
 import ./routes { Request, Route, Via }
 import ./settings { Settings }
 
@@ -29,10 +29,8 @@ pub type Race {
   pub readonly round_start: ProofOnly<Size> = proof_only(0),
   // The lookups that the caller has been told to make since then.
   pub readonly asked: ProofOnly<List<LookupId>> = proof_only([]),
-  // Those of them that have failed, or have had their last answer.
-  pub readonly ended: ProofOnly<List<(Via, Family)>> = proof_only([]),
-  // The addresses in the answers to those lookups that were accepted.
-  pub readonly found: ProofOnly<List<(Via, Address)>> = proof_only([]),
+  // The answers to those lookups that it has accepted.
+  pub readonly answers: ProofOnly<List<Answer>> = proof_only([]),
 }
   // A race can't both win and fail, and nothing runs once it has failed.
   claim if @defeat is not none {
@@ -54,7 +52,7 @@ pub type Race {
   }
   claim every via: Via {
     every family: Family {
-      if @plan.has_ended(via, family) { @ended.has((via, family)) }
+      if @plan.has_ended(via, family) { promises.has_last_answer(self, via, family) }
     }
   }
   // The plan has sent just the lookups that the caller was asked for.
@@ -69,14 +67,12 @@ pub type Race {
   claim every via: Via {
     every address: Address {
       @plan.has(via, address)
-        == (@found.has((via, address))
+        == (promises.has_found(self, via, address)
           or (@plan.lanes.has(via) and @plan.request.is_written_as(via, address)))
     }
   }
   claim every method { @has_same_terms(old self) }
-  claim every method except [change_network, report_lookup] {
-    @found == old @found and @ended == old @ended
-  }
+  claim every method except [change_network, report_lookup] { @answers == old @answers }
   claim every method except [change_network] { @is_in_same_round(old self) }
   claim every method except [change_network, next, advance] { @asked == old @asked }
   claim every method except [report_attempt] { @attempts.winner == old @attempts.winner }
@@ -104,8 +100,7 @@ pub spec fn Race.has_same_record(self, other: Race) -> Bool {
     and @defeat == other.defeat
     and @is_over == other.is_over
     and @asked == other.asked
-    and @ended == other.ended
-    and @found == other.found
+    and @answers == other.answers
 }
 
 pub spec fn Race.has_same_sockets(self, other: Race) -> Bool {
@@ -149,7 +144,12 @@ pub fn Race.report_lookup(
   proved require state is not :unsent
   claim if id.race == @id { (result is :accepted) == promises.is_awaited(old self, id) }
   claim if result is :accepted {
-    promises.has_joined(old self, self, id, found, state is not :pending)
+    promises.has_joined(old self, self, Answer {
+      lookup: id,
+      found,
+      is_last: state is not :pending,
+      time: now,
+    })
   } else {
     identical(self, old self)
   }
@@ -159,12 +159,9 @@ pub fn Race.report_lookup(
   if @is_decided() { return :stale }
 
   @plan.add(id.via, found, now + @settings.resolution_delay)
-  @found = proof_only(@found + found.map(address => (id.via, address.unmapped())))
-  if state is not :pending {
-    @plan.end_lookup(id.via, id.family, state)
-    @ended = proof_only(@ended + [(id.via, id.family)])
-  }
-
+  if state is not :pending { @plan.end_lookup(id.via, id.family, state) }
+  @answers =
+    proof_only(@answers + [Answer { lookup: id, found, is_last: state is not :pending, time: now }])
   :accepted
 }
 
@@ -220,8 +217,7 @@ pub fn Race.change_network(edit self, network: [u8], remembered: Route?) {
   @round += 1
   @round_start = proof_only(@attempts.all.size)
   @asked = proof_only([])
-  @ended = proof_only([])
-  @found = proof_only([])
+  @answers = proof_only([])
 }
 
 // Returns the next thing for the caller to do, and counts it as done.
