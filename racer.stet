@@ -25,7 +25,10 @@ pub type Racer {
   races: Map<RaceId, Race> = Map(),
   schedule: Schedule = Schedule.new(),
   last_id: Size = 0,
+  // The latest time that `next` has been given.
+  clock: ProofOnly<Moment> = proof_only(long_ago),
 }
+  claim @settings.problem() is none
   claim every id, race in @races { race.id == id and 1 <= id <= @last_id and not race.is_over }
   claim every _, race in @races {
     if promises.is_undecided(race) { race.network == @network }
@@ -33,6 +36,14 @@ pub type Racer {
   // Exactly the running races are scheduled, and none for later than its deadline.
   claim every id, race in @races { @schedule.due.get(id) is some(due) and due <= race.deadline }
   claim every id, _ in @schedule.due { @races.has(id) }
+  // A race that has something to do is due already.
+  claim every id, race in @races {
+    @schedule.due.get(id) is some(due) and (due <= @clock or promises.may_sleep(race, due))
+  }
+  claim every method except [next] { @clock == old @clock }
+  claim every pub method except [next, network_changed] {
+    every id, race in @races { race.plan.latest == (old @races).get(id)?.plan.latest }
+  }
   claim every method { @last_id >= old @last_id and @settings == old @settings }
   // A report never opens or closes a socket, ends a race or changes its request.
   claim every pub method except [start, next] {
@@ -109,7 +120,10 @@ spec fn Racer.has_noted(
 export fn Racer.new(settings: Settings, network: [u8]) -> Racer fails BadSettings {
   claim fails == (settings.problem() is not none)
   claim if succeeds {
-    result.settings == settings and result.network == network and result.races.is_empty()
+    result.settings == settings
+      and result.network == network
+      and result.races.is_empty()
+      and result.clock == long_ago
   }
 
   if settings.problem() is some(problem) { fail problem }
@@ -154,6 +168,16 @@ export fn Racer.next(edit self, now: Moment) -> Instruction {
     now < time and every _, race in @races { time <= race.deadline }
   }
 
+  // Nor does any race have something to do before it, unless the clock has stepped back.
+  claim @clock == max(old @clock, now)
+  claim if result is :wake_at(time) and now >= old @clock {
+    every _, race in @races { promises.may_sleep(race, time) }
+  }
+
+  claim every id, race in @races {
+    (old @races).get(id) is some(was) and promises.has_kept_time(was, race, now)
+  }
+
   // Any other instruction keeps its promises, and is recorded. An ending drops the race.
   claim if promises.subject(result) is some(id) {
     (old @races).get(id) is some(before)
@@ -174,10 +198,13 @@ export fn Racer.next(edit self, now: Moment) -> Instruction {
       or (old @races).get(id) is some(was) and race.has_same_record(was)
   }
 
+  @clock = proof_only(max(@clock, now))
   loop {
     invariant every id: RaceId { @has_kept(old self, id) }
     invariant every id, race in @races {
-      (old @races).get(id) is some(was) and race.has_same_record(was)
+      (old @races).get(id) is some(was)
+        and race.has_same_record(was)
+        and promises.has_kept_time(was, race, now)
     }
 
     invariant every id, race in @races {

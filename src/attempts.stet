@@ -27,6 +27,13 @@ pub spec fn Attempt.has_had_head_start(self, settings: Settings, now: Moment) ->
   @dialed_at + settings.attempt_delay <= now
 }
 
+// Whether it's a reason not to dial another before this time.
+pub spec fn Attempt.delays_until(self, settings: Settings, time: Moment) -> Bool {
+  head_start = if @has_connected { settings.handshake_delay } else { settings.attempt_delay }
+  time <= @dialed_at + settings.min_dial_gap
+    or (@stage is :running and time <= @dialed_at + head_start)
+}
+
 // Whether it was given up because its race was decided, and not because it had failed.
 pub spec fn Attempt.was_cut_short(self) -> Bool {
   @stage is :closing(:race_ended) | :closed(:race_ended)
@@ -42,6 +49,9 @@ pub type Attempts { pub readonly all: List<Attempt> = [], pub readonly winner: S
     winner < @all.size and @all.all(attempt => attempt.stage is not :running)
   }
   claim every number, attempt in @all { (attempt.stage is :won) == (@winner == number) }
+  claim every j in 0..@all.size {
+    every i in 0..j { @all[i].dialed_at <= @all[j].dialed_at }
+  }
   claim every method except [dial] { @has_same_dials(old self) }
   claim every method except [dial, close_next] {
     every number in 0..@all.size { @is_open(number) == (old self).is_open(number) }
@@ -71,6 +81,7 @@ pub fn Attempts.is_running_via(self, via: Via) -> Bool {
 // Records a new attempt, and returns its number.
 pub fn Attempts.dial(edit self, route: Route, now: Moment) -> Size {
   proved require @winner is none
+  proved require if @all.last() is some(last) { last.dialed_at <= now }
 
   @all.push(Attempt { route, dialed_at: now })
   @all.size - 1
@@ -142,6 +153,10 @@ pub fn Attempts.next_dial_time(self, settings: Settings) -> Moment? {
     @all.all(attempt => attempt.has_had_head_start(settings, time))
   }
 
+  claim if result is some(time) {
+    any attempt in @all { attempt.delays_until(settings, time) }
+  }
+
   var time = (try @all.last()).dialed_at + settings.min_dial_gap
   for attempt in @all {
     if attempt.stage is not :running { continue }
@@ -159,6 +174,12 @@ pub fn Attempts.next_dial_time(self, settings: Settings) -> Moment? {
 
 // When the oldest running attempt runs out of time.
 pub fn Attempts.next_timeout(self, settings: Settings) -> Moment? {
+  claim every attempt in @all {
+    if attempt.stage is :running {
+      result is some(time) and time <= attempt.dialed_at + settings.attempt_timeout
+    }
+  }
+
   oldest = try @all.first_where(attempt => attempt.stage is :running)
   oldest.dialed_at + settings.attempt_timeout
 }

@@ -61,6 +61,7 @@ pub fn Lane.new(endpoint: Endpoint, favorite: Address? = none) -> Lane {
 
 // Returns a family that hasn't been looked up, and counts its lookup as sent.
 pub fn Lane.send_lookup(edit self) -> Family? {
+  claim (result is none) == (old self).has_sent_all()
   claim if result is some(family) { not (old self).has_sent(family) }
   claim every family: Family {
     @has_sent(family) == ((old self).has_sent(family) or result == family)
@@ -81,6 +82,20 @@ pub spec fn Lane.has_ended(self, family: Family) -> Bool {
   }
 }
 
+pub spec fn Lane.has_sent_all(self) -> Bool {
+  every lookup in @lookups { lookup.state is not :unsent }
+}
+
+// When its wait for the preferred family ends, if it's in one.
+pub spec fn Lane.hold_end(self) -> Moment? {
+  if @hold is :until(time) { time } else { none }
+}
+
+// Whether it has no address to give before this time.
+pub spec fn Lane.is_idle_until(self, time: Moment) -> Bool {
+  @order.is_empty() or (@hold_end() is some(end) and time <= end)
+}
+
 // Adds what a lookup found. If this starts a wait for the preferred family, that ends at
 // `hold_until`.
 pub fn Lane.add(edit self, found: [Address], hold_until: Moment) {
@@ -88,6 +103,8 @@ pub fn Lane.add(edit self, found: [Address], hold_until: Moment) {
   claim every address: Address {
     @order.has(address) == ((old @order).has(address) or addresses.lists(found, address))
   }
+
+  claim @hold_end() is none or @hold_end() == (old self).hold_end() or @hold_end() == hold_until
 
   for spelling in found {
     address = spelling.unmapped()

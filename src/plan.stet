@@ -14,7 +14,7 @@ pub type Plan {
   pub readonly lanes: Map<Via, Lane> = Map(),
   unstarted: List<Via>,
   remembered: Route?,
-  latest: Start? = none,
+  pub readonly latest: Start? = none,
 }
   // A lane has the host that the request gives for its way, so a forbidden way has no lane.
   claim every via, lane in @lanes { @request.endpoint(via) == lane.endpoint }
@@ -51,7 +51,7 @@ pub type Plan {
     }
   }
 
-data Start { via: Via, time: Moment }
+pub data Start { via: Via, time: Moment }
 
 // A way that has an address to dial at this time.
 pub data Turn { via: Via, time: Moment }
@@ -80,9 +80,16 @@ pub spec fn Plan.has_ended(self, via: Via, family: Family) -> Bool {
   @lanes.get(via) is some(lane) and lane.has_ended(family)
 }
 
+pub spec fn Plan.has_started_all(self) -> Bool { @unstarted.is_empty() }
+
+// Whether no way but the latest has a lookup left to send.
+pub spec fn Plan.has_sent_earlier_lookups(self) -> Bool {
+  every via, lane in @lanes { @latest?.via == via or lane.has_sent_all() }
+}
+
 // Whether every way has been started, has ended its lookups and has given all of its addresses.
 pub spec fn Plan.is_spent(self) -> Bool {
-  @unstarted.is_empty() and every _, lane in @lanes { lane.is_spent() }
+  @has_started_all() and every _, lane in @lanes { lane.is_spent() }
 }
 
 // When the next way is due, which is at once if the latest one has failed. Returns none if they've
@@ -124,6 +131,13 @@ pub fn Plan.is_exhausted(self, attempts: Attempts) -> Bool {
 // Returns a lookup that hasn't been sent, and counts it as sent. Only the latest way can have one,
 // since a race sends its lookups before it falls back.
 pub fn Plan.send_lookup(edit self) -> (Via, Family)? {
+  claim if (old self).has_sent_earlier_lookups() {
+    @has_sent_earlier_lookups()
+      and if result is none {
+        every _, lane in @lanes { lane.has_sent_all() }
+      }
+  }
+
   claim if result is some((via, family)) { not (old self).has_sent(via, family) }
   claim every via: Via {
     every family: Family {
@@ -166,6 +180,10 @@ pub fn Plan.end_lookup(edit self, via: Via, family: Family, ending: LookupState)
 // The way that can dial soonest. Of those that can at the same time, it's the one whose last dial
 // was longest ago, so a long list of dead addresses can't starve a proxy.
 pub fn Plan.next_turn(self, now: Moment) -> Turn? {
+  claim every _, lane in @lanes {
+    if lane.ready_time(now) is some(time) { result is some(turn) and turn.time <= time }
+  }
+
   var best: Turn? = none, best_last_dial = Moment.epoch()
   for via, lane in @lanes {
     time = lane.ready_time(now) else continue

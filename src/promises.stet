@@ -66,7 +66,7 @@ spec fn may_look_up(request: Request, query: Query) -> Bool {
 }
 
 // **Proxy only.** Nor is it dialed.
-spec fn may_dial(request: Request, route: Route) -> Bool {
+pub spec fn may_dial(request: Request, route: Route) -> Bool {
   match route.via {
     :direct => request.policy is :direct_first and route.port == request.server.port
     :proxy(index) => index < request.proxies.size and route.port == request.proxies[index].port
@@ -75,7 +75,7 @@ spec fn may_dial(request: Request, route: Route) -> Bool {
 
 // **Proxy only.** The address is this way's own. Its host is written as that address, or a lookup
 // of its host has found it on this network.
-spec fn belongs_to(race: Race, via: Via, address: Address) -> Bool {
+pub spec fn belongs_to(race: Race, via: Via, address: Address) -> Bool {
   request = race.plan.request
   has_found(race, via, address) or match via {
     :direct => request.policy is :direct_first and request.server.is_written_as(address)
@@ -84,7 +84,7 @@ spec fn belongs_to(race: Race, via: Via, address: Address) -> Bool {
 }
 
 // **No repeats.** No attempt on this network had the same address, by the same way.
-spec fn is_new(race: Race, route: Route) -> Bool {
+pub spec fn is_new(race: Race, route: Route) -> Bool {
   every number in race.round_start..race.attempts.all.size {
     race.attempts.all[number].route.via != route.via
       or race.attempts.all[number].route.address != route.address
@@ -247,4 +247,59 @@ pub spec fn has_moved(before: Race, after: Race, network: [u8]) -> Bool {
     and after.asked.is_empty()
     and after.answers.is_empty()
     and after.attempts.all.all(attempt => attempt.stage is not :running)
+}
+
+// **No hanging.** Whether the race has a reason to do nothing more before this time. It has no
+// loser to close, attempt to time out, lookup to send, way to fall back to or address to dial.
+pub spec fn may_sleep(race: Race, time: Moment) -> Bool {
+  opaque
+  is_undecided(race)
+    and (every attempt in race.attempts.all {
+      attempt.stage is not :closing(_)
+        and if attempt.stage is :running {
+          time <= attempt.dialed_at + race.settings.attempt_timeout
+        }
+    })
+    and every via: Via {
+      if race.plan.lanes.has(via) {
+        has_asked(race, via) and may_leave_addresses(race, via, time)
+      } else if allows(race.plan.request, via) {
+        race.plan.latest is some(latest) and time <= latest.time + race.settings.fallback_delay
+      }
+    }
+}
+
+spec fn allows(request: Request, via: Via) -> Bool {
+  if via is :proxy(index) { index < request.proxies.size } else { request.policy is :direct_first }
+}
+
+pub spec fn has_asked(race: Race, via: Via) -> Bool {
+  every family: Family {
+    if has_name(race.plan.request, via) {
+      race.asked.has(LookupId { race: race.id, round: race.round, via, family })
+    }
+  }
+}
+
+pub spec fn may_leave_addresses(race: Race, via: Via, time: Moment) -> Bool {
+  may_hold(race, via, time)
+    or (any attempt in race.attempts.all { attempt.delays_until(race.settings, time) })
+    or every address: Address {
+      if belongs_to(race, via, address) { has_dialed(race, via, address) }
+    }
+}
+
+// Whether this way may still be waiting for its preferred family, just before this time.
+pub spec fn may_hold(race: Race, via: Via, time: Moment) -> Bool {
+  any answer in race.answers {
+    answer.lookup.via == via and time <= answer.time + race.settings.resolution_delay
+  }
+}
+
+// A way's head start is counted from the call that started it.
+pub spec fn has_kept_time(before: Race, after: Race, now: Moment) -> Bool {
+  after.plan.latest == before.plan.latest
+    or (after.plan.latest is some(latest)
+      and latest.time == now
+      and not before.plan.lanes.has(latest.via))
 }

@@ -1,5 +1,7 @@
 // One race. Reports only record what happened, and `next` works out what to do about it.
 
+part proofs/race
+
 import ./addresses { Address, Family }
 import ./attempts { Attempts }
 import ./lanes { LookupState }
@@ -62,6 +64,11 @@ pub type Race {
         and lookup.round == @round
         and @plan.has_sent(lookup.via, lookup.family))
   }
+  claim @settings.problem() is none
+  claim @plan.has_sent_earlier_lookups()
+  claim every via, lane in @plan.lanes {
+    if lane.hold_end() is some(time) { promises.may_hold(self, via, time) }
+  }
   // Each way that has started has just the addresses that were found for it, or written as its
   // host.
   claim every via: Via {
@@ -119,6 +126,8 @@ pub fn Race.new(
   remembered: Route?,
   now: Moment,
 ) -> Race {
+  proved require settings.problem() is none
+
   deadline = now + settings.race_timeout
   Race {
     id,
@@ -225,7 +234,10 @@ pub fn Race.next(edit self, now: Moment) -> Instruction {
   claim promises.is_fair(old self, result, now)
   claim promises.is_recorded(old self, self, result, now)
   claim promises.is_patient(old self, self, now)
-  claim if result is :wake_at(_) { @has_same_record(old self) }
+  claim promises.has_kept_time(old self, self, now)
+  claim if result is :wake_at(time) {
+    @has_same_record(old self) and promises.may_sleep(self, time)
+  }
 
   if @is_over { return :idle }
 
@@ -249,22 +261,13 @@ pub fn Race.next(edit self, now: Moment) -> Instruction {
   @advance(now)
 }
 
-proof fn spent_plan_was_tried(race: Race) {
-  claim if race.plan.is_spent() { promises.has_tried_everything(race) }
-
-  prove every via: Via {
-    every address: Address {
-      if race.plan.is_spent() and race.plan.has(via, address) {
-        race.plan.has_given(Route { via, address, port: 0 })
-      }
-    }
-  }
-}
-
 // Starts the lookup or the dial that's due, or else says when one will be.
 fn Race.advance(edit self, now: Moment) -> Instruction {
   proved require not @is_decided() and not @is_over and now < @deadline
   proved require @attempts.are_in_time(@settings, now)
+  proved require every attempt in @attempts.all { attempt.stage is not :closing(_) }
+  claim if result is :wake_at(time) { promises.may_sleep(self, time) }
+  claim promises.has_kept_time(old self, self, now)
   claim result is :look_up(_) | :dial(_) | :wake_at(_)
   claim every number, attempt in old @attempts.all { @attempts.all.get(number) == attempt }
   claim promises.is_fair(old self, result, now)
@@ -272,6 +275,8 @@ fn Race.advance(edit self, now: Moment) -> Instruction {
 
   var wake = @deadline
   loop {
+    invariant @has_same_record(old self) and identical(@attempts, old @attempts)
+
     if @plan.send_lookup() is some((via, family)) {
       id = LookupId { race: @id, round: @round, via, family }
       @asked = proof_only(@asked + [id])
@@ -287,6 +292,7 @@ fn Race.advance(edit self, now: Moment) -> Instruction {
     @plan.fall_back(now)
   }
 
+  prove every _, lane in @plan.lanes { lane.has_sent_all() }
   if @plan.next_turn(now) is some(turn) {
     time = max(turn.time, @attempts.next_dial_time(@settings) else now)
     if time <= now { return :dial(@dial(turn.via, now)) }
@@ -294,11 +300,15 @@ fn Race.advance(edit self, now: Moment) -> Instruction {
   }
 
   if @attempts.next_timeout(@settings) is some(timeout) { wake = min(wake, timeout) }
+  proof idle_race_may_sleep(self, wake)
   :wake_at(wake)
 }
 
 fn Race.dial(edit self, via: Via, now: Moment) -> Connection {
   proved require not @is_decided() and not @is_over
+  proved require if @attempts.all.last() is some(last) { last.dialed_at <= now }
+  claim promises.may_dial(@plan.request, result.route) and promises.is_new(old self, result.route)
+  claim promises.belongs_to(old self, result.route.via, result.route.address)
 
   route = @plan.give(via, now) else panic("a way only has a turn if an address is waiting")
   @connection(@attempts.dial(route, now))
