@@ -6,6 +6,7 @@
 
 must only panic explicitly
 
+import sorted
 import ./src/addresses { Address }
 import ./src/lanes { LookupState }
 import ./src/memory { Memory }
@@ -159,6 +160,10 @@ export fn Racer.start(edit self, request: Request, now: Moment) -> RaceId fails 
 // Returns the next thing to do, and counts it as done. You may make reports between two calls, as
 // when a dial fails at once.
 export fn Racer.next(edit self, now: Moment) -> Instruction {
+  // The exception is the schedule's limit of 2^48 races.
+  claim never panics except [sorted.SortedMap.count_one_more]
+  claim terminates
+
   // **No hanging.** While a race is running there's a wake-up, which is never after its deadline.
   claim if result is :idle {
     every id: RaceId { not @races.has(id) }
@@ -210,6 +215,8 @@ export fn Racer.next(edit self, now: Moment) -> Instruction {
     invariant every id, race in @races {
       identical((old @races).get(id), race) or (@schedule.due.get(id) is some(time) and time > now)
     }
+
+    decreases @schedule.count_due(now)
 
     (due, id) = @schedule.first() else return :idle
     if due > now { return :wake_at(due) }

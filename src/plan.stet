@@ -12,13 +12,14 @@ pub type Plan {
   pub readonly request: Request,
   // The ways that have been started, oldest first.
   pub readonly lanes: Map<Via, Lane> = Map(),
-  unstarted: List<Via>,
+  pub readonly unstarted: List<Via>,
   remembered: Route?,
   pub readonly latest: Start? = none,
 }
   // A lane has the host that the request gives for its way, so a forbidden way has no lane.
   claim every via, lane in @lanes { @request.endpoint(via) == lane.endpoint }
   claim every via in @unstarted { @request.endpoint(via) is not none and not @lanes.has(via) }
+  claim if @latest is some(latest) { @lanes.has(latest.via) }
   // No way is left out.
   claim every via: Via {
     if @request.endpoint(via) is not none { @unstarted.has(via) or @lanes.has(via) }
@@ -31,6 +32,9 @@ pub type Plan {
     every route: Route {
       if (old self).has_given(route) { @has_given(route) }
     }
+  }
+  claim every method except [fall_back] {
+    if (old self).has_sent_earlier_lookups() { @has_sent_earlier_lookups() }
   }
   claim every method except [fall_back, add] {
     every via: Via {
@@ -80,7 +84,9 @@ pub spec fn Plan.has_ended(self, via: Via, family: Family) -> Bool {
   @lanes.get(via) is some(lane) and lane.has_ended(family)
 }
 
-pub spec fn Plan.has_started_all(self) -> Bool { @unstarted.is_empty() }
+pub spec fn Plan.has_waiting(self, via: Via) -> Bool {
+  @lanes.get(via) is some(lane) and not lane.order.is_empty()
+}
 
 // Whether no way but the latest has a lookup left to send.
 pub spec fn Plan.has_sent_earlier_lookups(self) -> Bool {
@@ -89,7 +95,7 @@ pub spec fn Plan.has_sent_earlier_lookups(self) -> Bool {
 
 // Whether every way has been started, has ended its lookups and has given all of its addresses.
 pub spec fn Plan.is_spent(self) -> Bool {
-  @has_started_all() and every _, lane in @lanes { lane.is_spent() }
+  @unstarted.is_empty() and every _, lane in @lanes { lane.is_spent() }
 }
 
 // When the next way is due, which is at once if the latest one has failed. Returns none if they've
@@ -102,6 +108,7 @@ pub fn Plan.fallback_time(self, attempts: Attempts, settings: Settings, now: Mom
 
 pub fn Plan.fall_back(edit self, now: Moment) {
   require not @unstarted.is_empty()
+  claim if (every _, lane in old @lanes { lane.has_sent_all() }) { @has_sent_earlier_lookups() }
   claim every via: Via {
     every address: Address {
       @has(via, address)
@@ -132,10 +139,9 @@ pub fn Plan.is_exhausted(self, attempts: Attempts) -> Bool {
 // since a race sends its lookups before it falls back.
 pub fn Plan.send_lookup(edit self) -> (Via, Family)? {
   claim if (old self).has_sent_earlier_lookups() {
-    @has_sent_earlier_lookups()
-      and if result is none {
-        every _, lane in @lanes { lane.has_sent_all() }
-      }
+    if result is none {
+      every _, lane in @lanes { lane.has_sent_all() }
+    }
   }
 
   claim if result is some((via, family)) { not (old self).has_sent(via, family) }
@@ -180,6 +186,7 @@ pub fn Plan.end_lookup(edit self, via: Via, family: Family, ending: LookupState)
 // The way that can dial soonest. Of those that can at the same time, it's the one whose last dial
 // was longest ago, so a long list of dead addresses can't starve a proxy.
 pub fn Plan.next_turn(self, now: Moment) -> Turn? {
+  claim if result is some(turn) { @has_waiting(turn.via) }
   claim every _, lane in @lanes {
     if lane.ready_time(now) is some(time) { result is some(turn) and turn.time <= time }
   }
@@ -197,6 +204,7 @@ pub fn Plan.next_turn(self, now: Moment) -> Turn? {
 
 // Gives out this way's next route. No route is given twice.
 pub fn Plan.give(edit self, via: Via, now: Moment) -> Route? {
+  claim (result is not none) == (old self).has_waiting(via)
   claim if result is some(route) {
     route.via == via
       and @has_given(route)

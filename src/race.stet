@@ -231,6 +231,8 @@ pub fn Race.change_network(edit self, network: [u8], remembered: Route?) {
 
 // Returns the next thing for the caller to do, and counts it as done.
 pub fn Race.next(edit self, now: Moment) -> Instruction {
+  claim terminates
+  claim never panics
   claim promises.is_fair(old self, result, now)
   claim promises.is_recorded(old self, self, result, now)
   claim promises.is_patient(old self, self, now)
@@ -276,6 +278,9 @@ fn Race.advance(edit self, now: Moment) -> Instruction {
   var wake = @deadline
   loop {
     invariant @has_same_record(old self) and identical(@attempts, old @attempts)
+    invariant promises.has_kept_time(old self, self, now)
+    invariant every via, _ in old @plan.lanes { @plan.lanes.has(via) }
+    decreases @plan.unstarted.size
 
     if @plan.send_lookup() is some((via, family)) {
       id = LookupId { race: @id, round: @round, via, family }
@@ -305,7 +310,7 @@ fn Race.advance(edit self, now: Moment) -> Instruction {
 }
 
 fn Race.dial(edit self, via: Via, now: Moment) -> Connection {
-  proved require not @is_decided() and not @is_over
+  proved require not @is_decided() and not @is_over and @plan.has_waiting(via)
   proved require if @attempts.all.last() is some(last) { last.dialed_at <= now }
   claim promises.may_dial(@plan.request, result.route) and promises.is_new(old self, result.route)
   claim promises.belongs_to(old self, result.route.via, result.route.address)

@@ -18,6 +18,13 @@ pub fn Schedule.new() -> Schedule {
 }
 
 pub fn Schedule.set(edit self, id: RaceId, time: Moment) {
+  claim terminates
+  claim every now: Moment {
+    if (old @due).get(id) is some(was) and was <= now < time {
+      @count_due(now) < (old self).count_due(now)
+    }
+  }
+
   claim @due.get(id) == time
   claim every other: RaceId { other == id or @due.get(other) == (old @due).get(other) }
 
@@ -43,4 +50,8 @@ pub fn Schedule.first(self) -> (Moment, RaceId)? {
   }
 
   (try @by_time.first()).key
+}
+
+pub spec fn Schedule.count_due(self, now: Moment) -> Int {
+  @due.entry_list().count(entry => entry.value <= now)
 }

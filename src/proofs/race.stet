@@ -42,7 +42,7 @@ proof fn idle_race_may_sleep(race: Race, time: Moment) {
   require every _, lane in race.plan.lanes { lane.has_sent_all() }
   require (any attempt in race.attempts.all { attempt.delays_until(race.settings, time) })
     or every _, lane in race.plan.lanes { lane.is_idle_until(time) }
-  require race.plan.has_started_all()
+  require race.plan.unstarted.is_empty()
     or (race.plan.latest is some(latest) and time <= latest.time + race.settings.fallback_delay)
   claim promises.may_sleep(race, time)
 
