@@ -9,7 +9,7 @@ must only panic explicitly
 import sorted
 import ./src/addresses { Address }
 import ./src/lanes { LookupState }
-import ./src/memory { Memory }
+import ./src/memory { Memory, Trip, trip }
 import ./src/messages { AttemptId, Instruction, LookupId, Progress, RaceId, Receipt }
 import ./src/promises { Answer }
 import ./src/race { Race }
@@ -45,6 +45,8 @@ pub type Racer {
   claim every pub method except [next, network_changed] {
     every id, race in @races { race.plan.latest == (old @races).get(id)?.plan.latest }
   }
+  claim @memory.has_room() == (@settings.memory_size > 0)
+  claim every pub method except [next] { @memory.has_same_routes(old @memory) }
   claim every method { @last_id >= old @last_id and @settings == old @settings }
   // A report never opens or closes a socket, ends a race or changes its request.
   claim every pub method except [start, next] {
@@ -115,6 +117,15 @@ spec fn Racer.has_noted(
     } else {
       receipt is not :accepted
     }
+}
+
+spec fn has_learned(memory: Memory, before: Memory, key: Trip, instruction: Instruction) -> Bool {
+  match instruction {
+    :won(connection) => memory.has_remembered(before, key, connection.route)
+    :failed(failure) if failure.reason is :exhausted | :timed_out =>
+      memory.has_forgotten(before, key)
+    else => memory.has_same_routes(before)
+  }
 }
 
 // The network's name is any bytes that tell it from others, such as its SSID and its gateway.
@@ -195,6 +206,14 @@ export fn Racer.next(edit self, now: Moment) -> Instruction {
           and promises.is_recorded(before, after, result, now)
           and promises.is_patient(before, after, now)
       }
+  }
+
+  // An ending is learned for the network that its race was decided on, and for no other.
+  claim if promises.subject(result) is some(id) {
+    (old @races).get(id) is some(race)
+      and has_learned(@memory, old @memory, trip(race.network, race.plan.request), result)
+  } else {
+    @memory.has_same_routes(old @memory)
   }
 
   claim every id: RaceId { promises.subject(result) == id or @has_kept(old self, id) }

@@ -6,25 +6,56 @@ import ./settings { Settings }
 
 // The whole request is in the key, so a route is never offered to a request that has another policy
 // or other proxies.
-data Trip { network: List<u8>, request: Request }
+pub data Trip { network: List<u8>, request: Request }
 
 data Entry { route: Route, expires: Moment }
 
 pub type Memory { lifetime: Duration, entries: lru.Lru<Trip, Entry> }
+  claim lru.is_well_formed(@entries)
+  // Entries are timed here, so the cache never drops one by itself as it's read.
+  claim every entry in @entries.entries { lru.never_expires(entry) }
+  claim every method { @has_room() == (old self).has_room() }
+
+pub spec fn Memory.has_room(self) -> Bool { @entries.max_weight > 0 }
+
+// The route that's held for a trip, even if it has expired.
+pub spec fn Memory.route(self, key: Trip) -> Route? { lru.value_of(@entries, key)?.route }
+
+pub spec fn Memory.has_same_routes(self, before: Memory) -> Bool {
+  every key: Trip { @route(key) == before.route(key) }
+}
+
+// Another trip's route may be dropped to make room, but it's never replaced.
+pub spec fn Memory.has_remembered(self, before: Memory, key: Trip, route: Route) -> Bool {
+  @route(key) == (if @has_room() { route } else { none }) and every other: Trip {
+    other == key or @route(other) is none or @route(other) == before.route(other)
+  }
+}
+
+pub spec fn Memory.has_forgotten(self, before: Memory, key: Trip) -> Bool {
+  @route(key) is none and every other: Trip { other == key or @route(other) == before.route(other) }
+}
 
 pub fn Memory.new(settings: Settings) -> Memory {
+  claim result.has_room() == (settings.memory_size > 0)
+
   // Each entry weighs 1, so that a size of 0 keeps nothing.
   entries: lru.Lru<Trip, Entry> = lru.Lru.new(settings.memory_size, settings.memory_size)
   Memory { lifetime: settings.memory_lifetime, entries }
 }
 
 pub fn Memory.recall(edit self, network: [u8], request: Request, now: Moment) -> Route? {
+  claim result is none or result == @route(trip(network, request))
+  claim @has_same_routes(old self)
+
   (try @fresh_entry(trip(network, request), now)).route
 }
 
 // Winning again by the same way doesn't extend an entry. A remembered proxy has a head start, so it
 // would go on winning, and the direct way would never be tried again.
 pub fn Memory.remember(edit self, network: [u8], request: Request, route: Route, now: Moment) {
+  claim @has_remembered(old self, trip(network, request), route)
+
   key = trip(network, request)
   var expires = now + @lifetime
   if @fresh_entry(key, now) is some(entry) and entry.route.via == route.via {
@@ -35,6 +66,8 @@ pub fn Memory.remember(edit self, network: [u8], request: Request, route: Route,
 }
 
 pub fn Memory.forget(edit self, network: [u8], request: Request) {
+  claim @has_forgotten(old self, trip(network, request))
+
   @entries.remove(trip(network, request))
 }
 
@@ -43,7 +76,9 @@ fn Memory.fresh_entry(edit self, key: Trip, now: Moment) -> Entry? {
   if now < entry.expires { entry } else { none }
 }
 
-fn trip(network: [u8], request: Request) -> Trip {
+pub fn trip(network: [u8], request: Request) -> Trip {
+  claim result.network == network and result.request.policy == request.policy
+
   server = in_lower_case(request.server)
   Trip {
     network,
