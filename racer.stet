@@ -47,6 +47,7 @@ pub type Racer {
   }
   claim @memory.has_room() == (@settings.memory_size > 0)
   claim every pub method except [next] { @memory.has_same_routes(old @memory) }
+  claim every method except [network_changed] { @network == old @network }
   claim every method { @last_id >= old @last_id and @settings == old @settings }
   // A report never opens or closes a socket, ends a race or changes its request.
   claim every pub method except [start, next] {

@@ -244,6 +244,7 @@ pub spec fn has_moved(before: Race, after: Race, network: [u8]) -> Bool {
     and after.network == network
     and after.round == before.round + 1
     and after.round_start == after.attempts.all.size
+    and after.plan.lanes.is_empty()
     and after.asked.is_empty()
     and after.answers.is_empty()
     and after.attempts.all.all(attempt => attempt.stage is not :running)
