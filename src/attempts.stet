@@ -71,6 +71,8 @@ pub spec fn Attempts.has_same_dials(self, other: Attempts) -> Bool {
 }
 
 pub fn Attempts.is_running(self, number: Int) -> Bool {
+  claim result == (0 <= number < @all.size and @all[number].stage is :running)
+
   @all.get(number) is some(attempt) and attempt.stage is :running
 }
 

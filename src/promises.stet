@@ -166,11 +166,17 @@ spec fn may_lose(race: Race, reason: Reason, now: Moment) -> Bool {
 }
 
 // Whether `next` gave up nothing without cause. An attempt that might still work is left to run
-// until its timeout, or until the race is decided.
+// until its timeout, or until the race's deadline.
 pub spec fn is_patient(before: Race, after: Race, now: Moment) -> Bool {
-  if after.defeat is some(reason) { return may_lose(before, reason, now) }
+  has_cause = if after.defeat is some(reason) {
+    may_lose(before, reason, now)
+  } else {
+    before.defeat is none
+  }
 
-  before.defeat is none and every number, attempt in before.attempts.all {
+  if after.defeat is some(:timed_out) { return has_cause }
+
+  has_cause and every number, attempt in before.attempts.all {
     if attempt.stage is :running and now < attempt.dialed_at + before.settings.attempt_timeout {
       after.attempts.all.get(number) == attempt
     }
