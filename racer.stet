@@ -43,7 +43,10 @@ pub type Racer {
   }
   claim every method except [next] { @clock == old @clock }
   claim every pub method except [next, network_changed] {
-    every id, race in @races { race.plan.latest == (old @races).get(id)?.plan.latest }
+    every id, race in @races {
+      race.plan.latest == (old @races).get(id)?.plan.latest
+        and if (old @races).get(id) is some(was) { race.plan.has_same_ways(was.plan) }
+    }
   }
   claim @memory.has_room() == (@settings.memory_size > 0)
   claim every pub method except [next] { @memory.has_same_routes(old @memory) }

@@ -19,7 +19,7 @@ pub type Plan {
   // A lane has the host that the request gives for its way, so a forbidden way has no lane.
   claim every via, lane in @lanes { @request.endpoint(via) == lane.endpoint }
   claim every via in @unstarted { @request.endpoint(via) is not none and not @lanes.has(via) }
-  claim if @latest is some(latest) { @lanes.has(latest.via) }
+  claim if @latest is some(latest) { @lanes.has(latest.via) } else { @lanes.is_empty() }
   // No way is left out.
   claim every via: Via {
     if @request.endpoint(via) is not none { @unstarted.has(via) or @lanes.has(via) }
@@ -39,6 +39,11 @@ pub type Plan {
   claim every method except [fall_back, add] {
     every via: Via {
       every address: Address { @has(via, address) == (old self).has(via, address) }
+    }
+  }
+  claim every method except [add] {
+    every via: Via {
+      @hold_end(via) is none or @hold_end(via) == (old self).hold_end(via)
     }
   }
   claim every method except [give] {
@@ -71,6 +76,10 @@ pub fn Plan.new(take request: Request, remembered: Route? = none) -> Plan {
   Plan { request, unstarted, remembered }
 }
 
+pub spec fn Plan.has_same_ways(self, other: Plan) -> Bool {
+  every via: Via { @lanes.has(via) == other.lanes.has(via) }
+}
+
 pub spec fn Plan.has_given(self, route: Route) -> Bool {
   @lanes.get(route.via) is some(lane) and lane.order.has_given(route.address)
 }
@@ -83,6 +92,8 @@ pub spec fn Plan.has(self, via: Via, address: Address) -> Bool {
 pub spec fn Plan.has_ended(self, via: Via, family: Family) -> Bool {
   @lanes.get(via) is some(lane) and lane.has_ended(family)
 }
+
+pub spec fn Plan.hold_end(self, via: Via) -> Moment? { (try @lanes.get(via)).hold_end() }
 
 pub spec fn Plan.has_waiting(self, via: Via) -> Bool {
   @lanes.get(via) is some(lane) and not lane.order.is_empty()
@@ -108,7 +119,16 @@ pub fn Plan.fallback_time(self, attempts: Attempts, settings: Settings, now: Mom
 
 pub fn Plan.fall_back(edit self, now: Moment) {
   require not @unstarted.is_empty()
+  claim @unstarted.size == old @unstarted.size - 1
   claim if (every _, lane in old @lanes { lane.has_sent_all() }) { @has_sent_earlier_lookups() }
+  claim @latest is some(latest)
+    and latest.time == now
+    and not (old @lanes).has(latest.via)
+    and not @lanes[latest.via].is_spent()
+    and every via: Via {
+      @lanes.has(via) == ((old @lanes).has(via) or via == latest.via)
+    }
+
   claim every via: Via {
     every address: Address {
       @has(via, address)
@@ -144,7 +164,12 @@ pub fn Plan.send_lookup(edit self) -> (Via, Family)? {
     }
   }
 
-  claim if result is some((via, family)) { not (old self).has_sent(via, family) }
+  claim if result is some((via, family)) {
+    not (old self).has_sent(via, family) and @request.endpoint(via) is not none
+  }
+
+  claim @has_same_ways(old self) and @latest == old @latest
+  claim if result is none { identical(self, old self) }
   claim every via: Via {
     every family: Family {
       @has_sent(via, family) == ((old self).has_sent(via, family) or result == (via, family))
@@ -157,6 +182,9 @@ pub fn Plan.send_lookup(edit self) -> (Via, Family)? {
 }
 
 pub fn Plan.host(self, via: Via) -> [u8] {
+  proved require @request.endpoint(via) is not none
+  claim never panics
+
   (@request.endpoint(via) else panic("only a way that's allowed is started")).host
 }
 
@@ -171,6 +199,12 @@ pub fn Plan.add(edit self, via: Via, found: [Address], hold_until: Moment) {
       @has(way, address)
         == ((old self).has(way, address) or (way == via and addresses.lists(found, address)))
     }
+  }
+
+  claim every way: Via {
+    @hold_end(way) is none
+      or @hold_end(way) == (old self).hold_end(way)
+      or (way == via and @hold_end(way) == hold_until)
   }
 
   @lanes[via].add(found, hold_until)

@@ -117,17 +117,20 @@ spec fn lists_all_closed(attempts: Attempts, failure: Failure) -> Bool {
   }
 }
 
-// **Late answers join.** On this network, each name that the request allows has been looked up to
-// the end in both families, and each address that was found or written has been dialed.
+// **Late answers join.** Every way has been tried to the end.
 pub spec fn has_tried_everything(race: Race) -> Bool {
-  every via: Via {
-    (every address: Address {
-      if belongs_to(race, via, address) { has_dialed(race, via, address) }
-    })
-      and every family: Family {
-        if has_name(race.plan.request, via) { has_last_answer(race, via, family) }
-      }
-  }
+  every via: Via { has_tried(race, via) }
+}
+
+// On this network, the way's name has been looked up to the end in both families, and each address
+// that was found or written has been dialed.
+pub spec fn has_tried(race: Race, via: Via) -> Bool {
+  (every address: Address {
+    if belongs_to(race, via, address) { has_dialed(race, via, address) }
+  })
+    and every family: Family {
+      if has_name(race.plan.request, via) { has_last_answer(race, via, family) }
+    }
 }
 
 spec fn has_name(request: Request, via: Via) -> Bool {
@@ -303,10 +306,26 @@ pub spec fn may_hold(race: Race, via: Via, time: Moment) -> Bool {
   }
 }
 
-// A way's head start is counted from the call that started it.
+// **No flooding.** A call starts at most one way, and only in its turn. That way's head start is
+// counted from this call.
 pub spec fn has_kept_time(before: Race, after: Race, now: Moment) -> Bool {
-  after.plan.latest == before.plan.latest
-    or (after.plan.latest is some(latest)
-      and latest.time == now
-      and not before.plan.lanes.has(latest.via))
+  if after.plan.latest == before.plan.latest { return after.plan.has_same_ways(before.plan) }
+
+  after.plan.latest is some(latest)
+    and latest.time == now
+    and not before.plan.lanes.has(latest.via)
+    and may_fall_back(before, now)
+    and every via: Via {
+      after.plan.lanes.has(via) == (before.plan.lanes.has(via) or via == latest.via)
+    }
+}
+
+// Whether the latest way has had its whole head start, or has nothing left that could work.
+pub spec fn may_fall_back(race: Race, now: Moment) -> Bool {
+  opaque
+  latest = race.plan.latest else return true
+  latest.time + race.settings.fallback_delay <= now
+    or (has_tried(race, latest.via) and every attempt in race.attempts.all {
+      attempt.route.via != latest.via or attempt.stage is not :running
+    })
 }

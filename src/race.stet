@@ -66,8 +66,8 @@ pub type Race {
   }
   claim @settings.problem() is none
   claim @plan.has_sent_earlier_lookups()
-  claim every via, lane in @plan.lanes {
-    if lane.hold_end() is some(time) { promises.may_hold(self, via, time) }
+  claim every via: Via {
+    if @plan.hold_end(via) is some(time) { promises.may_hold(self, via, time) }
   }
   // Each way that has started has just the addresses that were found for it, or written as its
   // host.
@@ -275,11 +275,15 @@ fn Race.advance(edit self, now: Moment) -> Instruction {
   claim promises.is_fair(old self, result, now)
   claim promises.is_recorded(old self, self, result, now)
 
+  proof due_way_may_start(self, now)
   var wake = @deadline
   loop {
     invariant @has_same_record(old self) and identical(@attempts, old @attempts)
     invariant promises.has_kept_time(old self, self, now)
-    invariant every via, _ in old @plan.lanes { @plan.lanes.has(via) }
+    invariant identical(@plan, old @plan)
+      or (@plan.latest is some(latest)
+        and not (old @plan).lanes.has(latest.via)
+        and not @plan.lanes[latest.via].is_spent())
     decreases @plan.unstarted.size
 
     if @plan.send_lookup() is some((via, family)) {

@@ -14,6 +14,21 @@ proof fn spent_plan_was_tried(race: Race) {
   }
 }
 
+proof fn due_way_may_start(race: Race, now: Moment) {
+  claim if race.plan.fallback_time(race.attempts, race.settings, now) is some(time)
+      and time <= now {
+    promises.may_fall_back(race, now)
+  }
+
+  prove every address: Address {
+    if race.plan.latest is some(latest)
+        and race.plan.lanes[latest.via].is_spent()
+        and race.plan.has(latest.via, address) {
+      race.plan.has_given(Route { via: latest.via, address, port: 0 })
+    }
+  }
+}
+
 proof fn idle_lane_may_sleep(race: Race, via: Via, time: Moment) {
   claim if race.plan.lanes.get(via) is some(lane) and lane.has_sent_all() {
     promises.has_asked(race, via)
@@ -23,6 +38,7 @@ proof fn idle_lane_may_sleep(race: Race, via: Via, time: Moment) {
     promises.may_leave_addresses(race, via, time)
   }
 
+  prove if race.plan.hold_end(via) is some(end) { promises.may_hold(race, via, end) }
   prove every address: Address {
     if race.plan.lanes.get(via) is some(lane)
         and lane.order.is_empty()
