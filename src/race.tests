@@ -2,6 +2,8 @@ import ./addresses { Family }
 import ./samples { at, request, v4, v6 }
 
 fn started(wanted: Request = request(), settings: Settings = Settings {}) -> Race {
+  require settings.problem() is none
+
   var race = Race.new(1, wanted, settings, "home", none, at(0))
   expect race.run(0).starts_with("look up")
   race
