@@ -53,6 +53,12 @@ pub type Attempts { pub readonly all: List<Attempt> = [], pub readonly winner: S
     every i in 0..j { @all[i].dialed_at <= @all[j].dialed_at }
   }
   claim every method except [dial] { @has_same_dials(old self) }
+  // An attempt that has stopped never runs again.
+  claim every method except [dial] {
+    every number, attempt in @all {
+      if attempt.stage is :running { (old self).is_running(number) }
+    }
+  }
   claim every method except [dial, close_next] {
     every number in 0..@all.size { @is_open(number) == (old self).is_open(number) }
   }
@@ -111,6 +117,8 @@ pub fn Attempts.win(edit self, number: Size) {
 
 // Ends every attempt that's still running.
 pub fn Attempts.lose_all(edit self, loss: Loss) {
+  claim @all.all(attempt => attempt.stage is not :running)
+
   for edit attempt in @all {
     if attempt.stage is :running { attempt.stage = :closing(loss) }
   }
@@ -124,6 +132,11 @@ pub spec fn Attempts.are_in_time(self, settings: Settings, now: Moment) -> Bool 
 
 pub fn Attempts.time_out(edit self, settings: Settings, now: Moment) {
   claim @are_in_time(settings, now)
+  claim every number, attempt in old @all {
+    if attempt.stage is not :running or now < attempt.dialed_at + settings.attempt_timeout {
+      @all.get(number) == attempt
+    }
+  }
 
   for edit attempt in @all {
     if attempt.stage is :running and attempt.dialed_at + settings.attempt_timeout <= now {
@@ -134,6 +147,10 @@ pub fn Attempts.time_out(edit self, settings: Settings, now: Moment) {
 
 // Returns a loser that the caller hasn't been told to close, and never returns it again.
 pub fn Attempts.close_next(edit self) -> Size? {
+  claim every number, attempt in old @all {
+    if attempt.stage is :running { @all.get(number) == attempt }
+  }
+
   for number in 0..@all.size {
     if @all[number].stage is :closing(loss) {
       @all[number].stage = :closed(loss)

@@ -206,6 +206,9 @@ pub fn Race.report_attempt(edit self, number: Int, progress: Progress) -> Receip
 pub fn Race.give_up(edit self, reason: Reason) -> Receipt {
   proved require if reason is :exhausted { @plan.is_exhausted(@attempts) }
 
+  // An exhausted race has no attempt left to cut short.
+  claim if reason is :exhausted { @attempts.all == old @attempts.all }
+
   if @is_decided() { return :stale }
 
   @attempts.lose_all(:race_ended)
@@ -278,8 +281,11 @@ fn Race.advance(edit self, now: Moment) -> Instruction {
   proof due_way_may_start(self, now)
   var wake = @deadline
   loop {
+    // Falling back changes only the plan.
     invariant @has_same_record(old self) and identical(@attempts, old @attempts)
     invariant promises.has_kept_time(old self, self, now)
+
+    // A way that has just started can't have failed, so no second one starts.
     invariant identical(@plan, old @plan)
       or (@plan.latest is some(latest)
         and not (old @plan).lanes.has(latest.via)
@@ -301,6 +307,7 @@ fn Race.advance(edit self, now: Moment) -> Instruction {
     @plan.fall_back(now)
   }
 
+  // The loop only ends once no way has a lookup left to send.
   prove every _, lane in @plan.lanes { lane.has_sent_all() }
   if @plan.next_turn(now) is some(turn) {
     time = max(turn.time, @attempts.next_dial_time(@settings) else now)
