@@ -71,30 +71,60 @@ instructions, so cancel its races first, and do what they say.
 [NOTES.md](NOTES.md) has the finer rules.
 
 ## What's proved
-These hold for the exported calls, with any reports in any order. The claims are in racer.stet and
-src/promises.stet.
-- A race ends at most once, and gives no instruction after that. A failure lists every attempt.
-- By the time a race ends, you've been told to close each losing attempt exactly once. You're never
-  told to close the winner, and a race only has a winner after you report a successful handshake.
-- A race doesn't dial an address twice by the same way, unless you've called `network_changed` in between.
-- A proxy-only race only looks up its proxies' hosts, and each of its dials is marked as one of
-  those proxies and has that proxy's port. That the address is the proxy's too is only tested.
-- A race's dials are at least `min_dial_gap` apart, and each running attempt gets its head start.
-- While a race is running you're never told `idle`, and a wake-up is in the future and no later than
-  its deadline. From its deadline on, a race only closes its attempts and ends.
+These hold for the exported calls, with any settings that are accepted and any reports in any order.
+The claims are in racer.stet and src/promises.stet. A *way* is the direct way, or one proxy.
+- **One ending.** A race ends at most once, and gives no instruction after that. A failure lists
+  every attempt, with its route and when it was dialed.
+- **Closed once.** By the time a race ends, you've been told to close each losing attempt exactly
+  once. You're never told to close the winner, which is the first running attempt whose handshake
+  you report as successful.
+- **No repeats.** A race doesn't dial an address twice by the same way, unless the network has
+  changed in between.
+- **Late answers join.** Until a race is decided, it accepts every answer to a lookup that it asked
+  for on this network, even after that lookup's last. It only fails as `exhausted` once, on its last
+  network, it has had the last answer for each way's name in both families, and has dialed every
+  address that was accepted or written as a host.
+- **Proxy only.** A proxy-only race only looks up its proxies' hosts, and only dials its proxies.
+  Every dial has its way's port, and an address that's written as that way's host or was found by
+  its lookup on this network. So a proxy is dialed wherever your resolver says that it is.
+- **No flooding.** A race's dials are at least `min_dial_gap` apart, and each running attempt gets
+  its head start. A way gets its whole `fallback_delay`, unless it has no lookup, address or attempt left.
+- **No hanging.** While a race is running you're never told `idle`, and a wake-up is in the future
+  and no later than its deadline. From its deadline on, a race only closes its attempts and ends.
+  Unless your clock has stepped back, a wake-up is also no later than an attempt's timeout, the end
+  of a `fallback_delay`, or a waiting address's turn. That turn comes, at the latest, once the gap
+  and the head starts have passed, along with `resolution_delay` since its way's latest answer.
+- **Nothing is given up early.** A race only times out at its deadline, and is only canceled by you.
+  Before then, `next` doesn't stop an attempt that's within its timeout. A report changes no other race.
+- **Networks.** A change stops each undecided race's attempts and drops its answers, and leaves a
+  decided race as it was. A win is stored, and a failure that isn't a cancel forgets the route, for
+  the network that the race was decided on. No other route changes, unless it's dropped as a win is stored.
+- **Addresses.** ::ffff:192.0.2.1 becomes 192.0.2.1, and any other address is left as it is, scope and all.
+- `next` always returns, and doesn't panic with fewer than 2⁴⁸ races, if memory lasts.
+
+The proofs stop at the C interface. They go by Stet's own `addr.parse` for which hosts are
+addresses, and by the library's own checks for which settings and requests are bad.
 
 ## What's only tested
-- That a race finds a working route, and how soon, and that it tries every address, however late the
-  answer, before it fails as `exhausted`. These and the rules above are tried in generated networks,
-  and the rules also with a caller that reports in any order.
-- The order of the addresses and the proxies, the other delays, the reasons in a failure, what a
-  network change restarts, the memory of routes, and that each call returns.
+tests/agreement.tests compares every instruction and receipt with those of a plain Racer, which shares
+none of the library's logic, under generated settings and calls. With the other tests, it covers:
+- The order of the addresses and the proxies, and whose turn it is to dial.
+- That the other family does wait for `resolution_delay`, and that this wait and a way's head start
+  are cut short when they should be.
+- That a race fails as soon as it's exhausted, and the losses and lookups that a failure lists.
+- That a remembered route goes first, which requests share one, when it expires and which is dropped.
+- Whether a report that isn't accepted is `stale` or `unknown`.
+
+Other tests cover:
+- That a race finds a working route, and how soon, in generated networks, and that it ends with a
+  caller that reports in any order.
+- Which settings and requests are refused.
 - The C side: the interface under the address sanitizer, and the small caller on loopback IPv4 sockets.
-  The caller doesn't watch for network changes. 100,000 races at once take about half a second and
-  200 MB in all.
+  The caller doesn't watch for network changes. 100,000 races at once take under a second and
+  about 200 MB in all.
 
 ## What's checked as it runs
-Bad settings and bad requests are refused, and an id that was never given out returns `unknown`. A
-value that its C type doesn't allow, such as a bad `kind` or a time beyond ±2⁵⁹, aborts the process,
-unless you call through `racer_TRY`. So does running out of memory, or a bug that breaks one of the
-library's few checks on its own bookkeeping.
+Bad settings and bad requests are refused, and an id that was never given out returns `unknown`, or
+`stale` if its race or its network is gone. A value that its C type doesn't allow, such as a bad `kind`
+or a time beyond ±2⁵⁹, aborts the process, unless you call through `racer_TRY`. So does running out
+of memory.
