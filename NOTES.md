@@ -44,5 +44,7 @@
   lookup finds it again.
 - Winning again by the same way doesn't extend `memory_lifetime`, so the usual order is tried again
   that often. A failure forgets the route, and a cancel doesn't.
+- A full memory drops the route that was used longest ago. A network change uses each race's route,
+  oldest race first.
 - A report on any lookup or attempt of a race that has ended is `stale`, even if it was never given
   out.

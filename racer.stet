@@ -349,7 +349,30 @@ export fn Racer.network_changed(edit self, network: [u8], now: Moment) {
   if network == @network { return }
 
   @network = network
-  for id, edit race in @races {
+
+  // The oldest race goes first, since the order of the recalls decides what a full memory drops.
+  ids = @races.keys().sorted()
+  for at, id in ids {
+    invariant @memory.has_same_routes(old @memory)
+      and @memory.has_room() == (old @memory).has_room()
+    invariant every other: RaceId {
+      @races.has(other) == ids.has(other) and @schedule.due.has(other) == ids.has(other)
+    }
+
+    invariant every other, race in @races {
+      (old @races).get(other) is some(was)
+        and if ids[..at].has(other) {
+          @schedule.due.get(other) == long_ago
+            and promises.has_moved(was, race, network)
+            and race.has_same_terms(was)
+            and race.has_same_sockets(was)
+        } else {
+          identical(race, was)
+        }
+    }
+
+    prove not ids[..at].has(id)
+    edit race = @races[id]
     race.change_network(network, @memory.recall(network, race.plan.request, now))
     @schedule.set(id, long_ago)
   }
