@@ -97,8 +97,9 @@ The claims are in racer.stet and src/promises.stet. A *way* is the direct way, o
 - **Nothing is given up early.** A race only times out at its deadline, and is only canceled by you.
   Before then, `next` doesn't stop an attempt that's within its timeout. A report changes no other race.
 - **Networks.** A change stops each undecided race's attempts and drops its answers, and leaves a
-  decided race as it was. A win is stored, and a failure that isn't a cancel forgets the route, for
-  the network that the race was decided on. No other route changes, unless it's dropped as a win is stored.
+  decided race as it was. A win is stored (unless `memory_size` is 0), and a failure that isn't a
+  cancel forgets the route, for the network that the race was decided on. No other route changes,
+  except that storing a win may drop others.
 - **Addresses.** ::ffff:192.0.2.1 becomes 192.0.2.1, and any other address is left as it is, scope and all.
 - `next` always returns, and doesn't panic with fewer than 2⁴⁸ races, if memory lasts.
 
