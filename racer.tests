@@ -190,3 +190,35 @@ test "a network change uses the older race's route first, whichever other races 
   expect racer.memory.recall("home", older, at(0)) is none
   expect racer.memory.recall("home", newer, at(0)) == direct(v4(2))
 }
+
+// Returns a Racer that found at time 0 that only the proxy works, and the request that it ran.
+fn behind_a_firewall() -> (Racer, Request) {
+  wanted = Request { ..literal("192.0.2.1"), proxies: [endpoint("192.0.2.9", 3128)] }
+  var racer = Racer.new(Settings { memory_lifetime: 1m }, "home")
+  _ = racer.start(wanted, at(-2000))
+  expect racer.finish(v4(9), at(-2000)) == [v4(1), v4(9)]
+  (racer, wanted)
+}
+
+test "a remembered proxy that wins just after its lifetime doesn't get another" {
+  var (racer, wanted) = behind_a_firewall()
+  _ = racer.start(wanted, at(59_900))
+  _ = racer.handshake_succeeded(racer.expect_dial(59_900, v4(9)))
+  expect racer.next(at(60_200)) is :won(_)
+
+  _ = racer.start(wanted, at(60_200))
+  _ = racer.expect_dial(60_200, v4(1))
+}
+
+test "nor does it replace the route that a later race has found" {
+  var (racer, wanted) = behind_a_firewall()
+  _ = racer.start(wanted, at(59_900))
+  slow = racer.expect_dial(59_900, v4(9))
+  _ = racer.start(wanted, at(60_000))
+  _ = racer.handshake_succeeded(racer.expect_dial(60_000, v4(1)))
+  expect racer.next(at(60_020)) is :won(_)
+  _ = racer.handshake_succeeded(slow)
+  expect racer.next(at(60_200)) is :won(_)
+
+  expect racer.memory.recall("home", wanted, at(60_200)) == direct(v4(1))
+}
