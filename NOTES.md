@@ -43,7 +43,8 @@
 - A remembered proxy goes ahead of the direct way. A remembered address goes first only if a new
   lookup finds it again.
 - Winning again by the same way doesn't extend `memory_lifetime`, so the usual order is tried again
-  that often. A failure forgets the route, and a cancel doesn't.
+  that often. That holds even if the route expires, or is dropped, while the race is running.
+- A failure forgets the route, and a cancel doesn't.
 - A full memory drops the route that was used longest ago. A network change uses each race's route,
   oldest race first.
 - A report on any lookup or attempt of a race that has ended is `stale`, even if it was never given

@@ -97,9 +97,10 @@ The claims are in racer.stet and src/promises.stet. A *way* is the direct way, o
 - **Nothing is given up early.** A race only times out at its deadline, and is only canceled by you.
   Before then, `next` doesn't stop an attempt that's within its timeout. A report changes no other race.
 - **Networks.** A change stops each undecided race's attempts and drops its answers, and leaves a
-  decided race as it was. A win is stored (unless `memory_size` is 0), and a failure that isn't a
-  cancel forgets the route, for the network that the race was decided on. No other route changes,
-  except that storing a win may drop others.
+  decided race as it was. A win is stored, and a failure that isn't a cancel forgets the route, for
+  the network that the race was decided on. No other route changes, except that storing a win may
+  drop others. A win isn't stored if `memory_size` is 0, or if it's by the way that the race
+  remembered, and that route has expired since.
 - **Addresses.** ::ffff:192.0.2.1 becomes 192.0.2.1, and any other address is left as it is, scope and all.
 - `next` always returns, and doesn't panic with fewer than 2⁴⁸ races, if memory lasts.
 
@@ -117,6 +118,7 @@ none of the library's logic, under generated settings and calls. With the other 
 - Whether a report that isn't accepted is `stale` or `unknown`.
 
 Other tests cover:
+- That no way keeps its place at the front for more than `memory_lifetime` by winning from there.
 - That a race finds a working route, and how soon, in generated networks, and that it ends with a
   caller that reports in any order.
 - Which settings and requests are refused.

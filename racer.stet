@@ -9,7 +9,7 @@ must only panic explicitly
 import sorted
 import ./src/addresses { Address }
 import ./src/lanes { LookupState }
-import ./src/memory { Memory, Trip, trip }
+import ./src/memory { Memory, is_outdated, trip }
 import ./src/messages { AttemptId, Instruction, LookupId, Progress, RaceId, Receipt }
 import ./src/promises { Answer }
 import ./src/race { Race }
@@ -123,8 +123,22 @@ spec fn Racer.has_noted(
     }
 }
 
-spec fn has_learned(memory: Memory, before: Memory, key: Trip, instruction: Instruction) -> Bool {
+// What a race remembers is what the memory holds for its own request and network.
+spec fn has_recalled(race: Race, memory: Memory) -> Bool {
+  race.remembered is none or race.remembered == memory.entry(trip(race.network, race.plan.request))
+}
+
+spec fn has_learned(
+  memory: Memory,
+  before: Memory,
+  race: Race,
+  instruction: Instruction,
+  now: Moment,
+) -> Bool {
+  key = trip(race.network, race.plan.request)
   match instruction {
+    :won(connection) if is_outdated(race.remembered, connection.route, now) =>
+      memory.has_same_routes(before)
     :won(connection) => memory.has_remembered(before, key, connection.route)
     :failed(failure) if failure.reason is :exhausted | :timed_out =>
       memory.has_forgotten(before, key)
@@ -161,6 +175,7 @@ export fn Racer.start(edit self, request: Request, now: Moment) -> RaceId fails 
       and race.deadline == now + @settings.race_timeout
       and race.attempts.all.is_empty()
       and promises.is_undecided(race)
+      and has_recalled(race, old @memory)
   }
 
   if request.problem() is some(problem) { fail problem }
@@ -214,8 +229,7 @@ export fn Racer.next(edit self, now: Moment) -> Instruction {
 
   // An ending is learned for the network that its race was decided on, and for no other.
   claim if promises.subject(result) is some(id) {
-    (old @races).get(id) is some(race)
-      and has_learned(@memory, old @memory, trip(race.network, race.plan.request), result)
+    (old @races).get(id) is some(race) and has_learned(@memory, old @memory, race, result, now)
   } else {
     @memory.has_same_routes(old @memory)
   }
@@ -264,7 +278,7 @@ export fn Racer.next(edit self, now: Moment) -> Instruction {
 // A race that was canceled says nothing about its routes.
 fn learn(edit memory: Memory, race: Race, ending: Instruction, now: Moment) {
   if ending is :won(connection) {
-    memory.remember(race.network, race.plan.request, connection.route, now)
+    memory.remember(race.network, race.plan.request, connection.route, now, race.remembered)
   } else if ending is :failed(failure) and failure.reason is not :canceled {
     memory.forget(race.network, race.plan.request)
   }
@@ -342,7 +356,9 @@ export fn Racer.network_changed(edit self, network: [u8], now: Moment) {
     identical(self, old self)
   } else {
     every id, race in @races {
-      (old @races).get(id) is some(was) and promises.has_moved(was, race, network)
+      (old @races).get(id) is some(was)
+        and promises.has_moved(was, race, network)
+        and if promises.is_undecided(was) { has_recalled(race, old @memory) }
     }
   }
 
@@ -366,6 +382,7 @@ export fn Racer.network_changed(edit self, network: [u8], now: Moment) {
             and promises.has_moved(was, race, network)
             and race.has_same_terms(was)
             and race.has_same_sockets(was)
+            and if promises.is_undecided(was) { has_recalled(race, old @memory) }
         } else {
           identical(race, was)
         }

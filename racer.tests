@@ -133,7 +133,7 @@ test "a win is remembered for the network that it was on, though it's heard of o
   _ = racer.handshake_succeeded(racer.expect_dial(0, v4(1)))
   racer.network_changed("office", at(1))
   expect racer.next(at(1)) is :won(_)
-  expect racer.memory.recall("home", literal("192.0.2.1"), at(1)) == direct(v4(1))
+  expect racer.memory.recall("home", literal("192.0.2.1"), at(1))?.route == direct(v4(1))
   expect racer.memory.recall("office", literal("192.0.2.1"), at(1)) is none
 }
 
@@ -188,7 +188,7 @@ test "a network change uses the older race's route first, whichever other races 
   // The memory is full, so it drops the route that was used longest ago.
   racer.memory.remember("home", other, direct(v4(3)), at(0))
   expect racer.memory.recall("home", older, at(0)) is none
-  expect racer.memory.recall("home", newer, at(0)) == direct(v4(2))
+  expect racer.memory.recall("home", newer, at(0))?.route == direct(v4(2))
 }
 
 // Returns a Racer that found at time 0 that only the proxy works, and the request that it ran.
@@ -220,5 +220,5 @@ test "nor does it replace the route that a later race has found" {
   _ = racer.handshake_succeeded(slow)
   expect racer.next(at(60_200)) is :won(_)
 
-  expect racer.memory.recall("home", wanted, at(60_200)) == direct(v4(1))
+  expect racer.memory.recall("home", wanted, at(60_200))?.route == direct(v4(1))
 }

@@ -8,7 +8,12 @@ import ./settings { Settings }
 // or other proxies.
 pub data Trip { network: List<u8>, request: Request }
 
-data Entry { route: Route, expires: Moment }
+pub data Entry { route: Route, expires: Moment }
+
+// Whether a race that recalled this entry has won by its way, after it expired.
+pub spec fn is_outdated(recalled: Entry?, won: Route, now: Moment) -> Bool {
+  recalled is some(entry) and entry.route.via == won.via and entry.expires <= now
+}
 
 pub type Memory { lifetime: Duration, entries: lru.Lru<Trip, Entry> }
   claim lru.is_well_formed(@entries)
@@ -18,11 +23,12 @@ pub type Memory { lifetime: Duration, entries: lru.Lru<Trip, Entry> }
 
 pub spec fn Memory.has_room(self) -> Bool { @entries.max_weight > 0 }
 
-// The route that's held for a trip, even if it has expired.
-pub spec fn Memory.route(self, key: Trip) -> Route? { lru.value_of(@entries, key)?.route }
+// What's held for a trip, even if it has expired.
+pub spec fn Memory.entry(self, key: Trip) -> Entry? { lru.value_of(@entries, key) }
+pub spec fn Memory.route(self, key: Trip) -> Route? { @entry(key)?.route }
 
 pub spec fn Memory.has_same_routes(self, before: Memory) -> Bool {
-  every key: Trip { @route(key) == before.route(key) }
+  every key: Trip { @entry(key) == before.entry(key) }
 }
 
 // Another trip's route may be dropped to make room, but it's never replaced.
@@ -44,20 +50,37 @@ pub fn Memory.new(settings: Settings) -> Memory {
   Memory { lifetime: settings.memory_lifetime, entries }
 }
 
-pub fn Memory.recall(edit self, network: [u8], request: Request, now: Moment) -> Route? {
-  claim result is none or result == @route(trip(network, request))
+pub fn Memory.recall(edit self, network: [u8], request: Request, now: Moment) -> Entry? {
+  claim result is none or result == @entry(trip(network, request))
   claim @has_same_routes(old self)
 
-  (try @fresh_entry(trip(network, request), now)).route
+  @fresh_entry(trip(network, request), now)
 }
 
 // Winning again by the same way doesn't extend an entry. A remembered proxy has a head start, so it
-// would go on winning, and the direct way would never be tried again.
-pub fn Memory.remember(edit self, network: [u8], request: Request, route: Route, now: Moment) {
-  claim @has_remembered(old self, trip(network, request), route)
+// would go on winning, and the direct way would never be tried again. That goes for the entry that
+// the winning race had recalled too, which may since have expired or been dropped.
+pub fn Memory.remember(
+  edit self,
+  network: [u8],
+  request: Request,
+  route: Route,
+  now: Moment,
+  recalled: Entry? = none,
+) {
+  claim if is_outdated(recalled, route, now) {
+    @has_same_routes(old self)
+  } else {
+    @has_remembered(old self, trip(network, request), route)
+  }
+
+  var expires = now + @lifetime
+  if recalled is some(entry) and entry.route.via == route.via {
+    if now >= entry.expires { return }
+    expires = entry.expires
+  }
 
   key = trip(network, request)
-  var expires = now + @lifetime
   if @fresh_entry(key, now) is some(entry) and entry.route.via == route.via {
     expires = entry.expires
   }

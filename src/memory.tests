@@ -7,11 +7,11 @@ test "a route is only recalled for the same request on the same network" {
   wanted = request(:direct_first, ["proxy"])
   memory.remember("home", wanted, direct(v4(1)), at(0))
   memory.remember("office", wanted, proxied, at(0))
-  expect memory.recall("home", wanted, at(1)) == direct(v4(1))
+  expect memory.recall("home", wanted, at(1))?.route == direct(v4(1))
   expect memory.recall("cafe", wanted, at(1)) is none
 
   shouted = Request { ..request(:direct_first, ["PROXY"]), server: endpoint("Example.COM") }
-  expect memory.recall("office", shouted, at(1)) == proxied
+  expect memory.recall("office", shouted, at(1))?.route == proxied
 
   other = each(request(:proxy_only, ["proxy"]), request(), Request {
     ..wanted,
@@ -22,20 +22,30 @@ test "a route is only recalled for the same request on the same network" {
 
   memory.forget("home", wanted)
   expect memory.recall("home", wanted, at(1)) is none
-    and memory.recall("office", wanted, at(1)) == proxied
+    and memory.recall("office", wanted, at(1))?.route == proxied
 }
 
-test "only a win by another way, or after the lifetime, starts a new lifetime" {
+test "only a win by another way, or a fresh one after the lifetime, starts a new lifetime" {
   var memory = Memory.new(Settings { memory_lifetime: 100ms })
   memory.remember("home", request(), direct(v4(1)), at(0))
   memory.remember("home", request(), direct(v4(2)), at(90))
-  expect memory.recall("home", request(), at(99)) == direct(v4(2))
+  expect memory.recall("home", request(), at(99))?.route == direct(v4(2))
   expect memory.recall("home", request(), at(100)) is none
 
   memory.remember("home", request(), direct(v4(2)), at(100))
-  expect memory.recall("home", request(), at(150)) == direct(v4(2))
+  expect memory.recall("home", request(), at(150))?.route == direct(v4(2))
   memory.remember("home", request(), proxied, at(150))
-  expect memory.recall("home", request(), at(249)) == proxied
+  expect memory.recall("home", request(), at(249))?.route == proxied
+}
+
+test "a route that was dropped during its race comes back with the lifetime that it had" {
+  var memory = Memory.new(Settings { memory_lifetime: 100ms })
+  memory.remember("home", request(), proxied, at(0))
+  recalled = memory.recall("home", request(), at(10))
+  memory.forget("home", request())
+  memory.remember("home", request(), proxied, at(50), recalled)
+  expect memory.recall("home", request(), at(99))?.route == proxied
+  expect memory.recall("home", request(), at(100)) is none
 }
 
 test "a full memory drops what was used longest ago, and one of size 0 keeps nothing" {

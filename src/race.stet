@@ -5,6 +5,7 @@ part proofs/race
 import ./addresses { Address, Family }
 import ./attempts { Attempts }
 import ./lanes { LookupState }
+import ./memory { Entry }
 import ./messages {
   AttemptId, Connection, Failure, Instruction, LookupId, LookupResult, Progress, Query, RaceId,
   Reason, Receipt,
@@ -20,6 +21,8 @@ pub type Race {
   pub readonly deadline: Moment,
   // The network that it's running on, or that it was decided on.
   pub readonly network: List<u8>,
+  // What the memory had for it on that network.
+  pub readonly remembered: Entry?,
   pub readonly plan: Plan,
   pub readonly attempts: Attempts,
   // How many times the network has changed.
@@ -95,7 +98,10 @@ pub spec fn Race.has_same_terms(self, other: Race) -> Bool {
 }
 
 pub spec fn Race.is_in_same_round(self, other: Race) -> Bool {
-  @network == other.network and @round == other.round and @round_start == other.round_start
+  @network == other.network
+    and @remembered == other.remembered
+    and @round == other.round
+    and @round_start == other.round_start
 }
 
 // Whether nothing that the caller has been told, or has reported, is different.
@@ -123,7 +129,7 @@ pub fn Race.new(
   request: Request,
   settings: Settings,
   network: [u8],
-  remembered: Route?,
+  remembered: Entry?,
   now: Moment,
 ) -> Race {
   proved require settings.problem() is none
@@ -134,7 +140,8 @@ pub fn Race.new(
     settings,
     deadline,
     network,
-    plan: Plan.new(request, remembered),
+    remembered,
+    plan: Plan.new(request, remembered?.route),
     attempts: Attempts.new(),
   }
 }
@@ -218,14 +225,15 @@ pub fn Race.give_up(edit self, reason: Reason) -> Receipt {
 
 // Begins again, since the old network's sockets are dead and its answers may not hold here. The
 // deadline stays, so a network that keeps changing can't keep a race going.
-pub fn Race.change_network(edit self, network: [u8], remembered: Route?) {
+pub fn Race.change_network(edit self, network: [u8], remembered: Entry?) {
   claim promises.has_moved(old self, self, network)
 
   if @is_decided() { return }
 
   @attempts.lose_all(:network_changed)
   @network = network
-  @plan = Plan.new(@plan.request, remembered)
+  @remembered = remembered
+  @plan = Plan.new(@plan.request, remembered?.route)
   @round += 1
   @round_start = proof_only(@attempts.all.size)
   @asked = proof_only([])

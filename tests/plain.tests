@@ -71,7 +71,7 @@ type PlainRace {
   settings: Settings,
   deadline: Moment,
   network: u8,
-  remembered: Route?,
+  remembered: Note?,
   round: Int = 0,
   ways: List<Way> = [],
   tries: List<Try> = [],
@@ -82,7 +82,7 @@ type PlainRace {
 
 fn PlainRace.next_way(self) -> Via? {
   var all = List<Via>()
-  if @remembered is some(route) { all.push(route.via) }
+  if @remembered is some(note) { all.push(note.route.via) }
   if @request.policy is :direct_first { all.push(:direct) }
   for index in 0..@request.proxies.size { all.push(:proxy(index)) }
   all.first_where(via => @ways.all(way => way.via != via))
@@ -90,7 +90,7 @@ fn PlainRace.next_way(self) -> Via? {
 
 fn PlainRace.start_way(edit self, via: Via, now: Moment) {
   endpoint = if via is :proxy(index) { @request.proxies[index] } else { @request.server }
-  favorite = if @remembered?.via == via { @remembered?.address } else { none }
+  favorite = if @remembered?.route.via == via { @remembered?.route.address } else { none }
   families: List<Family> = if favorite is some(:ipv4(_)) { [:ipv4, :ipv6] } else { [:ipv6, :ipv4] }
   var way = Way { via, endpoint, started_at: now, favorite, preferred: families[0] }
   if endpoint.host == literal_host.bytes {
@@ -266,20 +266,25 @@ fn PlainRacer.recall(edit self, key: Str, now: Moment) -> Note? {
   if now < note.expires { note } else { none }
 }
 
-fn PlainRacer.learn(edit self, key: Str, ending: Instruction, now: Moment) {
+fn PlainRacer.learn(edit self, race: PlainRace, ending: Instruction, now: Moment) {
   if ending is :failed(Failure { reason: :canceled, .. }) { return }
+  is_repeat = ending is :won(winner) and race.remembered?.route.via == winner.route.via
+  inherited = if is_repeat { race.remembered?.expires } else { none }
+  if inherited is some(expires) and expires <= now { return }
+
+  key = trip(race.network, race.request)
   before = @recall(key, now)
   @notes.retain(note => note.trip != key)
 
   :won(Connection { route, .. }) = ending else return
-  kept = if before?.route.via == route.via { before?.expires } else { none }
+  kept = if before?.route.via == route.via { before?.expires } else { inherited }
   @notes.push(Note { trip: key, route, expires: kept else (now + @settings.memory_lifetime) })
   if @notes.size > @settings.memory_size { _ = @notes.remove(0) }
 }
 
 pub fn PlainRacer.start(edit self, request: Request, now: Moment) -> RaceId {
   @started += 1
-  remembered = @recall(trip(@network, request), now)?.route
+  remembered = @recall(trip(@network, request), now)
   deadline = now + @settings.race_timeout
   @races.push(PlainRace {
     id: @started,
@@ -305,7 +310,7 @@ pub fn PlainRacer.next(edit self, now: Moment) -> Instruction {
 
   if instruction is :won(_) | :failed(_) {
     race = @races.remove(index)
-    @learn(trip(race.network, race.request), instruction, now)
+    @learn(race, instruction, now)
   }
 
   instruction
@@ -331,7 +336,7 @@ pub fn PlainRacer.move_to(edit self, network: u8, now: Moment) {
 
   @network = network
   for index in 0..@races.size {
-    remembered = @recall(trip(network, @races[index].request), now)?.route
+    remembered = @recall(trip(network, @races[index].request), now)
     edit race = @races[index]
     race.due = none
     if race.decision is not none { continue }
