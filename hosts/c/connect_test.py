@@ -40,9 +40,10 @@ class ConnectTest(unittest.TestCase):
         threading.Thread(target=serve, daemon=True).start()
         return port, asked
 
-    def connect(self, arguments, status):
+    def connect(self, arguments, status, max_files=None):
         """Returns the steps that it prints, and the time of each."""
-        done = subprocess.run(["dist/connect", *arguments.split()], capture_output=True, text=True, timeout=40)
+        limit = ["sh", "-c", f'ulimit -n {max_files} && exec "$@"', "sh"] if max_files else []
+        done = subprocess.run([*limit, "dist/connect", *arguments.split()], capture_output=True, text=True, timeout=40)
         self.assertEqual(done.returncode, status, done.stdout + done.stderr)
         lines = [line.rpartition(" ms ") for line in done.stdout.splitlines()]
         return [step.strip() for _, _, step in lines], [int(time) for time, _, _ in lines if time]
@@ -81,6 +82,12 @@ class ConnectTest(unittest.TestCase):
             f"127.0.0.1:{closed} (proxy): Connection refused", f"127.0.0.1:{rude} (proxy): HTTP status 403",
         ])
         self.assertEqual(select.select([server], [], [], 0)[0], [])
+
+    def test_more_refused_addresses_than_it_may_have_files(self):
+        _, port = self.listening()
+        refusing = " ".join(f"--address 127.0.1.{n}" for n in range(1, 41))
+        steps, _ = self.connect(f"{refusing} --address 127.0.0.1 app.test {port}", 0, max_files=32)
+        self.assertEqual(steps[-1], f"won 127.0.0.1:{port}")
 
     def test_bad_arguments(self):
         for arguments in ["", "app.test", "app.test 65536", "--proxy app.test 80", "--proxy-only app.test 80"]:
