@@ -1,4 +1,5 @@
 """Runs the small caller against real sockets on the loopback address."""
+import itertools
 import select
 import socket
 import subprocess
@@ -88,6 +89,16 @@ class ConnectTest(unittest.TestCase):
         refusing = " ".join(f"--address 127.0.1.{n}" for n in range(1, 41))
         steps, _ = self.connect(f"{refusing} --address 127.0.0.1 app.test {port}", 0, max_files=32)
         self.assertEqual(steps[-1], f"won 127.0.0.1:{port}")
+
+    def test_closed_attempts_cost_no_files(self):
+        """However many have lost, and by whichever way, a failure lists them all."""
+        _, closed = self.bound()
+        for addresses, proxies in itertools.product([1, 15, 16], [0, 7, 16]):
+            with self.subTest(addresses=addresses, proxies=proxies):
+                found = "".join(f"--address 127.0.1.{n} " for n in range(1, addresses + 1))
+                spares = f"--proxy 127.0.0.1 {closed} " * proxies
+                steps, _ = self.connect(f"{found}{spares} app.test {closed}", 1, max_files=16)
+                self.assertEqual(sum(step.endswith(": Connection refused") for step in steps), addresses + proxies)
 
     def test_bad_arguments(self):
         for arguments in ["", "app.test", "app.test 65536", "--proxy app.test 80", "--proxy-only app.test 80"]:
