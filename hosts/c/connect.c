@@ -231,19 +231,24 @@ static void read_proxy_reply(Attempt *attempt) {
 
 // Sleeps until the wake-up, or until there's something to report.
 static void wait_until(racer_Moment wake) {
+  // Closed attempts are left out, since poll refuses more entries than a process may have files.
   struct pollfd watched[attempt_count + 1];
+  Attempt *open[attempt_count + 1];
+  size_t count = 0;
   for (size_t i = 0; i < attempt_count; i++) {
-    watched[i] = (struct pollfd){.fd = attempts[i].fd, .events = attempts[i].stage == CONNECTING ? POLLOUT : POLLIN};
+    if (attempts[i].fd < 0) continue;
+    open[count] = &attempts[i];
+    watched[count++] = (struct pollfd){.fd = attempts[i].fd, .events = attempts[i].stage == CONNECTING ? POLLOUT : POLLIN};
   }
-  watched[attempt_count] = (struct pollfd){.fd = finished_lookups[0], .events = POLLIN};
+  watched[count] = (struct pollfd){.fd = finished_lookups[0], .events = POLLIN};
 
   int64_t ms = (wake - now() + 999) / 1000;
-  if (poll(watched, attempt_count + 1, ms > 0 ? (int)ms : 0) < 0 && errno != EINTR) die("poll");
-  if (watched[attempt_count].revents) finish_lookup();
-  for (size_t i = 0; i < attempt_count; i++) {
+  if (poll(watched, count + 1, ms > 0 ? (int)ms : 0) < 0 && errno != EINTR) die("poll");
+  if (watched[count].revents) finish_lookup();
+  for (size_t i = 0; i < count; i++) {
     if (!watched[i].revents) continue;
-    if (attempts[i].stage == CONNECTING) finish_connecting(&attempts[i]);
-    else read_proxy_reply(&attempts[i]);
+    if (open[i]->stage == CONNECTING) finish_connecting(open[i]);
+    else read_proxy_reply(open[i]);
   }
 }
 
