@@ -100,6 +100,18 @@ class ConnectTest(unittest.TestCase):
                 steps, _ = self.connect(f"{found}{spares} app.test {closed}", 1, max_files=16)
                 self.assertEqual(sum(step.endswith(": Connection refused") for step in steps), addresses + proxies)
 
+    def ask_proxy(self, reply, status):
+        """Returns what the caller makes of a proxy that gives this reply."""
+        proxy, _ = self.proxy(reply.encode())
+        steps, _ = self.connect(f"--proxy-only --proxy 127.0.0.1 {proxy} app.test 443", status)
+        return steps[-1].replace(f"127.0.0.1:{proxy} (proxy)", "proxy")
+
+    def test_an_interim_reply_is_not_a_refusal(self):
+        self.assertEqual(self.ask_proxy("HTTP/1.1 100 Continue\r\n\r\nHTTP/1.1 200 OK\r\n\r\n", 0), "won proxy")
+
+    def test_a_status_has_three_digits(self):
+        self.assertEqual(self.ask_proxy("HTTP/1.1 2000 What\r\n\r\n", 1), "proxy: no HTTP reply")
+
     def test_bad_arguments(self):
         for arguments in ["", "app.test", "app.test 65536", "--proxy app.test 80", "--proxy-only app.test 80"]:
             self.assertEqual(self.connect(arguments, 2), ([], []))
