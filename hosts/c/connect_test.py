@@ -1,5 +1,6 @@
 """Runs the small caller against real sockets on the loopback address."""
 import itertools
+import re
 import select
 import socket
 import subprocess
@@ -111,6 +112,16 @@ class ConnectTest(unittest.TestCase):
 
     def test_a_status_has_three_digits(self):
         self.assertEqual(self.ask_proxy("HTTP/1.1 2000 What\r\n\r\n", 1), "proxy: no HTTP reply")
+
+    def test_only_a_final_2xx_status_opens_a_tunnel(self):
+        interims = ["", "HTTP/1.1 100 Continue\r\n\r\n", "HTTP/1.1 103 Hints\r\nLink: <a>\r\n\r\n" * 2]
+        codes = ["200", "299", "101", "300", "407", "503", "20", "020", "2000", "200x", "+20", "-20", ""]
+        for interim, code, reason in itertools.product(interims, codes, ["", " Why\r\nVia: 200"]):
+            with self.subTest(interim=interim, code=code, reason=reason):
+                if re.fullmatch("2[0-9][0-9]", code): status, outcome = 0, "won proxy"
+                elif re.fullmatch("[1-5][0-9][0-9]", code): status, outcome = 1, f"proxy: HTTP status {code}"
+                else: status, outcome = 1, "proxy: no HTTP reply"
+                self.assertEqual(self.ask_proxy(f"{interim}HTTP/1.1 {code}{reason}\r\n\r\n", status), outcome)
 
     def test_bad_arguments(self):
         for arguments in ["", "app.test", "app.test 65536", "--proxy app.test 80", "--proxy-only app.test 80"]:
