@@ -212,6 +212,14 @@ static void finish_connecting(Attempt *attempt) {
   }
 }
 
+// Returns 0 if the reply doesn't begin with a status line.
+static int read_status(const char *reply) {
+  char digits[4], after;
+  if (sscanf(reply, "HTTP/1.%*1[0-9]%*[ ]%3[0-9]%c", digits, &after) != 2) return 0;
+  int status = atoi(digits);
+  return status >= 100 && (after == ' ' || after == '\r') ? status : 0;
+}
+
 // This reads one byte at a time, so as to leave the server's first bytes in the socket.
 static void read_proxy_reply(Attempt *attempt) {
   const racer_AttemptId *id = &attempt->connection.attempt;
@@ -221,10 +229,18 @@ static void read_proxy_reply(Attempt *attempt) {
   int status = 0;
   if (size == 1 && ++attempt->reply_size < sizeof attempt->reply - 1) {
     if (!strstr(attempt->reply, "\r\n\r\n")) return;
-    sscanf(attempt->reply, "HTTP/1.%*1d %3d", &status);
+    status = read_status(attempt->reply);
   }
-  if (status / 100 == 2) racer_Racer_handshake_succeeded(&racer, id);
-  else racer_Racer_handshake_failed(&racer, id, status);
+
+  if (status / 100 == 1 && status != 101) {
+    // The final reply is still to come. After 101, though, the proxy no longer speaks HTTP.
+    memset(attempt->reply, 0, attempt->reply_size);
+    attempt->reply_size = 0;
+  } else if (status / 100 == 2) {
+    racer_Racer_handshake_succeeded(&racer, id);
+  } else {
+    racer_Racer_handshake_failed(&racer, id, status);
+  }
 }
 
 // ---- The loop ----
