@@ -7,6 +7,17 @@
   as one proxy. Two proxies that share an address are each tried, since they may speak different
   protocols.
 - **When has an attempt won?** Here it's when its handshake succeeds, and not when it connects.
+- **Should dials be spaced across races too?** Here they aren't, so 1,000 races that start together
+  dial 1,000 sockets at once. A shared gap would stop that, and make some races wait for others.
+- **Should a lookup have its own timeout?** Here it doesn't. If the IPv6 lookup hangs and the IPv4
+  addresses refuse, the failure takes the whole 30 s. A timeout would be quicker, and lose later answers.
+- **Should 0.0.0.0 be dialed?** Here it is. DNS blockers answer with it, and on Linux it reaches this
+  machine, so a local service on that port can win. It could be dropped from answers instead.
+- **Should a network change undo a win that hasn't been announced?** Here it doesn't, so `won` can
+  hand over a socket of the old network. The race could close it and go on instead.
+- **Should every failure forget the route?** Here it does, even if the race never dialed that route,
+  as when it times out during a sleep, or if another race has just won by it. The next race then
+  pays the usual delays again. It could be forgotten only by a race that saw it fail.
 
 ## Rules that must always hold
 1. **One ending.** Each race ends exactly once, with one winner or with one failure that lists every

@@ -130,4 +130,4 @@ Other tests cover:
 Bad settings and bad requests are refused, and an id that was never given out returns `unknown`, or
 `stale` if its race or its network is gone. A value that its C type doesn't allow, such as a bad `kind`
 or a time beyond ±2⁵⁹, aborts the process, unless you call through `racer_TRY`. So does running out
-of memory.
+of memory. For no timeout, use 2⁵⁹ and not `INT64_MAX`.
