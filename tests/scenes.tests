@@ -1,0 +1,111 @@
+// A caller that plays races out in scripted networks, and tells the story of each.
+
+import /racer { Racer }
+import /src/addresses { Address }
+import /src/messages { AttemptId, LookupId, RaceId }
+import /src/routes { Request, Route }
+import /src/samples { at, request, v4, v6 }
+import /src/settings { Settings }
+
+pub data Reply { found: List<Address>, delay: Duration = 15ms }
+
+// What one race meets. A lookup with no reply is silent, and so is a route that isn't listed.
+pub data Script {
+  ipv6: Reply? = Reply { found: [v6(1)] },
+  ipv4: Reply? = Reply { found: [v4(1)] },
+  working: List<Route> = [],
+  refusing: List<Route> = [],
+}
+
+type News = answer(LookupId, List<Address>) | refusal(AttemptId) | handshake(AttemptId)
+
+data Run { script: Script, began: Moment, story: List<Text> = [] }
+
+pub type Scene {
+  racer: Racer,
+  now: Moment = at(0),
+  runs: Map<RaceId, Run> = Map(),
+  inbox: List<(Moment, News)> = [],
+}
+
+pub fn Scene.new(settings: Settings = Settings {}) -> Scene {
+  Scene { racer: Racer.new(settings, "home") }
+}
+
+// Plays one race to its end, and returns its story.
+pub fn Scene.race(edit self, script: Script, wanted: Request = request()) -> Text {
+  @finish(@start(script, wanted))
+}
+
+pub fn Scene.start(edit self, script: Script, wanted: Request = request()) -> RaceId {
+  id = @racer.start(wanted, @now)
+  @runs[id] = Run { script, began: @now }
+  id
+}
+
+// Plays every race to its end. Returns this one's dials and its ending, in ms since its start.
+pub fn Scene.finish(edit self, id: RaceId) -> Text {
+  @play(1h)
+  @runs[id].story.join(", ")
+}
+
+// Plays for this long, or until no race is running.
+pub fn Scene.play(edit self, duration: Duration) {
+  end = @now + duration
+  while @now < end {
+    match @racer.next(@now) {
+      :idle => return
+      :wake_at(time) => @wait(min(time, end))
+      :look_up(query) => {
+        script = @runs[query.id.race].script
+        reply = (if query.id.family is :ipv6 { script.ipv6 } else { script.ipv4 }) else continue
+        @inbox.push((@now + reply.delay, :answer(query.id, reply.found)))
+      }
+      :dial(dial) => {
+        @tell(dial.attempt.race, "dial {describe(dial.route)}")
+        script = @runs[dial.attempt.race].script
+        if script.working.has(dial.route) { @inbox.push((@now + 60ms, :handshake(dial.attempt))) }
+        if script.refusing.has(dial.route) { @inbox.push((@now + 20ms, :refusal(dial.attempt))) }
+      }
+      :close(_) => {}
+      :won(winner) => @tell(winner.attempt.race, "won {describe(winner.route)}")
+      :failed(failure) => {
+        losses = failure.attempts.map(attempt => attempt.loss)
+        lookups = failure.lookups.map(lookup => "{lookup.family} {lookup.state}").join(", ")
+        @tell(failure.race, "{failure.reason} {losses} [{lookups}]")
+      }
+    }
+  }
+}
+
+// Delivers the next piece of news, or else sleeps until the wake-up.
+fn Scene.wait(edit self, wake: Moment) {
+  @now = wake
+  index = @inbox.find_min_by(((time, _)) => time) else return
+  if @inbox[index].0 > wake { return }
+
+  (time, news) = @inbox.remove(index)
+  @now = time
+  receipt = match news {
+    :answer(id, found) => @racer.lookup_answered(id, found, false, @now)
+    :refusal(attempt) => @racer.connect_failed(attempt, 111)
+    :handshake(attempt) => @racer.handshake_succeeded(attempt)
+  }
+
+  expect receipt == :accepted
+}
+
+fn Scene.tell(edit self, id: RaceId, event: Str) {
+  edit run = @runs[id]
+  run.story.push("{(@now - run.began).ms()} {event}")
+}
+
+fn describe(route: Route) -> Text {
+  address = match route.address {
+    :ipv4(bytes) => bytes.map(byte => "{byte}").join(".")
+    :ipv6(six) if route.address == v6(six.bytes[15]) => "2001:db8::{six.bytes[15]}"
+    :ipv6(six) => "{six}"
+  }
+
+  if route.via is :direct { address } else { "proxy {address}" }
+}
