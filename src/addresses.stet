@@ -41,6 +41,13 @@ spec fn is_mapped(bytes: [u8; 16]) -> Bool {
   }
 }
 
+pub spec fn is_all_zeros(address: Address) -> Bool {
+  match address {
+    :ipv6(six) => every i in 0..16 { six.bytes[i] == 0 }
+    :ipv4(four) => every i in 0..4 { four[i] == 0 }
+  }
+}
+
 // Whether a lookup's answer has this address, in either of its spellings.
 pub spec fn lists(answer: [Address], address: Address) -> Bool {
   any spelling in answer { spelling.unmapped() == address }

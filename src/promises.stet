@@ -38,6 +38,7 @@ pub spec fn is_fair(race: Race, instruction: Instruction, now: Moment) -> Bool {
       and dial.attempt.number == race.attempts.all.size
       and may_dial(race.plan.request, dial.route)
       and belongs_to(race, dial.route.via, dial.route.address)
+      and is_unblocked(race.plan.request, dial.route)
       and is_new(race, dial.route)
       and is_spaced(race, now)
     :close(attempt) => attempt.race == race.id
@@ -81,6 +82,13 @@ pub spec fn belongs_to(race: Race, via: Via, address: Address) -> Bool {
     :direct => request.policy is :direct_first and request.server.is_written_as(address)
     :proxy(index) => request.proxies.get(index) is some(proxy) and proxy.is_written_as(address)
   }
+}
+
+// **Blocked names.** No lookup's answer gets 0.0.0.0 or :: dialed. Only the caller can ask for
+// that.
+spec fn is_unblocked(request: Request, route: Route) -> Bool {
+  not addresses.is_all_zeros(route.address.unmapped())
+    or request.is_written_as(route.via, route.address)
 }
 
 // **No repeats.** No attempt on this network had the same address, by the same way.

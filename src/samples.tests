@@ -16,6 +16,17 @@ pub fn link_local(scope: u32) -> Address {
   :ipv6(Ipv6 { bytes: [0xfe, 0x80, 0, 0, 0, 0, 0, 0, 0, 0, 0, 0, 0, 0, 0, 1], scope })
 }
 
+// ::ffff:a.b.c.d
+pub fn mapped(four: [u8; 4], scope: u32 = 0) -> Address {
+  [a, b, c, d] = four
+  :ipv6(Ipv6 { bytes: [0, 0, 0, 0, 0, 0, 0, 0, 0, 0, 0xff, 0xff, a, b, c, d], scope })
+}
+
+// 0.0.0.0, ::ffff:0.0.0.0 and ::, which are what a DNS blocker answers.
+pub fn blocked(scope: u32) -> List<Address> {
+  [:ipv4([0; 4]), mapped([0; 4], scope), :ipv6(Ipv6 { bytes: [0; 16], scope })]
+}
+
 pub fn at(ms: Int) -> Moment { Moment.epoch() + ms * 1ms }
 
 pub fn direct(address: Address) -> Route { Route { via: :direct, address, port: 443 } }

@@ -3,10 +3,10 @@
 
 import random { Rng }
 import /racer { Racer }
-import /src/addresses { Address, Ipv6 }
+import /src/addresses { Address }
 import /src/messages { AttemptId, LookupId, Progress }
 import /src/routes { Request }
-import /src/samples { at, endpoint, link_local, request, v4, v6 }
+import /src/samples { at, blocked, endpoint, link_local, mapped, request, v4, v6 }
 import /src/settings { Settings }
 import ./plain { PlainRacer, literal_host }
 
@@ -48,10 +48,10 @@ fn draw_request(edit rng: Rng) -> Request {
 
 // Either lookup may find either family.
 fn draw_answer(edit rng: Rng) -> List<Address> {
-  mapped = Address.ipv6(Ipv6 { bytes: [0, 0, 0, 0, 0, 0, 0, 0, 0, 0, 255, 255, 192, 0, 2, 1] })
-  all = [v4(1), v4(2), v4(3), mapped, v6(1), v6(2), link_local(1), link_local(2)]
+  all = blocked(u32(rng.below(2)))
+    + [v4(1), v4(2), v4(3), mapped([192, 0, 2, 1]), v6(1), v6(2), link_local(1), link_local(2)]
   var found = List<Address>()
-  for _ in 0..rng.below(4) { found.push(one_of(edit rng, all)) }
+  for _ in 0..rng.below(5) { found.push(one_of(edit rng, all)) }
   found
 }
 

@@ -25,6 +25,13 @@ fn plain_spelling(address: Address) -> Address {
   :ipv4([six.bytes[12], six.bytes[13], six.bytes[14], six.bytes[15]])
 }
 
+fn is_blocked(address: Address) -> Bool {
+  match plain_spelling(address) {
+    :ipv6(six) => six.bytes.max() == 0
+    :ipv4(four) => four.max() == 0
+  }
+}
+
 type Way {
   via: Via,
   endpoint: Endpoint,
@@ -223,7 +230,10 @@ fn PlainRace.answer(
 
   if lookup.state is :pending { lookup.state = state }
   if way.found.is_empty() { way.first_found_at = now }
-  for address in found { way.found.push_unique(plain_spelling(address)) }
+  for address in found {
+    if not is_blocked(address) { way.found.push_unique(plain_spelling(address)) }
+  }
+
   :accepted
 }
 
