@@ -11,8 +11,6 @@
   dial 1,000 sockets at once. A shared gap would stop that, and make some races wait for others.
 - **Should a lookup have its own timeout?** Here it doesn't. If the IPv6 lookup hangs and the IPv4
   addresses refuse, the failure takes the whole 30 s. A timeout would be quicker, and lose later answers.
-- **Should 0.0.0.0 be dialed?** Here it is. DNS blockers answer with it, and on Linux it reaches this
-  machine, so a local service on that port can win. It could be dropped from answers instead.
 - **Should a network change undo a win that hasn't been announced?** Here it doesn't, so `won` can
   hand over a socket of the old network. The race could close it and go on instead.
 - **Should every failure forget the route?** Here it does, even if the race never dialed that route,
@@ -30,6 +28,7 @@
 5. **No hanging.** An address that doesn't answer never holds up the rest, and a race is over by its
    deadline.
 6. **No flooding.** A race's dials are spaced out, whatever I report and however late I wake it.
+7. **Blocked names.** No lookup's answer ever gets 0.0.0.0 or :: dialed.
 
 ## Other rules
 - Proxies are given with each request, so they can differ by destination. A race keeps its list
@@ -38,7 +37,10 @@
   it has no addresses, lookups or attempts left.
 - Earlier ways go on beside later ones, and take turns to dial.
 - A host that's written as an address isn't looked up. ::ffff:192.0.2.1 is dialed as 192.0.2.1.
-- Each family keeps the resolver's order. No address is filtered out, not even 0.0.0.0.
+- Each family keeps the resolver's order.
+- An answer, for the server or a proxy, is taken as though 0.0.0.0, ::ffff:0.0.0.0 and ::, with any
+  scope, weren't in it. Every other address joins, even loopback. A host that's written as one of
+  those is still dialed.
 - A lookup has no timeout of its own, so a race whose addresses have all failed waits for it until
   the deadline. Addresses that are reported after a lookup's last answer still join.
 - Dials are spaced within a race, and not across races. There's no cap on open sockets, but the

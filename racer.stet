@@ -285,7 +285,8 @@ fn learn(edit memory: Memory, race: Race, ending: Instruction, now: Moment) {
 }
 
 // Reports the addresses that a lookup found, best first. There may be none. If your resolver
-// answers in parts, set `is_more_coming` on all but the last.
+// answers in parts, set `is_more_coming` on all but the last. 0.0.0.0, ::ffff:0.0.0.0 and :: are
+// ignored, since they're how a DNS blocker says no.
 export fn Racer.lookup_answered(
   edit self,
   lookup: LookupId,

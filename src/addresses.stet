@@ -41,6 +41,17 @@ spec fn is_mapped(bytes: [u8; 16]) -> Bool {
   }
 }
 
+// Whether it's 0.0.0.0, or :: with any scope. A DNS blocker answers with those, and a dial of one
+// reaches the caller's own machine.
+pub fn Address.is_unspecified(self) -> Bool {
+  claim result == is_all_zeros(self)
+
+  match self {
+    :ipv6(six) => six.bytes == [0; 16]
+    :ipv4(four) => four == [0; 4]
+  }
+}
+
 pub spec fn is_all_zeros(address: Address) -> Bool {
   match address {
     :ipv6(six) => every i in 0..16 { six.bytes[i] == 0 }
@@ -48,9 +59,9 @@ pub spec fn is_all_zeros(address: Address) -> Bool {
   }
 }
 
-// Whether a lookup's answer has this address, in either of its spellings.
+// Whether a lookup's answer has this address, in either of its spellings. All zeros doesn't count.
 pub spec fn lists(answer: [Address], address: Address) -> Bool {
-  any spelling in answer { spelling.unmapped() == address }
+  not is_all_zeros(address) and any spelling in answer { spelling.unmapped() == address }
 }
 
 // Reads a host that's written as an address. Returns none for a name.

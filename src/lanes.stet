@@ -99,7 +99,7 @@ pub spec fn Lane.is_idle_until(self, time: Moment) -> Bool {
 // Adds what a lookup found. If this starts a wait for the preferred family, that ends at
 // `hold_until`.
 pub fn Lane.add(edit self, found: [Address], hold_until: Moment) {
-  // No answer is dropped, and no address is made up.
+  // Only a blocked address is dropped, and none is made up.
   claim every address: Address {
     @order.has(address) == ((old @order).has(address) or addresses.lists(found, address))
   }
@@ -108,6 +108,7 @@ pub fn Lane.add(edit self, found: [Address], hold_until: Moment) {
 
   for spelling in found {
     address = spelling.unmapped()
+    if address.is_unspecified() { continue }
     @order.add(address)
     if address.family() == @preferred {
       @hold = :released
