@@ -20,6 +20,9 @@ pub data Settings {
   memory_lifetime: Duration = 1h,
   // How many routes are remembered, over all networks. With 0, none is.
   memory_size: Int = 1024,
+  // How long a lookup may hold up the next way, or a failure. Its later answers still join. The
+  // standard allows for a resolver's retry.
+  lookup_timeout: Duration = 8s,
 }
 
 export fn Settings.standard() -> Settings { Settings {} }
@@ -31,7 +34,11 @@ pub fn Settings.problem(self) -> BadSettings? {
     return :negative_delay
   }
 
-  if @min_dial_gap <= 0s or @fallback_delay <= 0s or @attempt_timeout <= 0s or @race_timeout <= 0s {
+  if @min_dial_gap <= 0s
+      or @fallback_delay <= 0s
+      or @attempt_timeout <= 0s
+      or @race_timeout <= 0s
+      or @lookup_timeout <= 0s {
     return :zero_or_negative_time
   }
 

@@ -17,6 +17,8 @@ test "settings that would flood the network or make no sense are refused" {
     Settings { fallback_delay: 0s },
     Settings { attempt_timeout: 0s },
     Settings { race_timeout: 0s },
+    Settings { lookup_timeout: 0s },
+    Settings { lookup_timeout: -1us },
   )
   expect zero.problem() == :zero_or_negative_time
 }

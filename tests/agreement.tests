@@ -31,6 +31,7 @@ fn draw_settings(edit rng: Rng, tick: Duration) -> Settings {
     race_timeout: tick * (1 + rng.below(80)),
     memory_lifetime: tick * rng.below(150),
     memory_size: one_of(edit rng, [0, 1, 2, 100, 100]),
+    lookup_timeout: tick * (1 + rng.below(one_of(edit rng, [4, 20, 100]))),
   }
 }
 

@@ -39,6 +39,8 @@ type Way {
   favorite: Address?,
   preferred: Family,
   lookups: List<LookupResult> = [],
+  // When each lookup that has been sent, and hasn't ended, is overdue.
+  overdue_at: Map<Family, Moment> = Map(),
   found: List<Address> = [],
   first_found_at: Moment? = none,
   dials: List<(Moment, Address)> = [],
@@ -109,10 +111,17 @@ fn PlainRace.start_way(edit self, via: Via, now: Moment) {
   @ways.push(way)
 }
 
-fn PlainRace.has_failed(self, way: Way) -> Bool {
+fn PlainRace.has_failed(self, way: Way, now: Moment) -> Bool {
   way.next_address() is none
-    and not way.lookups.any(lookup => lookup.state is :unsent | :pending)
+    and not way.lookups.any(lookup => lookup.state is :unsent)
+    and way.overdue_at.all((_, time) => time <= now)
     and not @tries.any(each => each.loss is none and each.route.via == way.via)
+}
+
+// Whether it would fall back or be exhausted at this time, with no more news.
+fn PlainRace.is_stuck(self, time: Moment) -> Bool {
+  ways = if @next_way() is none { @ways[..] } else { @ways.last_items(1) }
+  ways.all(way => @has_failed(way, time))
 }
 
 fn PlainRace.decide(edit self, decision: Decision) -> Receipt {
@@ -138,7 +147,7 @@ fn PlainRace.next(edit self, now: Moment) -> Instruction {
     }
   }
 
-  if @next_way() is none and @ways.all(way => @has_failed(way)) { _ = @decide(:failed(:exhausted)) }
+  if @next_way() is none and @is_stuck(now) { _ = @decide(:failed(:exhausted)) }
   if now >= @deadline { _ = @decide(:failed(:timed_out)) }
 
   if @tries.find_where(each => each.loss is not none and not each.is_closed) is some(number) {
@@ -168,19 +177,24 @@ fn PlainRace.go_on(edit self, now: Moment) -> Instruction {
     index = way.lookups.find_where(lookup => lookup.state is :unsent) else continue
     way.lookups[index].state = :pending
     id = LookupId { race: @id, round: @round, via: way.via, family: way.lookups[index].family }
+    way.overdue_at[id.family] = now + @settings.lookup_timeout
     return :look_up(Query { id, host: way.endpoint.host })
   }
 
   var wake = @deadline
   if @next_way() is some(via) {
     if @ways.last() is some(last)
-        and not @has_failed(last)
+        and not @has_failed(last, now)
         and now - last.started_at < @settings.fallback_delay {
       wake = min(wake, last.started_at + @settings.fallback_delay)
     } else {
       @start_way(via, now)
       return @go_on(now)
     }
+  }
+
+  for time in @ways.flat_map(way => way.overdue_at.values()) {
+    if @is_stuck(time) { wake = min(wake, time) }
   }
 
   var free = now
@@ -229,6 +243,7 @@ fn PlainRace.answer(
   if @decision is not none { return :stale }
 
   if lookup.state is :pending { lookup.state = state }
+  if state is not :pending { _ = way.overdue_at.swap_remove(id.family) }
   if way.found.is_empty() { way.first_found_at = now }
   for address in found {
     if not is_blocked(address) { way.found.push_unique(plain_spelling(address)) }
