@@ -9,8 +9,6 @@
 - **When has an attempt won?** Here it's when its handshake succeeds, and not when it connects.
 - **Should dials be spaced across races too?** Here they aren't, so 1,000 races that start together
   dial 1,000 sockets at once. A shared gap would stop that, and make some races wait for others.
-- **Should a lookup have its own timeout?** Here it doesn't. If the IPv6 lookup hangs and the IPv4
-  addresses refuse, the failure takes the whole 30 s. A timeout would be quicker, and lose later answers.
 - **Should a network change undo a win that hasn't been announced?** Here it doesn't, so `won` can
   hand over a socket of the old network. The race could close it and go on instead.
 - **Should every failure forget the route?** Here it does, even if the race never dialed that route,
@@ -29,20 +27,26 @@
    deadline.
 6. **No flooding.** A race's dials are spaced out, whatever I report and however late I wake it.
 7. **Blocked names.** No lookup's answer ever gets 0.0.0.0 or :: dialed.
+8. **Overdue lookups.** An overdue lookup never delays a failure, and no race is `exhausted` while
+   one of its current lookups is unfinished and in time.
 
 ## Other rules
 - Proxies are given with each request, so they can differ by destination. A race keeps its list
   through a network change. The library doesn't know their protocols.
 - A proxy's name is only looked up when the race falls back to it. That's at once if the way before
-  it has no addresses, lookups or attempts left.
+  it has no addresses or attempts left, and its lookups have ended or are overdue.
 - Earlier ways go on beside later ones, and take turns to dial.
 - A host that's written as an address isn't looked up. ::ffff:192.0.2.1 is dialed as 192.0.2.1.
 - Each family keeps the resolver's order.
 - An answer, for the server or a proxy, is taken as though 0.0.0.0, ::ffff:0.0.0.0 and ::, with any
   scope, weren't in it. Every other address joins, even loopback. A host that's written as one of
   those is still dialed.
-- A lookup has no timeout of its own, so a race whose addresses have all failed waits for it until
-  the deadline. Addresses that are reported after a lookup's last answer still join.
+- A lookup without its last answer is overdue from `lookup_timeout` after its `look_up` was given.
+  Partial answers don't extend that. It then holds up neither the next way nor a failure as
+  `exhausted`, and I'm woken in time for both. A failure lists it as `pending`.
+- Until a race is decided, addresses join even if their lookup is overdue or has had its last answer.
+- An address waits out `resolution_delay` even if the lookup that it waits for is overdue.
+- A race that's woken after its deadline, and has nothing left to wait for by then, is `exhausted`.
 - Dials are spaced within a race, and not across races. There's no cap on open sockets, but the
   standard delays keep a race to about 40.
 - Time only runs out in `next`, so a handshake that's reported late, but before that call, wins.

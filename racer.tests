@@ -58,7 +58,7 @@ test "a race waits for the rest of an answer, and a failure says how each lookup
   _ = racer.lookup_answered(four, [v4(1)], true, at(1))
   attempt = racer.expect_dial(1, v4(1))
   _ = racer.connect_failed(attempt, 111)
-  expect racer.next(at(2)) == :close(attempt) and racer.next(at(2)) == :wake_at(at(30_000))
+  expect racer.next(at(2)) == :close(attempt) and racer.next(at(2)) == :wake_at(at(8000))
 
   _ = racer.lookup_answered(four, [v4(1)], false, at(20))
   :failed(failure) = racer.next(at(20)) else panic("expected a failure")

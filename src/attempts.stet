@@ -82,6 +82,8 @@ pub fn Attempts.is_running(self, number: Int) -> Bool {
   @all.get(number) is some(attempt) and attempt.stage is :running
 }
 
+pub fn Attempts.is_any_running(self) -> Bool { @all.any(attempt => attempt.stage is :running) }
+
 pub fn Attempts.is_running_via(self, via: Via) -> Bool {
   @all.any(attempt => attempt.stage is :running and attempt.route.via == via)
 }

@@ -4,11 +4,17 @@
 import ./addresses { Address, Family }
 import ./order { Order }
 import ./routes { Endpoint }
+import ./time { long_ago }
 
 // How far a lookup has come. The number is the caller's own error code.
 pub type LookupState = unsent | pending | answered | failed(Int)
 
-pub data Lookup { family: Family, state: LookupState = :unsent }
+pub data Lookup {
+  family: Family,
+  state: LookupState = :unsent,
+  // From this time on, it's no longer waited for. That's set as it's sent.
+  overdue_at: Moment = long_ago,
+}
 
 // The first dial waits briefly for the preferred family, if the other one is answered first.
 type Hold = until_answered | until(Moment) | released
@@ -39,6 +45,11 @@ pub type Lane {
     every family: Family { @has_sent(family) == (old self).has_sent(family) }
   }
   claim every method {
+    every family: Family {
+      if (old self).has_sent(family) { @overdue_at(family) == (old self).overdue_at(family) }
+    }
+  }
+  claim every method {
     every address: Address {
       if (old @order).has_given(address) { @order.has_given(address) }
     }
@@ -60,15 +71,19 @@ pub fn Lane.new(endpoint: Endpoint, favorite: Address? = none) -> Lane {
 }
 
 // Returns a family that hasn't been looked up, and counts its lookup as sent.
-pub fn Lane.send_lookup(edit self) -> Family? {
+pub fn Lane.send_lookup(edit self, overdue_at: Moment) -> Family? {
   claim (result is none) == (old self).has_sent_all()
-  claim if result is some(family) { not (old self).has_sent(family) }
+  claim if result is some(family) {
+    not (old self).has_sent(family) and @overdue_at(family) == overdue_at
+  }
+
   claim every family: Family {
     @has_sent(family) == ((old self).has_sent(family) or result == family)
   }
 
   index = try @lookups.find_where(lookup => lookup.state is :unsent)
   @lookups[index].state = :pending
+  @lookups[index].overdue_at = overdue_at
   @lookups[index].family
 }
 
@@ -80,6 +95,11 @@ pub spec fn Lane.has_ended(self, family: Family) -> Bool {
   any lookup in @lookups {
     lookup.family == family and lookup.state is :answered | :failed(_)
   }
+}
+
+pub spec fn Lane.overdue_at(self, family: Family) -> Moment? {
+  [first, second] = @lookups else return none
+  if first.family == family { first.overdue_at } else { second.overdue_at }
 }
 
 pub spec fn Lane.has_sent_all(self) -> Bool {
@@ -122,6 +142,7 @@ pub fn Lane.add(edit self, found: [Address], hold_until: Moment) {
 pub fn Lane.end_lookup(edit self, family: Family, ending: LookupState) {
   proved require ending is not :unsent
   claim @has_ended(family.other()) == (old self).has_ended(family.other())
+  claim if @has_sent(family) and ending is not :pending { @has_ended(family) }
 
   for edit lookup in @lookups {
     if lookup.family == family and lookup.state is :pending { lookup.state = ending }
@@ -143,7 +164,26 @@ pub fn Lane.give(edit self, now: Moment) -> Address? {
   address
 }
 
-// Whether every address has been given, and no lookup can find more.
-pub fn Lane.is_spent(self) -> Bool {
-  @order.is_empty() and @lookups.all(lookup => lookup.state is :answered | :failed(_))
+// Whether every address has been given, and each lookup has ended or is overdue.
+pub spec fn Lane.is_spent(self, now: Moment) -> Bool {
+  @order.is_empty() and every lookup in @lookups {
+    lookup.state is :answered | :failed(_)
+      or (lookup.state is :pending and lookup.overdue_at <= now)
+  }
+}
+
+// When it has nothing left to wait for, if no more answers come. Returns none if it still has an
+// address to give or a lookup to send.
+pub fn Lane.spent_time(self) -> Moment? {
+  claim every now: Moment { @is_spent(now) == (result is some(time) and time <= now) }
+
+  if not @order.is_empty() { return none }
+
+  var time = long_ago
+  for lookup in @lookups {
+    if lookup.state is :unsent { return none }
+    if lookup.state is :pending { time = max(time, lookup.overdue_at) }
+  }
+
+  time
 }

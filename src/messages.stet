@@ -20,7 +20,7 @@ pub data Query { id: LookupId, host: List<u8> }
 
 pub data Connection { attempt: AttemptId, route: Route }
 
-// `exhausted` means that every lookup has ended, and every address has been tried.
+// `exhausted` means that every lookup has ended or is overdue, and every address has been tried.
 pub type Reason = exhausted | timed_out | canceled
 
 pub data LookupResult { via: Via, family: Family, state: LookupState }

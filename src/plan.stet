@@ -59,6 +59,15 @@ pub type Plan {
       every family: Family { @has_sent(via, family) == (old self).has_sent(via, family) }
     }
   }
+  claim every method {
+    every via: Via {
+      every family: Family {
+        if (old self).has_sent(via, family) {
+          @overdue_at(via, family) == (old self).overdue_at(via, family)
+        }
+      }
+    }
+  }
 
 pub data Start { via: Via, time: Moment }
 
@@ -93,6 +102,10 @@ pub spec fn Plan.has_ended(self, via: Via, family: Family) -> Bool {
   @lanes.get(via) is some(lane) and lane.has_ended(family)
 }
 
+pub spec fn Plan.overdue_at(self, via: Via, family: Family) -> Moment? {
+  (try @lanes.get(via)).overdue_at(family)
+}
+
 pub spec fn Plan.hold_end(self, via: Via) -> Moment? { (try @lanes.get(via)).hold_end() }
 
 pub spec fn Plan.has_waiting(self, via: Via) -> Bool {
@@ -104,17 +117,25 @@ pub spec fn Plan.has_sent_earlier_lookups(self) -> Bool {
   every via, lane in @lanes { @latest?.via == via or lane.has_sent_all() }
 }
 
-// Whether every way has been started, has ended its lookups and has given all of its addresses.
-pub spec fn Plan.is_spent(self) -> Bool {
-  @unstarted.is_empty() and every _, lane in @lanes { lane.is_spent() }
+// Whether this way has been started, and has no address, attempt or lookup left to wait for.
+pub spec fn Plan.has_failed(self, via: Via, attempts: Attempts, now: Moment) -> Bool {
+  @lanes.get(via) is some(lane) and lane.is_spent(now) and not attempts.is_running_via(via)
 }
 
-// When the next way is due, which is at once if the latest one has failed. Returns none if they've
+// Whether every way has been started and has failed.
+pub spec fn Plan.is_exhausted(self, attempts: Attempts, now: Moment) -> Bool {
+  @unstarted.is_empty()
+    and not attempts.is_any_running()
+    and every _, lane in @lanes { lane.is_spent(now) }
+}
+
+// When the next way is due, which is early if the latest one fails. Returns none if they've
 // all been started.
 pub fn Plan.fallback_time(self, attempts: Attempts, settings: Settings, now: Moment) -> Moment? {
   if @unstarted.is_empty() { return none }
   latest = @latest else return now
-  if @has_failed(latest.via, attempts) { now } else { latest.time + settings.fallback_delay }
+  due = latest.time + settings.fallback_delay
+  if @failure_time(latest.via, attempts) is some(time) { min(time, due) } else { due }
 }
 
 pub fn Plan.fall_back(edit self, now: Moment) {
@@ -124,7 +145,7 @@ pub fn Plan.fall_back(edit self, now: Moment) {
   claim @latest is some(latest)
     and latest.time == now
     and not (old @lanes).has(latest.via)
-    and not @lanes[latest.via].is_spent()
+    and not @lanes[latest.via].is_spent(now)
     and every via: Via {
       @lanes.has(via) == ((old @lanes).has(via) or via == latest.via)
     }
@@ -144,20 +165,32 @@ pub fn Plan.fall_back(edit self, now: Moment) {
   @latest = Start { via, time: now }
 }
 
-fn Plan.has_failed(self, via: Via, attempts: Attempts) -> Bool {
-  @lanes.get(via) is some(lane) and lane.is_spent() and not attempts.is_running_via(via)
+// When this way will have failed, if no more answers come. Returns none while it has work to do.
+fn Plan.failure_time(self, via: Via, attempts: Attempts) -> Moment? {
+  claim every now: Moment {
+    @has_failed(via, attempts, now) == (result is some(time) and time <= now)
+  }
+
+  time = try (try @lanes.get(via)).spent_time()
+  if attempts.is_running_via(via) { none } else { time }
 }
 
-// Whether every way has been started and has failed.
-pub fn Plan.is_exhausted(self, attempts: Attempts) -> Bool {
-  claim result == (@is_spent() and every via, _ in @lanes { not attempts.is_running_via(via) })
+// The same for all the ways together.
+pub fn Plan.exhaustion_time(self, attempts: Attempts) -> Moment? {
+  claim every now: Moment {
+    @is_exhausted(attempts, now) == (result is some(time) and time <= now)
+  }
 
-  @unstarted.is_empty() and @lanes.all((via, _) => @has_failed(via, attempts))
+  if not @unstarted.is_empty() { return none }
+
+  var time = long_ago
+  for _, lane in @lanes { time = max(time, try lane.spent_time()) }
+  if attempts.is_any_running() { none } else { time }
 }
 
 // Returns a lookup that hasn't been sent, and counts it as sent. Only the latest way can have one,
 // since a race sends its lookups before it falls back.
-pub fn Plan.send_lookup(edit self) -> (Via, Family)? {
+pub fn Plan.send_lookup(edit self, overdue_at: Moment) -> (Via, Family)? {
   claim if (old self).has_sent_earlier_lookups() {
     if result is none {
       every _, lane in @lanes { lane.has_sent_all() }
@@ -165,7 +198,9 @@ pub fn Plan.send_lookup(edit self) -> (Via, Family)? {
   }
 
   claim if result is some((via, family)) {
-    not (old self).has_sent(via, family) and @request.endpoint(via) is not none
+    not (old self).has_sent(via, family)
+      and @request.endpoint(via) is not none
+      and @overdue_at(via, family) == overdue_at
   }
 
   claim @has_same_ways(old self) and @latest == old @latest
@@ -178,7 +213,7 @@ pub fn Plan.send_lookup(edit self) -> (Via, Family)? {
 
   via = (try @latest).via
   edit lane = @lanes.get(via) else panic("a way gets its lane as it starts")
-  (via, try lane.send_lookup())
+  (via, try lane.send_lookup(overdue_at))
 }
 
 pub fn Plan.host(self, via: Via) -> [u8] {

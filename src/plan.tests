@@ -12,21 +12,23 @@ test "the next way is due after a delay, or as soon as the latest one has failed
   expect plan.fallback_time(attempts, standard, at(30)) == at(2005)
 
   attempts.lose(number, :connect_failed(111))
-  expect plan.fallback_time(attempts, standard, at(30)) == at(30)
-    and not plan.is_exhausted(attempts)
+  expect plan.fallback_time(attempts, standard, at(30)) == long_ago
+    and plan.exhaustion_time(attempts) is none
   plan.fall_back(at(30))
-  expect plan.fallback_time(attempts, standard, at(30)) is none and not plan.is_exhausted(attempts)
+  expect plan.fallback_time(attempts, standard, at(30)) is none
+    and plan.exhaustion_time(attempts) is none
   _ = plan.give(:proxy(1), at(30))
-  expect plan.is_exhausted(attempts)
+  expect plan.exhaustion_time(attempts) == long_ago
 }
 
 test "a proxy isn't looked up until it's needed" {
   var plan = Plan.new(request(:direct_first, ["proxy"]))
   plan.fall_back(at(0))
-  expect plan.send_lookup() == (:direct, :ipv6) and plan.send_lookup() == (:direct, :ipv4)
-  expect plan.send_lookup() is none and not plan.has_sent(:proxy(0), :ipv6)
+  expect plan.send_lookup(at(8000)) == (:direct, :ipv6)
+    and plan.send_lookup(at(8000)) == (:direct, :ipv4)
+  expect plan.send_lookup(at(8000)) is none and not plan.has_sent(:proxy(0), :ipv6)
   plan.fall_back(at(2000))
-  expect plan.send_lookup() == (:proxy(0), :ipv6) and plan.has_sent(:proxy(0), :ipv6)
+  expect plan.send_lookup(at(8000)) == (:proxy(0), :ipv6) and plan.has_sent(:proxy(0), :ipv6)
 }
 
 // The server and a proxy have both been started, and have three addresses each.
@@ -56,9 +58,9 @@ test "a remembered way goes first, unless the request forbids it" {
   var plan = Plan.new(request(:direct_first, ["a", "b", "c"]), remembered)
   expect plan.unstarted == [:proxy(1), :direct, :proxy(0), :proxy(2)]
   plan.fall_back(at(0))
-  expect plan.send_lookup() == (:proxy(1), :ipv4)
+  expect plan.send_lookup(at(8000)) == (:proxy(1), :ipv4)
   plan.fall_back(at(0))
-  expect plan.send_lookup() == (:direct, :ipv6)
+  expect plan.send_lookup(at(8000)) == (:direct, :ipv6)
 
   expect Plan.new(request(:proxy_only, ["a"]), each(direct(v4(1)), remembered)).unstarted
     == [:proxy(0)]

@@ -7,6 +7,9 @@ import ./messages { Connection, Failure, Instruction, LookupId, Progress, Query,
 import ./race { Race }
 import ./routes { Request, Route, Via }
 
+// A lookup that the caller was asked for, and when.
+pub spec data Question { lookup: LookupId, time: Moment }
+
 // A report on a lookup, as the caller made it. A failure is a last answer that found nothing.
 pub spec data Answer { lookup: LookupId, found: List<Address>, is_last: Bool, time: Moment }
 
@@ -31,7 +34,7 @@ pub spec fn is_fair(race: Race, instruction: Instruction, now: Moment) -> Bool {
     :look_up(query) => now < race.deadline
       and query.id.race == race.id
       and query.id.round == race.round
-      and not race.asked.has(query.id)
+      and not was_asked(race, query.id)
       and may_look_up(race.plan.request, query)
     :dial(dial) => now < race.deadline
       and dial.attempt.race == race.id
@@ -52,8 +55,7 @@ pub spec fn is_fair(race: Race, instruction: Instruction, now: Moment) -> Bool {
       and lists_all_closed(race.attempts, failure)
       and may_lose(race, failure.reason, now)
       and if failure.reason is :exhausted {
-        has_tried_everything(race)
-          and every lost in failure.attempts { lost.loss is not :race_ended }
+        every lost in failure.attempts { lost.loss is not :race_ended }
       }
   }
 }
@@ -126,19 +128,28 @@ spec fn lists_all_closed(attempts: Attempts, failure: Failure) -> Bool {
 }
 
 // **Late answers join.** Every way has been tried to the end.
-pub spec fn has_tried_everything(race: Race) -> Bool {
-  every via: Via { has_tried(race, via) }
+pub spec fn has_tried_everything(race: Race, now: Moment) -> Bool {
+  every via: Via { has_tried(race, via, now) }
 }
 
-// On this network, the way's name has been looked up to the end in both families, and each address
-// that was found or written has been dialed.
-pub spec fn has_tried(race: Race, via: Via) -> Bool {
+// On this network, both lookups of the way's name have had their last answer or are overdue, and
+// each address that was found or written has been dialed.
+pub spec fn has_tried(race: Race, via: Via, now: Moment) -> Bool {
   (every address: Address {
     if belongs_to(race, via, address) { has_dialed(race, via, address) }
   })
     and every family: Family {
-      if has_name(race.plan.request, via) { has_last_answer(race, via, family) }
+      if has_name(race.plan.request, via) {
+        has_last_answer(race, via, family) or has_had_its_time(race, via, family, now)
+      }
     }
+}
+
+// Whether the way has nothing left that's worth waiting for.
+pub spec fn has_failed(race: Race, via: Via, now: Moment) -> Bool {
+  has_tried(race, via, now) and every attempt in race.attempts.all {
+    attempt.route.via != via or attempt.stage is not :running
+  }
 }
 
 spec fn has_name(request: Request, via: Via) -> Bool {
@@ -162,6 +173,19 @@ pub spec fn has_last_answer(race: Race, via: Via, family: Family) -> Bool {
   }
 }
 
+pub spec fn was_asked(race: Race, lookup: LookupId) -> Bool {
+  any question in race.asked { question.lookup == lookup }
+}
+
+// Whether `lookup_timeout` has passed since the caller was asked for this lookup.
+pub spec fn has_had_its_time(race: Race, via: Via, family: Family, now: Moment) -> Bool {
+  any question in race.asked {
+    question.lookup.via == via
+      and question.lookup.family == family
+      and question.time + race.settings.lookup_timeout <= now
+  }
+}
+
 // Whether an attempt on this network had this address, by this way.
 pub spec fn has_dialed(race: Race, via: Via, address: Address) -> Bool {
   any number in race.round_start..race.attempts.all.size {
@@ -170,10 +194,12 @@ pub spec fn has_dialed(race: Race, via: Via, address: Address) -> Bool {
   }
 }
 
-// The first decision stands. A race never cancels itself, and only times out at its deadline.
+// The first decision stands. A race never cancels itself, is only exhausted once it has tried
+// everything, and only times out at its deadline.
 spec fn may_lose(race: Race, reason: Reason, now: Moment) -> Bool {
   if race.defeat is some(earlier) { return reason == earlier }
-  reason is :exhausted or (reason is :timed_out and now >= race.deadline)
+  (reason is :exhausted and has_tried_everything(race, now))
+    or (reason is :timed_out and now >= race.deadline)
 }
 
 // Whether `next` gave up nothing without cause. An attempt that might still work is left to run
@@ -201,7 +227,12 @@ pub spec fn is_recorded(before: Race, after: Race, instruction: Instruction, now
   count = was.all.size
   if after.is_over != (instruction is :idle | :won(_) | :failed(_)) { return false }
 
-  asked = if instruction is :look_up(query) { before.asked + [query.id] } else { before.asked }
+  asked = if instruction is :look_up(query) {
+    before.asked + [Question { lookup: query.id, time: now }]
+  } else {
+    before.asked
+  }
+
   if after.asked != asked { return false }
 
   has_right_size = if instruction is :dial(dial) {
@@ -228,7 +259,7 @@ pub spec fn is_undecided(race: Race) -> Bool {
 
 // Whether the race has to accept an answer to this lookup, however many it has had already.
 pub spec fn is_awaited(race: Race, lookup: LookupId) -> Bool {
-  is_undecided(race) and race.asked.has(lookup)
+  is_undecided(race) and was_asked(race, lookup)
 }
 
 // **Late answers join.** The answer is kept beside the earlier ones, and stops no attempt.
@@ -272,6 +303,7 @@ pub spec fn has_moved(before: Race, after: Race, network: [u8]) -> Bool {
 pub spec fn may_sleep(race: Race, time: Moment) -> Bool {
   opaque
   is_undecided(race)
+    and (every earlier: Moment { earlier >= time or has_hope(race, earlier) })
     and (every attempt in race.attempts.all {
       attempt.stage is not :closing(_)
         and if attempt.stage is :running {
@@ -287,6 +319,16 @@ pub spec fn may_sleep(race: Race, time: Moment) -> Bool {
     }
 }
 
+// **Overdue lookups.** Whether some way hasn't failed by this time. If there's another to fall back
+// to, it's the latest that hasn't.
+pub spec fn has_hope(race: Race, time: Moment) -> Bool {
+  opaque
+  latest = race.plan.latest else return false
+  not has_failed(race, latest.via, time)
+    or ((every via: Via { race.plan.lanes.has(via) == allows(race.plan.request, via) })
+      and any via, _ in race.plan.lanes { not has_failed(race, via, time) })
+}
+
 spec fn allows(request: Request, via: Via) -> Bool {
   if via is :proxy(index) { index < request.proxies.size } else { request.policy is :direct_first }
 }
@@ -294,7 +336,7 @@ spec fn allows(request: Request, via: Via) -> Bool {
 pub spec fn has_asked(race: Race, via: Via) -> Bool {
   every family: Family {
     if has_name(race.plan.request, via) {
-      race.asked.has(LookupId { race: race.id, round: race.round, via, family })
+      was_asked(race, LookupId { race: race.id, round: race.round, via, family })
     }
   }
 }
@@ -332,8 +374,5 @@ pub spec fn has_kept_time(before: Race, after: Race, now: Moment) -> Bool {
 pub spec fn may_fall_back(race: Race, now: Moment) -> Bool {
   opaque
   latest = race.plan.latest else return true
-  latest.time + race.settings.fallback_delay <= now
-    or (has_tried(race, latest.via) and every attempt in race.attempts.all {
-      attempt.route.via != latest.via or attempt.stage is not :running
-    })
+  latest.time + race.settings.fallback_delay <= now or has_failed(race, latest.via, now)
 }

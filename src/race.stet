@@ -11,7 +11,7 @@ import ./messages {
   Reason, Receipt,
 }
 import ./plan { Plan }
-import ./promises { Answer }
+import ./promises { Answer, Question }
 import ./routes { Request, Route, Via }
 import ./settings { Settings }
 
@@ -33,7 +33,7 @@ pub type Race {
   // The number of the first attempt since the network last changed.
   pub readonly round_start: ProofOnly<Size> = proof_only(0),
   // The lookups that the caller has been told to make since then.
-  pub readonly asked: ProofOnly<List<LookupId>> = proof_only([]),
+  pub readonly asked: ProofOnly<List<Question>> = proof_only([]),
   // The answers to those lookups that it has accepted.
   pub readonly answers: ProofOnly<List<Answer>> = proof_only([]),
 }
@@ -51,21 +51,25 @@ pub type Race {
   claim every route: Route {
     if @plan.has_given(route) { promises.has_dialed(self, route.via, route.address) }
   }
-  claim if @defeat is some(:exhausted) { @plan.is_spent() }
   claim if @defeat is some(:exhausted) or promises.is_undecided(self) {
     every attempt in @attempts.all { not attempt.was_cut_short() }
   }
   claim every via: Via {
     every family: Family {
-      if @plan.has_ended(via, family) { promises.has_last_answer(self, via, family) }
+      @plan.has_ended(via, family) == promises.has_last_answer(self, via, family)
     }
   }
   // The plan has sent just the lookups that the caller was asked for.
   claim every lookup: LookupId {
-    @asked.has(lookup)
+    promises.was_asked(self, lookup)
       == (lookup.race == @id
         and lookup.round == @round
         and @plan.has_sent(lookup.via, lookup.family))
+  }
+  // A lookup's time is counted from when the caller was asked for it.
+  claim every question in @asked {
+    @plan.overdue_at(question.lookup.via, question.lookup.family)
+      == question.time + @settings.lookup_timeout
   }
   claim @settings.problem() is none
   claim @plan.has_sent_earlier_lookups()
@@ -211,7 +215,7 @@ pub fn Race.report_attempt(edit self, number: Int, progress: Progress) -> Receip
 }
 
 pub fn Race.give_up(edit self, reason: Reason) -> Receipt {
-  proved require if reason is :exhausted { @plan.is_exhausted(@attempts) }
+  proved require if reason is :exhausted { not @attempts.is_any_running() }
 
   // An exhausted race has no attempt left to cut short.
   claim if reason is :exhausted { @attempts.all == old @attempts.all }
@@ -254,9 +258,9 @@ pub fn Race.next(edit self, now: Moment) -> Instruction {
 
   if @is_over { return :idle }
 
-  proof spent_plan_was_tried(self)
+  proof spent_plan_was_tried(self, now)
   @attempts.time_out(@settings, now)
-  if @plan.is_exhausted(@attempts) { _ = @give_up(:exhausted) }
+  if @plan.exhaustion_time(@attempts) is some(time) and time <= now { _ = @give_up(:exhausted) }
   if now >= @deadline { _ = @give_up(:timed_out) }
 
   if @attempts.close_next() is some(number) { return :close(AttemptId { race: @id, number }) }
@@ -277,6 +281,7 @@ pub fn Race.next(edit self, now: Moment) -> Instruction {
 // Starts the lookup or the dial that's due, or else says when one will be.
 fn Race.advance(edit self, now: Moment) -> Instruction {
   proved require not @is_decided() and not @is_over and now < @deadline
+  proved require not @plan.is_exhausted(@attempts, now)
   proved require @attempts.are_in_time(@settings, now)
   proved require every attempt in @attempts.all { attempt.stage is not :closing(_) }
   claim if result is :wake_at(time) { promises.may_sleep(self, time) }
@@ -297,12 +302,12 @@ fn Race.advance(edit self, now: Moment) -> Instruction {
     invariant identical(@plan, old @plan)
       or (@plan.latest is some(latest)
         and not (old @plan).lanes.has(latest.via)
-        and not @plan.lanes[latest.via].is_spent())
+        and not @plan.lanes[latest.via].is_spent(now))
     decreases @plan.unstarted.size
 
-    if @plan.send_lookup() is some((via, family)) {
+    if @plan.send_lookup(now + @settings.lookup_timeout) is some((via, family)) {
       id = LookupId { race: @id, round: @round, via, family }
-      @asked = proof_only(@asked + [id])
+      @asked = proof_only(@asked + [Question { lookup: id, time: now }])
       return :look_up(Query { id, host: @plan.host(via) })
     }
 
@@ -324,6 +329,13 @@ fn Race.advance(edit self, now: Moment) -> Instruction {
   }
 
   if @attempts.next_timeout(@settings) is some(timeout) { wake = min(wake, timeout) }
+  if @plan.exhaustion_time(@attempts) is some(time) { wake = min(wake, time) }
+  prove every earlier: Moment {
+    if earlier < wake { promises.has_hope(self, earlier) }
+  } by {
+    waiting_race_has_hope(self, earlier)
+  }
+
   proof idle_race_may_sleep(self, wake)
   :wake_at(wake)
 }

@@ -46,7 +46,7 @@ fn Race.tell(edit self, number: Int, progress: Progress) {
 
 test "an unreachable first address costs a quarter of a second" {
   var race = Race.new(1, request(), Settings {}, "home", none, at(0))
-  expect race.run(0) == "look up example.com ipv6, look up example.com ipv4, wake 30000"
+  expect race.run(0) == "look up example.com ipv6, look up example.com ipv4, wake 8000"
   race.answer(20, :ipv6, [v6(1), v6(2)])
   race.answer(20, :ipv4, [v4(1)])
   expect race.run(20) == "dial v6(1):443, wake 270"
@@ -90,15 +90,31 @@ test "IPv4 waits for IPv6 as long as the settings say" {
 
 test "a proxy waits for the server as long as the settings say" {
   ms = each(1, 1999, 2001, 15_000)
-  var race = started(request(:direct_first, ["192.0.2.9"]), Settings { fallback_delay: ms * 1ms })
+  var race = started(request(:direct_first, ["192.0.2.9"]), Settings {
+    fallback_delay: ms * 1ms,
+    lookup_timeout: 30s,
+  })
+
   expect race.run(ms - 1) == "wake {ms}"
   expect race.run(ms) == "dial v4(9):3128, wake {10_000 + ms}"
 }
 
-test "a race waits for a lookup until its deadline" {
+test "a race waits for a lookup until it's overdue" {
   var race = started()
   race.answer(10, :ipv4, [])
+  expect race.run(7999) == "wake 8000" and race.run(8000) == "exhausted []"
+}
+
+test "a race waits for a lookup that's in time until its deadline" {
+  var race = started(settings: Settings { lookup_timeout: 31s })
+  race.answer(10, :ipv4, [])
   expect race.run(29_999) == "wake 30000" and race.run(30_000) == "timed_out []"
+}
+
+test "an overdue answer joins if it's reported before the race is woken" {
+  var race = started()
+  race.answer(9000, :ipv6, [v6(1)])
+  expect race.run(9000) == "dial v6(1):443, wake 19000"
 }
 
 test "a slow server falls back to a proxy, and can still win" {
@@ -157,7 +173,7 @@ test "a new network starts the lookups again, and keeps the gap, the deadline an
   expect race.run(0) == "dial v6(1):443, wake 10000"
   race.change_network("office", none)
   expect race.report_attempt(0, :handshake_succeeded) == :stale
-  expect race.run(1) == "close 0, look up example.com ipv6, look up example.com ipv4, wake 30000"
+  expect race.run(1) == "close 0, look up example.com ipv6, look up example.com ipv4, wake 8001"
 
   earlier = LookupId { race: 1, round: 0, via: :direct, family: :ipv4 }
   expect race.report_lookup(earlier, [v4(1)], :answered, at(2)) == :stale

@@ -156,7 +156,13 @@ test "no order of reports breaks a rule, and every race still ends" (steps: List
 
 test "a race ends even at the ends of time, or with no time limits" {
   forever = Duration.from_ms(Int.max_value())
-  endless = Settings { attempt_timeout: forever, race_timeout: forever, fallback_delay: forever }
+  endless = Settings {
+    attempt_timeout: forever,
+    race_timeout: forever,
+    fallback_delay: forever,
+    lookup_timeout: forever,
+  }
+
   now = each(at(0) - forever, at(0), at(0) + forever - 1us, at(0) + forever)
   var caller = Caller { racer: Racer.new(each(Settings {}, endless), [0]), now }
   steps: List<Step> = [:start(:direct_first), :obey_all, :answer(1, [0, 1], false)]
