@@ -49,6 +49,9 @@ pub fn Scene.finish(edit self, id: RaceId) -> Text {
   @runs[id].story.join(", ")
 }
 
+// Lets time pass with no call to the library.
+pub fn Scene.sleep(edit self, duration: Duration) { @now += duration }
+
 // Plays for this long, or until no race is running.
 pub fn Scene.play(edit self, duration: Duration) {
   end = @now + duration
