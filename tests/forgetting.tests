@@ -1,7 +1,8 @@
 // Which routes the memory keeps, as a caller sees it.
 
-import /src/routes { Route }
-import /src/samples { direct, request, v4, v6 }
+import /src/routes { Request, Route }
+import /src/samples { direct, endpoint, request, v4, v6 }
+import /src/settings { Settings }
 import ./scenes { Scene, Script }
 
 const by_ipv4 = Script { working: [direct(v4(1))] }
@@ -34,4 +35,19 @@ test "a route that refuses is forgotten" {
   expect scene.race(by_ipv4) == slow_win
   expect scene.race(Script { refusing: [direct(v6(1)), direct(v4(1))] }).contains(" 55 exhausted")
   expect scene.race(by_ipv4) == slow_win
+}
+
+fn host(number: Int) -> Request {
+  Request { ..request(), server: endpoint("host{number}.test") }
+}
+
+test "a failure that forgets nothing doesn't change which route is dropped next" {
+  var scene = Scene.new(Settings { memory_size: 2, race_timeout: 5s })
+  expect scene.race(by_ipv4, host(0)) == slow_win
+
+  // This one's attempts are cut short by its deadline, after the next has won.
+  _ = scene.start(Script {}, host(0))
+  for number in 1..=2 { expect scene.race(by_ipv4, host(number)) == slow_win }
+  expect scene.race(by_ipv4, host(1)) == quick_win
+  expect scene.race(by_ipv4, host(0)) == slow_win
 }

@@ -70,6 +70,8 @@ data Try {
   has_connected: Bool = false,
   loss: Loss? = none,
   is_closed: Bool = false,
+  // Whether the network has changed since its dial, or a win has stored its route.
+  is_old_news: Bool = false,
 }
 
 type Decision = won(Size) | failed(Reason)
@@ -298,10 +300,24 @@ fn PlainRacer.learn(edit self, race: PlainRace, ending: Instruction, now: Moment
   if inherited is some(expires) and expires <= now { return }
 
   key = trip(race.network, race.request)
+  :won(Connection { route, .. }) = ending else {
+    for each in race.tries {
+      if each.is_old_news or each.loss == :race_ended { continue }
+      @notes.retain(note => note.trip != key or note.route != each.route)
+    }
+
+    return
+  }
+
+  for edit other in @races {
+    if trip(other.network, other.request) != key { continue }
+    for edit each in other.tries {
+      if each.route == route { each.is_old_news = true }
+    }
+  }
+
   before = @recall(key, now)
   @notes.retain(note => note.trip != key)
-
-  :won(Connection { route, .. }) = ending else return
   kept = if before?.route.via == route.via { before?.expires } else { inherited }
   @notes.push(Note { trip: key, route, expires: kept else (now + @settings.memory_lifetime) })
   if @notes.size > @settings.memory_size { _ = @notes.remove(0) }
@@ -366,7 +382,11 @@ pub fn PlainRacer.move_to(edit self, network: u8, now: Moment) {
     race.due = none
     if race.decision is not none { continue }
 
-    for edit each in race.tries { each.loss = each.loss else Loss.network_changed }
+    for edit each in race.tries {
+      each.loss = each.loss else Loss.network_changed
+      each.is_old_news = true
+    }
+
     race = PlainRace { ..race, network, remembered, round: race.round + 1, ways: [] }
   }
 }
