@@ -11,9 +11,6 @@
   dial 1,000 sockets at once. A shared gap would stop that, and make some races wait for others.
 - **Should a network change undo a win that hasn't been announced?** Here it doesn't, so `won` can
   hand over a socket of the old network. The race could close it and go on instead.
-- **Should every failure forget the route?** Here it does, even if the race never dialed that route,
-  as when it times out during a sleep, or if another race has just won by it. The next race then
-  pays the usual delays again. It could be forgotten only by a race that saw it fail.
 
 ## Rules that must always hold
 1. **One ending.** Each race ends exactly once, with one winner or with one failure that lists every
@@ -29,6 +26,7 @@
 7. **Blocked names.** No lookup's answer ever gets 0.0.0.0 or :: dialed.
 8. **Overdue lookups.** An overdue lookup never delays a failure, and no race is `exhausted` while
    one of its current lookups is unfinished and in time.
+9. **Forgetting.** A failure only forgets a route that its own race saw fail.
 
 ## Other rules
 - Proxies are given with each request, so they can differ by destination. A race keeps its list
@@ -61,7 +59,12 @@
   lookup finds it again.
 - Winning again by the same way doesn't extend `memory_lifetime`, so the usual order is tried again
   that often. That holds even if the route expires, or is dropped, while the race is running.
-- A failure forgets the route, and a cancel doesn't.
+- A failure forgets the stored route exactly when, since its last network change, the race dialed
+  that address by that way, that attempt failed to connect, failed its handshake or reached
+  `attempt_timeout`, and no `won` has stored the route since that `dial`. Being cut short by the
+  race's end doesn't count. Any other failure, and any cancel, leaves the memory as it was,
+  including which route is dropped next.
+- An attempt that I sleep through reaches `attempt_timeout`, even if its race's deadline came first.
 - A full memory drops the route that was used longest ago. A network change uses each race's route,
   oldest race first.
 - A report on any lookup or attempt of a race that has ended is `stale`, even if it was never given

@@ -140,8 +140,10 @@ spec fn has_learned(
     :won(connection) if is_outdated(race.remembered, connection.route, now) =>
       memory.has_same_routes(before)
     :won(connection) => memory.has_remembered(before, key, connection.route)
-    :failed(failure) if failure.reason is :exhausted | :timed_out =>
-      memory.has_forgotten(before, key)
+    :failed(failure)
+      if failure.reason is :exhausted | :timed_out
+        and before.entry(key) is some(entry)
+        and promises.has_seen_fail(race, entry) => memory.has_forgotten(before, key)
     else => memory.has_same_routes(before)
   }
 }
@@ -241,6 +243,9 @@ export fn Racer.next(edit self, now: Moment) -> Instruction {
   }
 
   @clock = proof_only(max(@clock, now))
+
+  // This count puts dials and wins in order. The clock can't, since it may tie or step back.
+  endings = @last_id - @races.size
   loop {
     invariant every id: RaceId { @has_kept(old self, id) }
     invariant every id, race in @races {
@@ -259,14 +264,14 @@ export fn Racer.next(edit self, now: Moment) -> Instruction {
     if due > now { return :wake_at(due) }
 
     edit race = @races.get(id) else panic("only a running race is scheduled")
-    instruction = race.next(now)
+    instruction = race.next(now, endings)
     if instruction is :wake_at(time) {
       @schedule.set(id, time)
       continue
     }
 
     if race.is_over {
-      learn(edit @memory, race, instruction, now)
+      learn(edit @memory, race, instruction, now, endings)
       _ = @races.swap_remove(id)
       @schedule.remove(id)
     }
@@ -276,11 +281,14 @@ export fn Racer.next(edit self, now: Moment) -> Instruction {
 }
 
 // A race that was canceled says nothing about its routes.
-fn learn(edit memory: Memory, race: Race, ending: Instruction, now: Moment) {
+fn learn(edit memory: Memory, race: Race, ending: Instruction, now: Moment, endings: Int) {
   if ending is :won(connection) {
-    memory.remember(race.network, race.plan.request, connection.route, now, race.remembered)
+    memory.remember(
+      race.network, race.plan.request, connection.route, now, race.remembered, endings,
+    )
   } else if ending is :failed(failure) and failure.reason is not :canceled {
-    memory.forget(race.network, race.plan.request)
+    entry = memory.peek(race.network, race.plan.request) else return
+    if race.has_seen_fail(entry) { memory.forget(race.network, race.plan.request) }
   }
 }
 

@@ -166,12 +166,12 @@ test "a failure forgets the route of the network that it was on, though it's hea
   expect racer.visit(v6(1), at(30_000)) == [v6(1)]
 }
 
-test "a race that runs out of time forgets what worked too" {
+test "a race that runs out of time before it dials forgets nothing" {
   var racer = Racer.new(Settings {}, "home")
   _ = racer.visit(v4(2))
   _ = racer.start(request(), at(0))
   expect racer.next(at(30_000)) is :failed(Failure { reason: :timed_out, .. })
-  expect racer.visit(v6(1), at(30_000)) == [v6(1)]
+  expect racer.visit(v4(2), at(30_000)) == [v4(2)]
 }
 
 test "a network change uses the older race's route first, whichever other races have ended" {

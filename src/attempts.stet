@@ -17,6 +17,8 @@ pub type Stage = running | won | closing(Loss) | closed(Loss)
 pub data Attempt {
   route: Route,
   dialed_at: Moment,
+  // How many races had ended before it was dialed.
+  endings: Int,
   has_connected: Bool = false,
   stage: Stage = :running,
 }
@@ -89,11 +91,11 @@ pub fn Attempts.is_running_via(self, via: Via) -> Bool {
 }
 
 // Records a new attempt, and returns its number.
-pub fn Attempts.dial(edit self, route: Route, now: Moment) -> Size {
+pub fn Attempts.dial(edit self, route: Route, now: Moment, endings: Int = 0) -> Size {
   proved require @winner is none
   proved require if @all.last() is some(last) { last.dialed_at <= now }
 
-  @all.push(Attempt { route, dialed_at: now })
+  @all.push(Attempt { route, dialed_at: now, endings })
   @all.size - 1
 }
 
@@ -217,7 +219,7 @@ pub fn Attempts.losers(self) -> List<LostAttempt> {
 
   var losers = List<LostAttempt>()
   for attempt in @all {
-    Attempt { route, dialed_at, has_connected, stage } = attempt
+    Attempt { route, dialed_at, endings: _, has_connected, stage } = attempt
     if stage is :closed(loss) {
       losers.push(LostAttempt { route, dialed_at, has_connected, loss })
     }

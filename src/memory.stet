@@ -8,7 +8,12 @@ import ./settings { Settings }
 // or other proxies.
 pub data Trip { network: List<u8>, request: Request }
 
-pub data Entry { route: Route, expires: Moment }
+pub data Entry {
+  route: Route,
+  expires: Moment,
+  // How many races had ended before the win that last stored it.
+  endings: Int,
+}
 
 // Whether a race that recalled this entry has won by its way, after it expired.
 pub spec fn is_outdated(recalled: Entry?, won: Route, now: Moment) -> Bool {
@@ -57,6 +62,13 @@ pub fn Memory.recall(edit self, network: [u8], request: Request, now: Moment) ->
   @fresh_entry(trip(network, request), now)
 }
 
+// What's stored, even if it has expired. This doesn't count as a use of it.
+pub fn Memory.peek(self, network: [u8], request: Request) -> Entry? {
+  claim result == @entry(trip(network, request))
+
+  @entries.value(try @entries.peek_index(trip(network, request)))
+}
+
 // Winning again by the same way doesn't extend an entry. A remembered proxy has a head start, so it
 // would go on winning, and the direct way would never be tried again. That goes for the entry that
 // the winning race had recalled too, which may since have expired or been dropped.
@@ -67,6 +79,7 @@ pub fn Memory.remember(
   route: Route,
   now: Moment,
   recalled: Entry? = none,
+  endings: Int = 0,
 ) {
   claim if is_outdated(recalled, route, now) {
     @has_same_routes(old self)
@@ -85,7 +98,7 @@ pub fn Memory.remember(
     expires = entry.expires
   }
 
-  _ = @entries.put(key, Entry { route, expires }, weight: 1)
+  _ = @entries.put(key, Entry { route, expires, endings }, weight: 1)
 }
 
 pub fn Memory.forget(edit self, network: [u8], request: Request) {

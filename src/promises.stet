@@ -3,6 +3,7 @@
 
 import ./addresses { Address, Family }
 import ./attempts { Attempts }
+import ./memory { Entry }
 import ./messages { Connection, Failure, Instruction, LookupId, Progress, Query, RaceId, Reason }
 import ./race { Race }
 import ./routes { Request, Route, Via }
@@ -250,6 +251,17 @@ pub spec fn is_recorded(before: Race, after: Race, instruction: Instruction, now
       and is_now.all[number].dialed_at == was.all[number].dialed_at
       and is_now.is_open(number)
         == (was.is_open(number) and not (instruction is :close(closed) and closed.number == number))
+  }
+}
+
+// **Forgetting.** An attempt on this network had the stored route, was dialed after the win that
+// stored it, and failed by itself.
+pub spec fn has_seen_fail(race: Race, entry: Entry) -> Bool {
+  any number in race.round_start..race.attempts.all.size {
+    race.attempts.all[number].route == entry.route
+      and race.attempts.all[number].endings > entry.endings
+      and race.attempts.all[number].stage is :closed(loss)
+      and loss is :connect_failed(_) | :handshake_failed(_) | :timed_out
   }
 }
 

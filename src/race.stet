@@ -31,7 +31,7 @@ pub type Race {
   // Whether the caller has been told how it ended.
   pub readonly is_over: Bool = false,
   // The number of the first attempt since the network last changed.
-  pub readonly round_start: ProofOnly<Size> = proof_only(0),
+  pub readonly round_start: Size = 0,
   // The lookups that the caller has been told to make since then.
   pub readonly asked: ProofOnly<List<Question>> = proof_only([]),
   // The answers to those lookups that it has accepted.
@@ -239,18 +239,20 @@ pub fn Race.change_network(edit self, network: [u8], remembered: Entry?) {
   @remembered = remembered
   @plan = Plan.new(@plan.request, remembered?.route)
   @round += 1
-  @round_start = proof_only(@attempts.all.size)
+  @round_start = @attempts.all.size
   @asked = proof_only([])
   @answers = proof_only([])
 }
 
-// Returns the next thing for the caller to do, and counts it as done.
-pub fn Race.next(edit self, now: Moment) -> Instruction {
+// Returns the next thing for the caller to do, and counts it as done. A dial is marked with
+// `endings`, the number of races that have ended so far.
+pub fn Race.next(edit self, now: Moment, endings: Int = 0) -> Instruction {
   claim terminates
   claim never panics
   claim promises.is_fair(old self, result, now)
   claim promises.is_recorded(old self, self, result, now)
   claim promises.is_patient(old self, self, now)
+  claim if result is :failed(_) { @attempts.all == old @attempts.all }
   claim promises.has_kept_time(old self, self, now)
   claim if result is :wake_at(time) {
     @has_same_record(old self) and promises.may_sleep(self, time)
@@ -275,11 +277,11 @@ pub fn Race.next(edit self, now: Moment) -> Instruction {
     return :failed(@failure(reason))
   }
 
-  @advance(now)
+  @advance(now, endings)
 }
 
 // Starts the lookup or the dial that's due, or else says when one will be.
-fn Race.advance(edit self, now: Moment) -> Instruction {
+fn Race.advance(edit self, now: Moment, endings: Int) -> Instruction {
   proved require not @is_decided() and not @is_over and now < @deadline
   proved require not @plan.is_exhausted(@attempts, now)
   proved require @attempts.are_in_time(@settings, now)
@@ -324,7 +326,7 @@ fn Race.advance(edit self, now: Moment) -> Instruction {
   prove every _, lane in @plan.lanes { lane.has_sent_all() }
   if @plan.next_turn(now) is some(turn) {
     time = max(turn.time, @attempts.next_dial_time(@settings) else now)
-    if time <= now { return :dial(@dial(turn.via, now)) }
+    if time <= now { return :dial(@dial(turn.via, now, endings)) }
     wake = min(wake, time)
   }
 
@@ -340,14 +342,28 @@ fn Race.advance(edit self, now: Moment) -> Instruction {
   :wake_at(wake)
 }
 
-fn Race.dial(edit self, via: Via, now: Moment) -> Connection {
+fn Race.dial(edit self, via: Via, now: Moment, endings: Int) -> Connection {
   proved require not @is_decided() and not @is_over and @plan.has_waiting(via)
   proved require if @attempts.all.last() is some(last) { last.dialed_at <= now }
   claim promises.may_dial(@plan.request, result.route) and promises.is_new(old self, result.route)
   claim promises.belongs_to(old self, result.route.via, result.route.address)
 
   route = @plan.give(via, now) else panic("a way only has a turn if an address is waiting")
-  @connection(@attempts.dial(route, now))
+  @connection(@attempts.dial(route, now, endings))
+}
+
+// Whether it dialed this route, on its latest network and since the route was stored, and has
+// closed that attempt as a failure.
+pub fn Race.has_seen_fail(self, entry: Entry) -> Bool {
+  claim result == promises.has_seen_fail(self, entry)
+
+  for number in @round_start..@attempts.all.size {
+    attempt = @attempts.all[number]
+    if attempt.route != entry.route or attempt.endings <= entry.endings { continue }
+    if attempt.stage is :closed(loss) and loss is not :race_ended | :network_changed { return true }
+  }
+
+  false
 }
 
 fn Race.connection(self, number: Size) -> Connection {
