@@ -3,6 +3,7 @@
 set -e
 
 stet build --lib c racer.stet -o dist/c
+python3 -B hosts/c/header_test.py
 
 compile() {
   name=$1

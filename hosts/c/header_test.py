@@ -1,0 +1,20 @@
+"""Reads the generated header as a C programmer would."""
+import pathlib
+import re
+import unittest
+
+HEADER = pathlib.Path("dist/c/racer.h").read_text()
+
+
+def comment_on(call):
+    """The comment above a call's declaration, as one line."""
+    lines = re.search(rf"^((?://.*\n)*)static inline .* {call}\(.*\);$", HEADER, re.M)[1]
+    return " ".join(lines.replace("//", " ").split())
+
+
+class HeaderTest(unittest.TestCase):
+    def test_next_names_its_clock(self):
+        self.assertIn("monotonic microseconds", comment_on("racer_Racer_next"))
+
+
+unittest.main()
