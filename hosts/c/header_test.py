@@ -16,5 +16,10 @@ class HeaderTest(unittest.TestCase):
     def test_next_names_its_clock(self):
         self.assertIn("monotonic microseconds", comment_on("racer_Racer_next"))
 
+    def test_every_call_that_takes_a_time_names_its_clock(self):
+        calls = re.findall(r"^static inline .* (\w+)\(.*\bracer_Moment\b.*\);$", HEADER, re.M)
+        self.assertIn("racer_Racer_start", calls)
+        self.assertEqual([call for call in calls if "monotonic microseconds" not in comment_on(call)], [])
+
 
 unittest.main()
