@@ -163,6 +163,7 @@ export fn Racer.new(settings: Settings, network: [u8]) -> Racer fails BadSetting
 }
 
 // Begins a race, with its own copy of the request.
+// `now` is in monotonic microseconds, as from CLOCK_MONOTONIC, and not wall time.
 export fn Racer.start(edit self, request: Request, now: Moment) -> RaceId fails BadRequest {
   claim fails == (request.problem() is not none)
   claim every id: RaceId {
@@ -191,6 +192,7 @@ export fn Racer.start(edit self, request: Request, now: Moment) -> RaceId fails 
 
 // Returns the next thing to do, and counts it as done. You may make reports between two calls, as
 // when a dial fails at once.
+// `now` is in monotonic microseconds, as from CLOCK_MONOTONIC, and not wall time.
 export fn Racer.next(edit self, now: Moment) -> Instruction {
   // The exception is the schedule's limit of 2^48 races.
   claim never panics except [sorted.SortedMap.count_one_more]
@@ -295,6 +297,7 @@ fn learn(edit memory: Memory, race: Race, ending: Instruction, now: Moment, endi
 // Reports the addresses that a lookup found, best first. There may be none. If your resolver
 // answers in parts, set `is_more_coming` on all but the last. 0.0.0.0, ::ffff:0.0.0.0 and :: are
 // ignored, since they're how a DNS blocker says no.
+// `now` is in monotonic microseconds, as from CLOCK_MONOTONIC, and not wall time.
 export fn Racer.lookup_answered(
   edit self,
   lookup: LookupId,
@@ -312,6 +315,8 @@ export fn Racer.lookup_answered(
   @report(lookup.race, (edit race) => race.report_lookup(lookup, found, state, now))
 }
 
+// Reports that a lookup failed, which counts as its last answer.
+// `now` is in monotonic microseconds, as from CLOCK_MONOTONIC, and not wall time.
 export fn Racer.lookup_failed(edit self, lookup: LookupId, code: Int, now: Moment) -> Receipt {
   claim @has_taken(old self, Answer { lookup, found: [], is_last: true, time: now }, result)
 
@@ -359,6 +364,7 @@ export fn Racer.cancel(edit self, id: RaceId) -> Receipt {
 
 // Reports the name of the network that the machine is now on. If that's a change, each undecided
 // race closes its attempts and begins again.
+// `now` is in monotonic microseconds, as from CLOCK_MONOTONIC, and not wall time.
 export fn Racer.network_changed(edit self, network: [u8], now: Moment) {
   claim @network == network
   claim if network == old @network {
