@@ -51,3 +51,12 @@ test "a failure that forgets nothing doesn't change which route is dropped next"
   expect scene.race(by_ipv4, host(1)) == quick_win
   expect scene.race(by_ipv4, host(0)) == slow_win
 }
+
+test "the standard memory keeps 1,024 routes, and then drops the one used longest ago" {
+  var scene = Scene.new()
+  for number in 0..1024 { expect scene.race(by_ipv4, host(number)) == slow_win }
+  for number in 0..1024 { expect scene.race(by_ipv4, host(number)) == quick_win }
+  expect scene.race(by_ipv4, host(1024)) == slow_win
+  expect scene.race(by_ipv4, host(1)) == quick_win
+  expect scene.race(by_ipv4, host(0)) == slow_win
+}
