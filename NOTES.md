@@ -1,16 +1,7 @@
 # Notes
 
 ## Open questions
-- **Does a network change end a race?** The spec doesn't say. Here the race goes on, on the new
-  network, and keeps its deadline. It may then dial an address that it tried on the old one.
-- **What counts as repeating an address?** Here it's the same address by the same way: directly, or
-  as one proxy. Two proxies that share an address are each tried, since they may speak different
-  protocols.
-- **When has an attempt won?** Here it's when its handshake succeeds, and not when it connects.
-- **Should dials be spaced across races too?** Here they aren't, so 1,000 races that start together
-  dial 1,000 sockets at once. A shared gap would stop that, and make some races wait for others.
-- **Should a network change undo a win that hasn't been announced?** Here it doesn't, so `won` can
-  hand over a socket of the old network. The race could close it and go on instead.
+None.
 
 ## Rules that must always hold
 1. **One ending.** Each race ends exactly once, with one winner or with one failure that lists every
@@ -29,6 +20,11 @@
 9. **Forgetting.** A failure only forgets a route that its own race saw fail.
 
 ## Other rules
+- A network change restarts a race under its old deadline. It may then dial an address that it tried
+  on the old network.
+- A repeat is the same address by the same way, so a proxy that's listed twice is tried twice.
+- An attempt wins when its handshake succeeds, and not when it connects.
+- A proxy is dialed even at the server's own address.
 - Proxies are given with each request, so they can differ by destination. A race keeps its list
   through a network change. The library doesn't know their protocols.
 - A proxy's name is only looked up when the race falls back to it. That's at once if the way before
@@ -45,8 +41,8 @@
 - Until a race is decided, addresses join even if their lookup is overdue or has had its last answer.
 - An address waits out `resolution_delay` even if the lookup that it waits for is overdue.
 - A race that's woken after its deadline, and has nothing left to wait for by then, is `exhausted`.
-- Dials are spaced within a race, and not across races. There's no cap on open sockets, but the
-  standard delays keep a race to about 40.
+- Dials are spaced within a race, and for now not across races. There's no cap on open sockets, but
+  the standard delays keep a race to about 40.
 - Time only runs out in `next`, so a handshake that's reported late, but before that call, wins.
 - The first decision stands. A cancel or a network change doesn't undo a win that hasn't been
   announced yet.

@@ -23,7 +23,7 @@ proxies. It prints each step. With a server on 127.0.0.1:8000, and none on the o
 
 ## Calling it
 dist/c/racer.h documents each type and call. Make one `Racer`, and start as many races as you like.
-Times are microseconds on your monotonic clock.
+Times are microseconds on your monotonic clock, despite the generated comment on `racer_Moment`.
 
 ```c
 racer_Settings settings = racer_Settings_standard();
@@ -66,6 +66,7 @@ instructions, so cancel its races first, and do what they say.
 | `min_dial_gap` | 10 ms | The least time between two dials of a race |
 | `fallback_delay` | 2 s | The head start of the server, or of a proxy, on the next proxy |
 | `attempt_timeout`, `race_timeout` | 10 s, 30 s | When an attempt, and a race, are given up |
+| `lookup_timeout` | 8 s | When a lookup is overdue, and stops holding up the next proxy or a failure. Its answers still join |
 | `memory_lifetime`, `memory_size` | 1 h, 1,024 | How long a winning route goes first, and how many are kept |
 
 [NOTES.md](NOTES.md) has the finer rules.
@@ -82,13 +83,19 @@ The claims are in racer.stet and src/promises.stet. A *way* is the direct way, o
   changed in between.
 - **Late answers join.** Until a race is decided, it accepts every answer to a lookup that it asked
   for on this network, even after that lookup's last. It only fails as `exhausted` once, on its last
-  network, it has had the last answer for each way's name in both families, and has dialed every
-  address that was accepted or written as a host.
+  network, both lookups of each way's name have had their last answer or are overdue, and it has
+  dialed every address that was written as a host, or was accepted and isn't blocked.
+- **Blocked names.** 0.0.0.0, ::ffff:0.0.0.0 and ::, with any scope, are only dialed if you wrote
+  that way's host as that address.
+- **Overdue lookups.** A lookup is overdue from `lookup_timeout` after its `look_up`. Unless your
+  clock has stepped back, you're never told to sleep past the time when only overdue lookups stand
+  between a race and its next way, or its failure.
 - **Proxy only.** A proxy-only race only looks up its proxies' hosts, and only dials its proxies.
   Every dial has its way's port, and an address that's written as that way's host or was found by
   its lookup on this network. So a proxy is dialed wherever your resolver says that it is.
 - **No flooding.** A race's dials are at least `min_dial_gap` apart, and each running attempt gets
-  its head start. A way gets its whole `fallback_delay`, unless it has no lookup, address or attempt left.
+  its head start. A way gets its whole `fallback_delay`, unless it has no address or attempt left,
+  and no lookup that's unfinished and in time.
 - **No hanging.** While a race is running you're never told `idle`, and a wake-up is in the future
   and no later than its deadline. From its deadline on, a race only closes its attempts and ends.
   Unless your clock has stepped back, a wake-up is also no later than an attempt's timeout, the end
@@ -97,10 +104,13 @@ The claims are in racer.stet and src/promises.stet. A *way* is the direct way, o
 - **Nothing is given up early.** A race only times out at its deadline, and is only canceled by you.
   Before then, `next` doesn't stop an attempt that's within its timeout. A report changes no other race.
 - **Networks.** A change stops each undecided race's attempts and drops its answers, and leaves a
-  decided race as it was. A win is stored, and a failure that isn't a cancel forgets the route, for
+  decided race as it was. A win is stored, and a failure may forget the route, for
   the network that the race was decided on. No other route changes, except that storing a win may
   drop others. A win isn't stored if `memory_size` is 0, or if it's by the way that the race
   remembered, and that route has expired since.
+- **Forgetting.** A failure that isn't a cancel forgets the stored route exactly if, since the race's
+  last network change, an attempt by that route failed or timed out, and is marked as later than the
+  win that stored it. That those marks follow the order of dials and wins is only tested.
 - **Addresses.** ::ffff:192.0.2.1 becomes 192.0.2.1, and any other address is left as it is, scope and all.
 - `next` always returns, and doesn't panic with fewer than 2⁴⁸ races, if memory lasts.
 
@@ -122,6 +132,8 @@ Other tests cover:
 - That a race finds a working route, and how soon, in generated networks, and that it ends with a
   caller that reports in any order.
 - Which settings and requests are refused.
+- That the standard memory keeps exactly 1,024 routes.
+- That the header names the clock for each call that takes a time.
 - The C side: the interface under the address sanitizer, and the small caller on loopback IPv4 sockets.
   The caller doesn't watch for network changes. 100,000 races at once take under a second and
   about 200 MB in all.
