@@ -404,6 +404,8 @@ export fn Racer.network_changed(edit self, network: [u8], now: Moment) {
     }
 
     prove not ids[..at].has(id)
+    prove ids.has(id)
+    prove @races.has(id)
     edit race = @races[id]
     race.change_network(network, @memory.recall(network, race.plan.request, now))
     @schedule.set(id, long_ago)
