@@ -404,9 +404,8 @@ export fn Racer.network_changed(edit self, network: [u8], now: Moment) {
     }
 
     prove not ids[..at].has(id)
-    prove ids.has(id)
-    prove @races.has(id)
-    edit race = @races[id]
+    prove @races.has(id)  // So the panic below is never reached.
+    edit race = @races.get(id) else panic("no race ends during a network change")
     race.change_network(network, @memory.recall(network, race.plan.request, now))
     @schedule.set(id, long_ago)
   }
