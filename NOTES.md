@@ -18,6 +18,11 @@ None.
 8. **Overdue lookups.** An overdue lookup never delays a failure, and no race is `exhausted` while
    one of its current lookups is unfinished and in time.
 9. **Forgetting.** A failure only forgets a route that its own race saw fail.
+10. **Open sockets.** I never have more than `max_open` sockets open, whatever I report and however
+    late I call `next`.
+11. **Places.** No more races hold places than `max_races` and `max_races_per_server` allow, and no
+    race that could begin is left in the queue.
+12. **Making room.** Making room never leaves a race without a running attempt.
 
 ## Other rules
 - A network change restarts a race under its old deadline. It may then dial an address that it tried
@@ -41,8 +46,7 @@ None.
 - Until a race is decided, addresses join even if their lookup is overdue or has had its last answer.
 - An address waits out `resolution_delay` even if the lookup that it waits for is overdue.
 - A race that's woken after its deadline, and has nothing left to wait for by then, is `exhausted`.
-- Dials are spaced within a race, and for now not across races. There's no cap on open sockets, but
-  the standard delays keep a race to about 40.
+- Dials are spaced within a race, and not across races.
 - Time only runs out in `next`, so a handshake that's reported late, but before that call, wins.
 - The first decision stands. A cancel or a network change doesn't undo a win that hasn't been
   announced yet.
@@ -61,7 +65,32 @@ None.
   race's end doesn't count. Any other failure, and any cancel, leaves the memory as it was,
   including which route is dropped next.
 - An attempt that I sleep through reaches `attempt_timeout`, even if its race's deadline came first.
-- A full memory drops the route that was used longest ago. A network change uses each race's route,
-  oldest race first.
+- A full memory drops the route that was used longest ago. A network change uses the route of each
+  race that holds a place, oldest race first.
 - A report on any lookup or attempt of a race that has ended is `stale`, even if it was never given
   out.
+
+### The queue
+- A server is a request's host and port, with ASCII case ignored, whatever its policy and proxies.
+- A race holds a place from when it begins until its `won` or `failed` is given. The oldest queued
+  race that both limits allow then begins, in that same call of `next`.
+- A race consults the memory when it begins, after the ending that freed its place has been learned.
+  Waiting uses up none of its `fallback_delay` or `lookup_timeout`.
+- A queued race that's canceled, or has reached its deadline, never begins. It fails without waiting
+  for a place, lists no attempts or lookups, and leaves the memory alone.
+- A queued race that's passed over for having reached its deadline is decided then. A later cancel is
+  `stale`, and a clock that steps back doesn't revive it.
+- Through a network change, races keep their places and the queue keeps its order. A queued race
+  begins on whichever network is current then, and its lookups' `round` starts at 0.
+
+### The sockets
+- A socket is open from its `dial` until its `close` or `won`. `max_open` never delays a dial.
+- If a dial is due and `max_open` sockets are open, a `close` or `won` that's due anyway is given
+  first, and nothing is crowded out. One that's already settled goes first, then the one whose
+  `attempt_timeout` or deadline came first, then the older race's.
+- Otherwise exactly one running attempt, of any race, is crowded out. It's never a race's newest
+  running attempt. One that hasn't connected goes before one that has, then the one with the earliest
+  dial time, then the older race's.
+- The race that room was made for goes next, unless I report on an older race in between.
+- An attempt that's `crowded_out` counts as dialed, and not as seeing its route fail. Later reports on
+  it are `stale`. Like any loser, it gives up its head start, and no longer holds up the next way.
