@@ -16,6 +16,7 @@ fn Racer.expect_lookup(edit self, ms: Int) -> LookupId {
 
 test "bad settings and bad requests are refused" {
   expect Racer.new(Settings { min_dial_gap: 0s }, "home") fails :zero_or_negative_time
+  expect Racer.new(Settings { max_open: 32 }, "home") fails :bad_limit
   var racer = Racer.new(Settings {}, "home")
   expect racer.start(request(:proxy_only), at(0)) fails :no_proxy
   expect racer.next(at(0)) == :idle

@@ -1,4 +1,5 @@
-// How patient a race is. The standard delays for addresses are those of RFC 8305.
+// How patient a race is, and how much may run at once. The standard delays for addresses are those
+// of RFC 8305.
 
 // Start from `Settings.standard`. Times are in microseconds.
 pub data Settings {
@@ -23,11 +24,17 @@ pub data Settings {
   // How long a lookup may hold up the next way, or a failure. Its later answers still join. The
   // standard allows for a resolver's retry.
   lookup_timeout: Duration = 8s,
+  // How many races may hold a place at once. The others are queued.
+  max_races: Int = 32,
+  // How many of those may be for one host and port, so that a dead server can't take every place.
+  max_races_per_server: Int = 6,
+  // How many sockets may be open, over all races. It has to be more than `max_races`.
+  max_open: Int = 128,
 }
 
 export fn Settings.standard() -> Settings { Settings {} }
 
-pub type BadSettings = negative_delay | zero_or_negative_time | negative_memory
+pub type BadSettings = negative_delay | zero_or_negative_time | negative_memory | bad_limit
 
 pub fn Settings.problem(self) -> BadSettings? {
   if @attempt_delay < 0s or @handshake_delay < 0s or @resolution_delay < 0s {
@@ -43,5 +50,8 @@ pub fn Settings.problem(self) -> BadSettings? {
   }
 
   if @memory_lifetime < 0s or @memory_size < 0 { return :negative_memory }
+
+  // With more sockets than races, some race always has one to spare when they're all open.
+  if @max_races < 1 or @max_races_per_server < 1 or @max_open <= @max_races { return :bad_limit }
   none
 }

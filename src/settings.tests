@@ -22,3 +22,22 @@ test "settings that would flood the network or make no sense are refused" {
   )
   expect zero.problem() == :zero_or_negative_time
 }
+
+test "each limit is at least 1, and there are more sockets than races" {
+  low = each(0, -1, Int.min_value())
+  bad = each(
+    Settings { max_races: low },
+    Settings { max_races_per_server: low },
+    Settings { max_open: low },
+    Settings { max_open: 32 },
+    Settings { max_races: Int.max_value(), max_open: Int.max_value() },
+  )
+  expect bad.problem() == :bad_limit
+
+  good = each(
+    Settings { max_open: 33 },
+    Settings { max_races_per_server: 100 },
+    Settings { max_races: 1, max_races_per_server: 1, max_open: 2 },
+  )
+  expect good.problem() is none
+}
