@@ -11,19 +11,22 @@ import ./src/addresses { Address }
 import ./src/lanes { LookupState }
 import ./src/memory { Memory, is_outdated, trip }
 import ./src/messages { AttemptId, Instruction, LookupId, Progress, RaceId, Receipt }
+import ./src/places { Places }
 import ./src/promises { Answer }
 import ./src/race { Race }
-import ./src/routes { BadRequest, Request }
+import ./src/routes { BadRequest, Request, in_lower_case }
 import ./src/schedule { Schedule }
 import ./src/settings { BadSettings, Settings }
 import ./src/time { long_ago }
 
-// Runs any number of races, and remembers what won on each network. It drops a race as it ends.
+// Takes any number of races, queues those that its limits leave no place for, and remembers what
+// won on each network. It drops a race as it ends.
 pub type Racer {
   settings: Settings,
   network: List<u8>,
   memory: Memory,
   races: Map<RaceId, Race> = Map(),
+  places: Places,
   schedule: Schedule = Schedule.new(),
   last_id: Size = 0,
   // The latest time that `next` has been given.
@@ -159,10 +162,12 @@ export fn Racer.new(settings: Settings, network: [u8]) -> Racer fails BadSetting
   }
 
   if settings.problem() is some(problem) { fail problem }
-  Racer { settings, network, memory: Memory.new(settings) }
+  places = Places.new(settings.max_races, settings.max_races_per_server)
+  Racer { settings, network, memory: Memory.new(settings), places }
 }
 
-// Begins a race, with its own copy of the request.
+// Starts a race, with its own copy of the request. It's queued if the limits leave it no place, and
+// its deadline counts from now either way.
 // `now` is in monotonic microseconds, as from CLOCK_MONOTONIC, and not wall time.
 export fn Racer.start(edit self, request: Request, now: Moment) -> RaceId fails BadRequest {
   claim fails == (request.problem() is not none)
@@ -184,10 +189,31 @@ export fn Racer.start(edit self, request: Request, now: Moment) -> RaceId fails 
   if request.problem() is some(problem) { fail problem }
 
   @last_id += 1
-  remembered = @memory.recall(@network, request, now)
-  @races[@last_id] = Race.new(@last_id, request, @settings, @network, remembered, now)
-  @schedule.set(@last_id, long_ago)
-  @last_id
+  id = @last_id
+  race = Race.new(id, request, @settings, now)
+  @schedule.set(id, race.deadline)
+  @races[id] = race
+  @places.join(id, in_lower_case(request.server))
+  if @places.first_allowed() == id { @begin(id, now) }
+  id
+}
+
+// Gives a queued race its place, and what the memory has for it by now.
+fn Racer.begin(edit self, id: RaceId, now: Moment) {
+  edit race = @races.get(id) else panic("a race leaves the queue as it ends")
+  race.begin(@network, @memory.recall(@network, race.plan.request, now))
+  @places.admit(id)
+  @schedule.set(id, long_ago)
+}
+
+// Begins what the limits allow. A race that's canceled or out of time is passed over, and is due to
+// fail already.
+fn Racer.fill_places(edit self, now: Moment) {
+  while @places.first_allowed() is some(id) {
+    edit race = @races.get(id) else panic("a race leaves the queue as it ends")
+    if now >= race.deadline { _ = race.give_up(:timed_out) }
+    if race.is_decided() { @places.leave(id) } else { @begin(id, now) }
+  }
 }
 
 // Returns the next thing to do, and counts it as done. You may make reports between two calls, as
@@ -276,6 +302,8 @@ export fn Racer.next(edit self, now: Moment) -> Instruction {
       learn(edit @memory, race, instruction, now, endings)
       _ = @races.swap_remove(id)
       @schedule.remove(id)
+      @places.leave(id)
+      @fill_places(now)
     }
 
     return instruction
@@ -363,7 +391,7 @@ export fn Racer.cancel(edit self, id: RaceId) -> Receipt {
 }
 
 // Reports the name of the network that the machine is now on. If that's a change, each undecided
-// race closes its attempts and begins again.
+// race that holds a place closes its attempts and begins again.
 // `now` is in monotonic microseconds, as from CLOCK_MONOTONIC, and not wall time.
 export fn Racer.network_changed(edit self, network: [u8], now: Moment) {
   claim @network == network
@@ -406,6 +434,7 @@ export fn Racer.network_changed(edit self, network: [u8], now: Moment) {
     prove not ids[..at].has(id)
     prove @races.has(id)  // So the panic below is never reached.
     edit race = @races.get(id) else panic("no race ends during a network change")
+    if not race.has_begun { continue }
     race.change_network(network, @memory.recall(network, race.plan.request, now))
     @schedule.set(id, long_ago)
   }

@@ -223,3 +223,29 @@ test "nor does it replace the route that a later race has found" {
 
   expect racer.memory.recall("home", wanted, at(60_200))?.route == direct(v4(1))
 }
+
+test "a race holds its place until its ending is given" {
+  var racer = Racer.new(Settings { max_races: 1 }, "home")
+  _ = racer.start(literal("192.0.2.1"), at(0))
+  first = racer.expect_dial(0, v4(1))
+  _ = racer.cancel(1)
+  expect racer.next(at(0)) == :close(first)
+  expect racer.start(literal("192.0.2.2"), at(0)) == 2 and not racer.races[2].has_begun
+  expect racer.next(at(0)) is :failed(_) and racer.races[2].has_begun
+}
+
+test "a freed place passes over races that are canceled or out of time" {
+  var racer = Racer.new(Settings { max_races: 1 }, "home")
+  for n in 1..=4 { _ = racer.start(literal("192.0.2.{n}"), at(n)) }
+  _ = racer.handshake_succeeded(racer.expect_dial(4, v4(1)))
+  _ = racer.cancel(3)
+  expect racer.next(at(30_002)) is :won(_)
+
+  // The second has reached its deadline, and a clock that steps back doesn't undo that.
+  expect racer.cancel(2) == :stale
+  expect racer.next(at(9))
+    == :failed(Failure { race: 3, reason: :canceled, attempts: [], lookups: [] })
+  expect racer.expect_dial(9, v4(4)).race == 4
+  expect racer.next(at(9)) == :wake_at(at(10_009))
+  expect racer.finish(none, at(9)) == []
+}

@@ -1,7 +1,7 @@
 // The route that last won for each request, on each network.
 
 import lru
-import ./routes { Endpoint, Request, Route }
+import ./routes { Request, Route, in_lower_case }
 import ./settings { Settings }
 
 // The whole request is in the key, so a route is never offered to a request that has another policy
@@ -120,8 +120,4 @@ pub fn trip(network: [u8], request: Request) -> Trip {
     network,
     request: Request { ..request, server, proxies: request.proxies.map(in_lower_case) },
   }
-}
-
-fn in_lower_case(endpoint: Endpoint) -> Endpoint {
-  Endpoint { ..endpoint, host: endpoint.host.lower_ascii() }
 }

@@ -12,7 +12,7 @@ pub type RaceId = Int
 pub data AttemptId { race: RaceId, number: Int }
 
 // Keep a copy of this, and pass it back with the lookup's answer. The round is the number of times
-// that the network had changed during the race.
+// that the network had changed since the race began.
 pub data LookupId { race: RaceId, round: Int, via: Via, family: Family }
 
 // Asks for the host's addresses in `id.family`. The host has no zero byte after it.

@@ -19,10 +19,12 @@ pub type Race {
   pub readonly id: RaceId,
   pub readonly settings: Settings,
   pub readonly deadline: Moment,
+  // Until it has begun it can only wait or fail, and is on no network.
+  pub readonly has_begun: Bool = false,
   // The network that it's running on, or that it was decided on.
-  pub readonly network: List<u8>,
+  pub readonly network: List<u8> = [],
   // What the memory had for it on that network.
-  pub readonly remembered: Entry?,
+  pub readonly remembered: Entry? = none,
   pub readonly plan: Plan,
   pub readonly attempts: Attempts,
   // How many times the network has changed.
@@ -128,30 +130,25 @@ pub spec fn Race.has_same_sockets(self, other: Race) -> Bool {
     }
 }
 
-pub fn Race.new(
-  id: RaceId,
-  request: Request,
-  settings: Settings,
-  network: [u8],
-  remembered: Entry?,
-  now: Moment,
-) -> Race {
+// A new race is queued. Its deadline counts from now, however long it waits to begin.
+pub fn Race.new(id: RaceId, request: Request, settings: Settings, now: Moment) -> Race {
   proved require settings.problem() is none
 
   deadline = now + settings.race_timeout
-  Race {
-    id,
-    settings,
-    deadline,
-    network,
-    remembered,
-    plan: Plan.new(request, remembered?.route),
-    attempts: Attempts.new(),
-  }
+  Race { id, settings, deadline, plan: Plan.new(request), attempts: Attempts.new() }
+}
+
+pub fn Race.begin(edit self, network: [u8], remembered: Entry?) {
+  proved require not @has_begun and not @is_decided()
+
+  @has_begun = true
+  @network = network
+  @remembered = remembered
+  @plan = Plan.new(@plan.request, remembered?.route)
 }
 
 // The first decision stands, though the caller only hears of it once the losers are closed.
-fn Race.is_decided(self) -> Bool { @attempts.winner is not none or @defeat is not none }
+pub fn Race.is_decided(self) -> Bool { @attempts.winner is not none or @defeat is not none }
 
 // Records what a lookup found, and the state that it's now in.
 pub fn Race.report_lookup(
@@ -277,6 +274,7 @@ pub fn Race.next(edit self, now: Moment, endings: Int = 0) -> Instruction {
     return :failed(@failure(reason))
   }
 
+  if not @has_begun { return :wake_at(@deadline) }
   @advance(now, endings)
 }
 

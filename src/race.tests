@@ -1,10 +1,18 @@
 import ./addresses { Family }
 import ./samples { at, request, v4, v6 }
 
+fn begun(wanted: Request, settings: Settings = Settings {}) -> Race {
+  require settings.problem() is none
+
+  var race = Race.new(1, wanted, settings, at(0))
+  race.begin("home", none)
+  race
+}
+
 fn started(wanted: Request = request(), settings: Settings = Settings {}) -> Race {
   require settings.problem() is none
 
-  var race = Race.new(1, wanted, settings, "home", none, at(0))
+  var race = begun(wanted, settings)
   expect race.run(0).starts_with("look up")
   race
 }
@@ -45,7 +53,7 @@ fn Race.tell(edit self, number: Int, progress: Progress) {
 }
 
 test "an unreachable first address costs a quarter of a second" {
-  var race = Race.new(1, request(), Settings {}, "home", none, at(0))
+  var race = begun(request())
   expect race.run(0) == "look up example.com ipv6, look up example.com ipv4, wake 8000"
   race.answer(20, :ipv6, [v6(1), v6(2)])
   race.answer(20, :ipv4, [v4(1)])
@@ -129,8 +137,7 @@ test "a slow server falls back to a proxy, and can still win" {
 }
 
 test "a proxy-only race fails without touching the server" {
-  var race =
-    Race.new(1, request(:proxy_only, ["192.0.2.8", "192.0.2.9"]), Settings {}, "home", none, at(0))
+  var race = begun(request(:proxy_only, ["192.0.2.8", "192.0.2.9"]))
   expect race.run(0) == "dial v4(8):3128, wake 2000"
   forged = LookupId { race: 1, round: 0, via: :direct, family: :ipv4 }
   expect race.report_lookup(forged, [v4(1)], :answered, at(0)) == :unknown

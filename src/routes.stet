@@ -11,6 +11,10 @@ pub data Route { via: Via, address: Address, port: u16 }
 // A host is a name, or an IP address as text with no brackets.
 pub data Endpoint { host: List<u8>, port: u16 }
 
+pub fn in_lower_case(endpoint: Endpoint) -> Endpoint {
+  Endpoint { ..endpoint, host: endpoint.host.lower_ascii() }
+}
+
 pub spec fn Endpoint.is_written_as(self, address: Address) -> Bool {
   addresses.parse(@host) is some(written) and written.unmapped() == address
 }

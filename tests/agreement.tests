@@ -32,6 +32,8 @@ fn draw_settings(edit rng: Rng, tick: Duration) -> Settings {
     memory_lifetime: tick * rng.below(150),
     memory_size: one_of(edit rng, [0, 1, 2, 100, 100]),
     lookup_timeout: tick * (1 + rng.below(one_of(edit rng, [4, 20, 100]))),
+    max_races: one_of(edit rng, [1, 2, 3, 4, 100, 100]),
+    max_races_per_server: one_of(edit rng, [1, 2, 100, 100]),
   }
 }
 
@@ -44,6 +46,8 @@ fn draw_request(edit rng: Rng) -> Request {
     request(:proxy_only, [literal_host, "proxy", "proxy"]),
     request(:direct_first, ["proxy", literal_host, "spare"]),
     Request { ..request(:direct_first, ["proxy"]), server: endpoint(literal_host, 80) },
+    Request { ..request(), server: endpoint("EXAMPLE.com") },
+    Request { ..request(), server: endpoint("example.com", 80) },
   ])
 }
 
@@ -136,9 +140,12 @@ test "the library agrees with a plain Racer" (seed: u64) {
 
   // There are only two requests, so that races often meet what earlier ones left in the memory.
   requests = [draw_request(edit rng), draw_request(edit rng)]
+  burst = one_of(edit rng, [1, 1, 4])
   for _ in 0..400 {
     match rng.below(100) {
-      0..=2 => pair.start(one_of(edit rng, requests))
+      0..=2 => {
+        for _ in 0..burst { pair.start(one_of(edit rng, requests)) }
+      }
       3..=27 => pair.report_lookup(edit rng)
       28..=47 => pair.report_attempt(edit rng)
       48 => {

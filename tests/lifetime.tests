@@ -9,8 +9,8 @@ import /src/settings { Settings }
 
 const lifetime = 10s
 
-// A race since it began, or since the network last changed.
-data Run { network: u8, began: Moment, first: Route? = none }
+// A race since it began, or since the network last changed. Its first lookup shows when that was.
+data Run { network: u8, began: Moment? = none, first: Route? = none }
 
 // A win that its way didn't owe to the memory.
 data Earned { network: u8, via: Via, time: Moment }
@@ -32,11 +32,12 @@ fn Watcher.see_dial(edit self, dial: Connection) {
   if run.first is not none { return }
 
   run.first = dial.route
+  began = run.began else panic("a lookup comes before a dial")
   expect is_usual(dial.route)
     or @earned.any(
       win => win.network == run.network
         and win.via == dial.route.via
-        and run.began < win.time + lifetime
+        and began < win.time + lifetime
     )
 }
 
@@ -54,6 +55,8 @@ fn Watcher.obey(edit self) {
     match @racer.next(@now) {
       :idle | :wake_at(_) => return
       :look_up(query) => {
+        edit run = @runs[query.id.race]
+        run.began = run.began else @now
         found = if query.id.family is :ipv6 { v6(1) } else { v4(1) }
         _ = @racer.lookup_answered(query.id, [found], false, @now)
       }
@@ -75,7 +78,7 @@ test "a way only jumps the usual order within a lifetime of a win that it earned
     match rng.below(40) {
       0..=9 => {
         id = watcher.racer.start(request(:direct_first, ["first", "second"]), watcher.now)
-        watcher.runs[id] = Run { network: watcher.network, began: watcher.now }
+        watcher.runs[id] = Run { network: watcher.network }
       }
       10..=17 => if rng.choice(watcher.open) is some(dial) {
         _ = watcher.racer.handshake_succeeded(dial.attempt)
@@ -86,9 +89,7 @@ test "a way only jumps the usual order within a lifetime of a win that it earned
       26 => {
         watcher.network = 1 - watcher.network
         watcher.racer.network_changed([watcher.network], watcher.now)
-        for _, edit run in watcher.runs {
-          run = Run { network: watcher.network, began: watcher.now }
-        }
+        for _, edit run in watcher.runs { run = Run { network: watcher.network } }
       }
       else => watcher.now += 250ms * rng.below(12)
     }

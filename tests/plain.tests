@@ -81,8 +81,9 @@ type PlainRace {
   request: Request,
   settings: Settings,
   deadline: Moment,
-  network: u8,
-  remembered: Note?,
+  is_queued: Bool = true,
+  network: u8 = 0,
+  remembered: Note? = none,
   round: Int = 0,
   ways: List<Way> = [],
   tries: List<Try> = [],
@@ -158,6 +159,7 @@ fn PlainRace.next(edit self, now: Moment) -> Instruction {
   }
 
   match @decision {
+    none if @is_queued => :wake_at(@deadline)
     none => @go_on(now)
     some(:won(number)) => :won(@connection(number))
     some(:failed(reason)) => :failed(Failure {
@@ -323,19 +325,33 @@ fn PlainRacer.learn(edit self, race: PlainRace, ending: Instruction, now: Moment
   if @notes.size > @settings.memory_size { _ = @notes.remove(0) }
 }
 
+fn PlainRacer.has_place_for(self, server: Endpoint) -> Bool {
+  placed = @races.filter_map(race => if race.is_queued { none } else { race.request.server })
+  rivals = placed.count(
+    other => other.port == server.port and other.host.equals_no_case_ascii(server.host)
+  )
+  placed.size < @settings.max_races and rivals < @settings.max_races_per_server
+}
+
+fn PlainRacer.begin(edit self, index: Int, now: Moment) {
+  remembered = @recall(trip(@network, @races[index].request), now)
+  edit race = @races[index]
+  race = PlainRace { ..race, is_queued: false, network: @network, remembered, due: none }
+}
+
+fn PlainRacer.go_through_queue(edit self, now: Moment) {
+  for index in 0..@races.size {
+    if not @races[index].is_queued or not @has_place_for(@races[index].request.server) { continue }
+    if now >= @races[index].deadline { _ = @races[index].decide(:failed(:timed_out)) }
+    if @races[index].decision is none { @begin(index, now) }
+  }
+}
+
 pub fn PlainRacer.start(edit self, request: Request, now: Moment) -> RaceId {
   @started += 1
-  remembered = @recall(trip(@network, request), now)
   deadline = now + @settings.race_timeout
-  @races.push(PlainRace {
-    id: @started,
-    request,
-    settings: @settings,
-    deadline,
-    network: @network,
-    remembered,
-  })
-
+  @races.push(PlainRace { id: @started, request, settings: @settings, deadline, due: deadline })
+  if @has_place_for(request.server) { @begin(@races.size - 1, now) }
   @started
 }
 
@@ -352,6 +368,7 @@ pub fn PlainRacer.next(edit self, now: Moment) -> Instruction {
   if instruction is :won(_) | :failed(_) {
     race = @races.remove(index)
     @learn(race, instruction, now)
+    @go_through_queue(now)
   }
 
   instruction
@@ -377,6 +394,7 @@ pub fn PlainRacer.move_to(edit self, network: u8, now: Moment) {
 
   @network = network
   for index in 0..@races.size {
+    if @races[index].is_queued { continue }
     remembered = @recall(trip(network, @races[index].request), now)
     edit race = @races[index]
     race.due = none

@@ -19,7 +19,7 @@ pub data Script {
 
 type News = answer(LookupId, List<Address>) | refusal(AttemptId) | handshake(AttemptId)
 
-data Run { script: Script, began: Moment, story: List<Text> = [] }
+data Run { script: Script, began: Moment, story: List<Text> = [], lookups: List<Text> = [] }
 
 pub type Scene {
   racer: Racer,
@@ -49,6 +49,12 @@ pub fn Scene.finish(edit self, id: RaceId) -> Text {
   @runs[id].story.join(", ")
 }
 
+// The hosts that a race has looked up so far, each after its time in ms.
+pub fn Scene.lookups(self, id: RaceId) -> List<Text> { @runs[id].lookups }
+
+pub fn Scene.cancel(edit self, id: RaceId) { expect @racer.cancel(id) == :accepted }
+pub fn Scene.move_to(edit self, network: Str) { @racer.network_changed(network, @now) }
+
 // Lets time pass with no call to the library.
 pub fn Scene.sleep(edit self, duration: Duration) { @now += duration }
 
@@ -60,7 +66,9 @@ pub fn Scene.play(edit self, duration: Duration) {
       :idle => return
       :wake_at(time) => @wait(min(time, end))
       :look_up(query) => {
-        script = @runs[query.id.race].script
+        edit run = @runs[query.id.race]
+        run.lookups.push("{(@now - run.began).ms()} {query.host.utf8_lossy()}")
+        script = run.script
         reply = (if query.id.family is :ipv6 { script.ipv6 } else { script.ipv4 }) else continue
         @inbox.push((@now + reply.delay, :answer(query.id, reply.found)))
       }

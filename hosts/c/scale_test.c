@@ -11,6 +11,9 @@ typedef struct {
   bool is_refused;                // Otherwise a dial gets no answer.
   int winner;                     // The number of the attempt that works, or -1.
   long dials;                     // How many there should be.
+  bool is_one_server;             // Otherwise each race has its own.
+  bool is_patient;                // Whether there's no deadline, so that a long queue gets through.
+  int max_races, max_open;        // Both are standard if they're left out.
 } Load;
 
 static void answer(racer_Racer *racer, racer_LookupId lookup, int count, racer_Moment now) {
@@ -31,7 +34,7 @@ static void start_races(racer_Racer *racer, Load load) {
   for (int i = 0; i < load.proxies; i++) proxies[i] = (racer_Endpoint){{(uint8_t *)"proxy", 5, 0}, 3128};
   for (int i = 0; i < load.races; i++) {
     char host[32];
-    size_t size = (size_t)snprintf(host, sizeof host, "host%d.test", i);
+    size_t size = (size_t)snprintf(host, sizeof host, "host%d.test", load.is_one_server ? 0 : i);
     racer_Request request = {
       .server = {{(uint8_t *)host, size, 0}, 443},
       .policy = racer_Policy_direct_first,
@@ -44,6 +47,11 @@ static void start_races(racer_Racer *racer, Load load) {
 static void run(Load load) {
   clock_t began = clock();
   racer_Settings settings = racer_Settings_standard();
+  if (load.is_patient) settings.race_timeout = (int64_t)1 << 59;
+  if (load.max_races) {
+    settings.max_races = load.max_races;
+    settings.max_open = load.max_open;
+  }
   racer_Racer racer = racer_Racer_new(&settings, (racer_Bytes){(const uint8_t *)"home", 4}).ok;
   start_races(&racer, load);
 
@@ -76,7 +84,15 @@ static void run(Load load) {
 }
 
 int main(void) {
-  run((Load){"100,000 races at once", .races = 100000, .addresses = 2, .winner = 3, .dials = 400000});
+  run((Load){"100,000 races at once", .races = 100000, .addresses = 2, .winner = 3, .dials = 400000,
+             .max_races = 100000, .max_open = 400000});
+  run((Load){"100,000 queued for many servers", .races = 100000, .addresses = 2, .winner = 3, .dials = 400000,
+             .is_patient = true});
+  run((Load){"100,000 queued for one server", .races = 100000, .addresses = 2, .winner = 3, .dials = 400000,
+             .is_patient = true, .is_one_server = true});
+
+  // There's time for three rounds of 32.
+  run((Load){"100,000 that mostly time out untried", .races = 100000, .addresses = 2, .winner = -1, .dials = 384});
 
   // One DNS reply holds about 4,000 addresses. There's time for one dial each 10 ms, for 30 s.
   run((Load){"8,192 addresses that refuse", .races = 1, .addresses = 4096, .is_refused = true, .winner = -1, .dials = 3000});

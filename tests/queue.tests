@@ -1,0 +1,99 @@
+// Races that have to wait for a place.
+
+import /src/routes { Request, Route }
+import /src/samples { direct, endpoint, request, v4, v6 }
+import /src/settings { Settings }
+import ./scenes { Scene, Script }
+
+const by_either = Script { working: [direct(v6(1)), direct(v4(1))] }
+const by_ipv4 = Script { working: [direct(v4(1))] }
+const slow_win = "15 dial 2001:db8::1, 265 dial 192.0.2.1, 325 won 192.0.2.1"
+
+fn to(host: Str, port: u16 = 443) -> Request {
+  Request { ..request(), server: endpoint(host, port) }
+}
+
+test "200 races go 32 at a time" {
+  var scene = Scene.new()
+  for id in 1..=200 { expect scene.start(by_either, to("host{id}.test")) == id }
+  scene.play(1ms)
+  for id in 1..=200 {
+    expect scene.lookups(id).size == if id <= 32 { 2 } else { 0 }
+  }
+
+  for id in 1..=200 {
+    won = 75 * id.ceil_div(32)
+    expect scene.finish(id) == "{won - 60} dial 2001:db8::1, {won} won 2001:db8::1"
+  }
+}
+
+test "a server's seventh race waits, holds up no other, and gains from the win before it" {
+  var scene = Scene.new()
+  for _ in 1..=6 { _ = scene.start(by_ipv4, to("a.test")) }
+  for host in ["A.TEST", "b.test"] { _ = scene.start(by_ipv4, to(host)) }
+  for id in [1, 2, 3, 4, 5, 6, 8] { expect scene.finish(id) == slow_win }
+  expect scene.finish(7) == "340 dial 192.0.2.1, 400 won 192.0.2.1"
+}
+
+test "a server is a host and a port, whatever the policy and the proxies" {
+  var scene = Scene.new(Settings { max_races_per_server: 1 })
+  _ = scene.start(by_either)
+  by_proxy = scene.start(Script {}, request(:proxy_only, ["proxy"]))
+  other_port = scene.start(Script {}, to("example.com", 80))
+  scene.play(1s)
+  expect scene.lookups(by_proxy)[0] == "75 proxy"
+  expect scene.lookups(other_port)[0] == "0 example.com"
+}
+
+test "waiting uses up none of the direct way's head start" {
+  var scene = Scene.new(Settings { max_races: 1 })
+  script = Script { working: [Route { via: :proxy(0), address: v6(1), port: 3128 }] }
+  for host in ["a.test", "b.test"] {
+    _ = scene.start(script, Request { ..to(host), proxies: [endpoint("proxy", 3128)] })
+  }
+
+  expect scene.finish(1).ends_with(" 2075 won proxy 2001:db8::1")
+  expect scene.finish(2).ends_with(" 4150 won proxy 2001:db8::1")
+  expect scene.lookups(2) == ["2075 b.test", "2075 b.test", "4075 proxy", "4075 proxy"]
+}
+
+test "waiting uses up none of a lookup's time" {
+  var scene = Scene.new(Settings { max_races: 1 })
+  for _ in 1..=2 { _ = scene.start(Script { ipv6: none, ipv4: none }) }
+  expect scene.finish(2) == "16000 exhausted [] [ipv6 pending, ipv4 pending]"
+}
+
+test "a queued race is canceled, or times out, without ever beginning" {
+  var scene = Scene.new(Settings { max_races: 1, race_timeout: 5s })
+  for host in ["a.test", "b.test", "c.test"] { _ = scene.start(Script {}, to(host)) }
+  scene.play(100ms)
+  scene.cancel(2)
+  scene.play(900ms)
+  scene.move_to("office")
+  expect scene.finish(1).contains(" 5000 timed_out [network_changed, ")
+  expect scene.finish(2) == "100 canceled [] []" and scene.lookups(2) == []
+  expect scene.finish(3) == "5000 timed_out [] []" and scene.lookups(3) == []
+}
+
+test "the queue keeps its order through a network change, and begins on the new network" {
+  var scene = Scene.new(Settings { max_races: 1 })
+  expect scene.race(by_ipv4) == slow_win
+  scene.move_to("office")
+  _ = scene.start(by_either, to("a.test"))
+  (second, third) = (scene.start(by_ipv4), scene.start(by_either, to("b.test")))
+  scene.move_to("home")
+  expect scene.finish(second) == "90 dial 192.0.2.1, 150 won 192.0.2.1"
+  expect scene.finish(third) == "165 dial 2001:db8::1, 225 won 2001:db8::1"
+}
+
+test "a race that never begins doesn't change which route is dropped next" {
+  var scene = Scene.new(Settings { max_races: 1, memory_size: 2 })
+  for host in ["a.test", "b.test"] { expect scene.race(by_ipv4, to(host)) == slow_win }
+  _ = scene.start(by_ipv4, to("c.test"))
+  queued = scene.start(by_ipv4, to("a.test"))
+  for network in ["office", "home"] { scene.move_to(network) }
+  scene.cancel(queued)
+  expect scene.finish(queued) == "0 canceled [] []"
+  expect scene.race(by_ipv4, to("b.test")) == "15 dial 192.0.2.1, 75 won 192.0.2.1"
+  expect scene.race(by_ipv4, to("a.test")) == slow_win
+}
