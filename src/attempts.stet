@@ -2,6 +2,7 @@
 
 import ./routes { Route, Via }
 import ./settings { Settings }
+import ./time { long_ago }
 
 // Why an attempt lost. The numbers are the caller's own error codes.
 pub type Loss =
@@ -43,6 +44,18 @@ pub spec fn Attempt.was_cut_short(self) -> Bool {
 
 // An attempt, as a failure lists it.
 pub data LostAttempt { route: Route, dialed_at: Moment, has_connected: Bool, loss: Loss }
+
+// A running attempt that isn't its race's newest, and so may be crowded out.
+pub data Spare { number: Size, has_connected: Bool, dialed_at: Moment }
+
+// The sockets that one race has open.
+pub data Usage {
+  open: Size = 0,
+  // When a `close` or a `won` is due for one of them, if nothing more is reported.
+  release: Moment? = none,
+  // The one that it would miss least.
+  spare: Spare? = none,
+}
 
 // An attempt's number is its index.
 pub type Attempts { pub readonly all: List<Attempt> = [], pub readonly winner: Size? = none }
@@ -205,6 +218,28 @@ pub fn Attempts.next_timeout(self, settings: Settings) -> Moment? {
 
   oldest = try @all.first_where(attempt => attempt.stage is :running)
   oldest.dialed_at + settings.attempt_timeout
+}
+
+pub fn Attempts.usage(self, settings: Settings, deadline: Moment) -> Usage {
+  Usage {
+    open: @all.count(attempt => attempt.stage is not :closed(_)),
+    release: @release_time(settings, deadline),
+    spare: @first_spare(),
+  }
+}
+
+fn Attempts.release_time(self, settings: Settings, deadline: Moment) -> Moment? {
+  if @all.any(attempt => attempt.stage is :won | :closing(_)) { return long_ago }
+  min(try @next_timeout(settings), deadline)
+}
+
+// The oldest spare attempt that hasn't connected, or else the oldest that has.
+fn Attempts.first_spare(self) -> Spare? {
+  newest = try @all.find_last_where(attempt => attempt.stage is :running)
+  older = @all[..newest]
+  silent = older.find_where(attempt => attempt.stage is :running and not attempt.has_connected)
+  number = try (silent else older.find_where(attempt => attempt.stage is :running))
+  Spare { number, has_connected: older[number].has_connected, dialed_at: older[number].dialed_at }
 }
 
 // The attempts that have lost and been closed.

@@ -40,3 +40,26 @@ test "an attempt times out exactly when its time is up" {
   expect attempts.close_all() == [1]
   expect attempts.is_running_via(:direct) and not attempts.is_running_via(:proxy(0))
 }
+
+test "the spare attempt is never the newest that's running, and is a silent one if it can be" {
+  var attempts = three()
+  expect attempts.first_spare()?.number == 0
+  attempts.mark_connected(0)
+  expect attempts.first_spare() == Spare { number: 1, has_connected: false, dialed_at: at(250) }
+  attempts.lose(2, :connect_failed(111))
+  expect attempts.first_spare() == Spare { number: 0, has_connected: true, dialed_at: at(0) }
+  attempts.lose(0, :handshake_failed(1))
+  expect attempts.first_spare() is none
+}
+
+test "a socket is released at its timeout or the deadline, or at once if it has lost or won" {
+  var attempts = three()
+  expect attempts.release_time(Settings {}, at(30_000)) == at(10_000)
+  expect attempts.release_time(Settings {}, at(5000)) == at(5000)
+  attempts.lose(2, :connect_failed(111))
+  expect attempts.release_time(Settings {}, at(5000)) == long_ago
+  attempts.win(1)
+  _ = attempts.close_all()
+  expect attempts.usage(Settings {}, at(5000)) == Usage { open: 1, release: long_ago }
+  expect Attempts.new().usage(Settings {}, at(5000)) == Usage {}
+}
