@@ -17,6 +17,7 @@ import ./src/race { Race }
 import ./src/routes { BadRequest, Request, in_lower_case }
 import ./src/schedule { Schedule }
 import ./src/settings { BadSettings, Settings }
+import ./src/sockets { Sockets }
 import ./src/time { long_ago }
 
 // Takes any number of races, queues those that its limits leave no place for, and remembers what
@@ -27,6 +28,7 @@ pub type Racer {
   memory: Memory,
   races: Map<RaceId, Race> = Map(),
   places: Places,
+  sockets: Sockets = Sockets.new(),
   schedule: Schedule = Schedule.new(),
   last_id: Size = 0,
   // The latest time that `next` has been given.
@@ -272,8 +274,6 @@ export fn Racer.next(edit self, now: Moment) -> Instruction {
 
   @clock = proof_only(max(@clock, now))
 
-  // This count puts dials and wins in order. The clock can't, since it may tie or step back.
-  endings = @last_id - @races.size
   loop {
     invariant every id: RaceId { @has_kept(old self, id) }
     invariant every id, race in @races {
@@ -291,23 +291,50 @@ export fn Racer.next(edit self, now: Moment) -> Instruction {
     (due, id) = @schedule.first() else return :idle
     if due > now { return :wake_at(due) }
 
-    edit race = @races.get(id) else panic("only a running race is scheduled")
-    instruction = race.next(now, endings)
-    if instruction is :wake_at(time) {
-      @schedule.set(id, time)
-      continue
-    }
-
-    if race.is_over {
-      learn(edit @memory, race, instruction, now, endings)
-      _ = @races.swap_remove(id)
-      @schedule.remove(id)
-      @places.leave(id)
-      @fill_places(now)
-    }
-
-    return instruction
+    instruction = @run(id, now) else return @make_room(id, now)
+    if instruction is not :wake_at(_) { return instruction }
   }
+}
+
+// Returns one race's next instruction, or none if that's a dial that there's no room for.
+fn Racer.run(edit self, id: RaceId, now: Moment) -> Instruction? {
+  // This count puts dials and wins in order. The clock can't, since it may tie or step back.
+  endings = @last_id - @races.size
+
+  edit race = @races.get(id) else panic("a race that has ended is never due")
+  instruction = try race.next(now, endings, has_room: @sockets.open < @settings.max_open)
+  if instruction is :wake_at(time) {
+    @schedule.set(id, time)
+  } else if not race.is_over {
+    @sockets.set(id, race.usage())
+  } else {
+    learn(edit @memory, race, instruction, now, endings)
+    _ = @races.swap_remove(id)
+    @schedule.remove(id)
+    @sockets.remove(id)
+    @places.leave(id)
+    @fill_places(now)
+  }
+
+  instruction
+}
+
+// Frees one socket for this race's dial, by a `close` or a `won` that's due anyway if there is one.
+fn Racer.make_room(edit self, dialer: RaceId, now: Moment) -> Instruction {
+  // It stays at the front, so that another race doesn't take the room.
+  @schedule.set(dialer, long_ago)
+  if @sockets.first_releasing(now) is some(id) {
+    return @run(id, now) else panic("a race lets go of its sockets before it dials")
+  }
+
+  (id, number) = @sockets.first_spare() else panic("there are more open sockets than places")
+  edit race = @races.get(id) else panic("a race that has ended has no sockets")
+  instruction = race.crowd_out(number)
+  @sockets.set(id, race.usage())
+
+  // That attempt may have been holding up its race's next dial, or its next way.
+  if id != dialer { @schedule.set(id, now) }
+  instruction
 }
 
 // A race that was canceled says nothing about its routes.
@@ -436,6 +463,7 @@ export fn Racer.network_changed(edit self, network: [u8], now: Moment) {
     edit race = @races.get(id) else panic("no race ends during a network change")
     if not race.has_begun { continue }
     race.change_network(network, @memory.recall(network, race.plan.request, now))
+    @sockets.set(id, race.usage())
     @schedule.set(id, long_ago)
   }
 }
@@ -450,6 +478,10 @@ fn Racer.report_attempt(edit self, attempt: AttemptId, progress: Progress) -> Re
 fn Racer.report(edit self, id: RaceId, deliver: fn(edit Race) -> Receipt) -> Receipt {
   edit race = @races.get(id) else return if 1 <= id <= @last_id { :stale } else { :unknown }
   receipt = deliver(edit race)
-  if receipt is :accepted { @schedule.set(id, long_ago) }
+  if receipt is :accepted {
+    if race.has_begun { @sockets.set(id, race.usage()) }
+    @schedule.set(id, long_ago)
+  }
+
   receipt
 }

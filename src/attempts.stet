@@ -11,6 +11,8 @@ pub type Loss =
   | timed_out
   | network_changed
   | race_ended
+  // It was closed to make room for a dial, since `max_open` sockets were open.
+  | crowded_out
 
 // A loser is `closing` until the caller has been told to close it.
 pub type Stage = running | won | closing(Loss) | closed(Loss)
@@ -74,7 +76,7 @@ pub type Attempts { pub readonly all: List<Attempt> = [], pub readonly winner: S
       if attempt.stage is :running { (old self).is_running(number) }
     }
   }
-  claim every method except [dial, close_next] {
+  claim every method except [dial, close_next, crowd_out] {
     every number in 0..@all.size { @is_open(number) == (old self).is_open(number) }
   }
 
@@ -122,6 +124,13 @@ pub fn Attempts.lose(edit self, number: Size, loss: Loss) {
   require @is_running(number)
 
   @all[number].stage = :closing(loss)
+}
+
+// Ends an attempt, and counts the caller as told to close it.
+pub fn Attempts.crowd_out(edit self, number: Size) {
+  require @is_running(number)
+
+  @all[number].stage = :closed(:crowded_out)
 }
 
 pub fn Attempts.win(edit self, number: Size) {

@@ -25,6 +25,20 @@ pub spec fn subject(instruction: Instruction) -> RaceId? {
   }
 }
 
+// A race gives a fair instruction and records it, unless that would be a dial that has no room.
+pub spec fn is_answered(
+  before: Race,
+  after: Race,
+  answer: Instruction?,
+  has_room: Bool,
+  now: Moment,
+) -> Bool {
+  instruction = answer else return not has_room and after.has_same_record(before)
+  is_fair(before, instruction, now)
+    and is_recorded(before, after, instruction, now)
+    and (has_room or instruction is not :dial(_))
+}
+
 // Whether a race that's in this state may give this instruction now.
 pub spec fn is_fair(race: Race, instruction: Instruction, now: Moment) -> Bool {
   if race.is_over { return instruction is :idle }

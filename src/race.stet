@@ -3,7 +3,7 @@
 part proofs/race
 
 import ./addresses { Address, Family }
-import ./attempts { Attempts }
+import ./attempts { Attempts, Usage }
 import ./lanes { LookupState }
 import ./memory { Entry }
 import ./messages {
@@ -89,12 +89,12 @@ pub type Race {
   }
   claim every method { @has_same_terms(old self) }
   claim every method except [change_network, report_lookup] { @answers == old @answers }
-  claim every method except [change_network] { @is_in_same_round(old self) }
+  claim every method except [begin, change_network] { @is_in_same_round(old self) }
   claim every method except [change_network, next, advance] { @asked == old @asked }
   claim every method except [report_attempt] { @attempts.winner == old @attempts.winner }
   claim every method except [give_up, next] { @defeat == old @defeat }
   // Only an instruction opens a socket, closes one or ends the race.
-  claim every method except [next, advance, dial] { @has_same_sockets(old self) }
+  claim every method except [next, advance, dial, crowd_out] { @has_same_sockets(old self) }
 
 pub spec fn Race.has_same_terms(self, other: Race) -> Bool {
   @id == other.id
@@ -242,16 +242,16 @@ pub fn Race.change_network(edit self, network: [u8], remembered: Entry?) {
 }
 
 // Returns the next thing for the caller to do, and counts it as done. A dial is marked with
-// `endings`, the number of races that have ended so far.
-pub fn Race.next(edit self, now: Moment, endings: Int = 0) -> Instruction {
+// `endings`, the number of races that have ended so far. Returns none if a dial is due and there's
+// no room for it.
+pub fn Race.next(edit self, now: Moment, endings: Int = 0, has_room: Bool = true) -> Instruction? {
   claim terminates
   claim never panics
-  claim promises.is_fair(old self, result, now)
-  claim promises.is_recorded(old self, self, result, now)
+  claim promises.is_answered(old self, self, result, has_room, now)
   claim promises.is_patient(old self, self, now)
-  claim if result is :failed(_) { @attempts.all == old @attempts.all }
+  claim if result is some(:failed(_)) { @attempts.all == old @attempts.all }
   claim promises.has_kept_time(old self, self, now)
-  claim if result is :wake_at(time) {
+  claim if result is some(:wake_at(time)) {
     @has_same_record(old self) and promises.may_sleep(self, time)
   }
 
@@ -275,21 +275,20 @@ pub fn Race.next(edit self, now: Moment, endings: Int = 0) -> Instruction {
   }
 
   if not @has_begun { return :wake_at(@deadline) }
-  @advance(now, endings)
+  @advance(now, endings, has_room)
 }
 
 // Starts the lookup or the dial that's due, or else says when one will be.
-fn Race.advance(edit self, now: Moment, endings: Int) -> Instruction {
+fn Race.advance(edit self, now: Moment, endings: Int, has_room: Bool) -> Instruction? {
   proved require not @is_decided() and not @is_over and now < @deadline
   proved require not @plan.is_exhausted(@attempts, now)
   proved require @attempts.are_in_time(@settings, now)
   proved require every attempt in @attempts.all { attempt.stage is not :closing(_) }
-  claim if result is :wake_at(time) { promises.may_sleep(self, time) }
+  claim if result is some(:wake_at(time)) { promises.may_sleep(self, time) }
   claim promises.has_kept_time(old self, self, now)
-  claim result is :look_up(_) | :dial(_) | :wake_at(_)
+  claim result is none | some(:look_up(_) | :dial(_) | :wake_at(_))
   claim every number, attempt in old @attempts.all { @attempts.all.get(number) == attempt }
-  claim promises.is_fair(old self, result, now)
-  claim promises.is_recorded(old self, self, result, now)
+  claim promises.is_answered(old self, self, result, has_room, now)
 
   proof due_way_may_start(self, now)
   var wake = @deadline
@@ -324,6 +323,7 @@ fn Race.advance(edit self, now: Moment, endings: Int) -> Instruction {
   prove every _, lane in @plan.lanes { lane.has_sent_all() }
   if @plan.next_turn(now) is some(turn) {
     time = max(turn.time, @attempts.next_dial_time(@settings) else now)
+    if time <= now and not has_room { return none }
     if time <= now { return :dial(@dial(turn.via, now, endings)) }
     wake = min(wake, time)
   }
@@ -350,6 +350,16 @@ fn Race.dial(edit self, via: Via, now: Moment, endings: Int) -> Connection {
   @connection(@attempts.dial(route, now, endings))
 }
 
+pub fn Race.usage(self) -> Usage { @attempts.usage(@settings, @deadline) }
+
+// Gives up a running attempt, and returns the instruction to close it.
+pub fn Race.crowd_out(edit self, number: Size) -> Instruction {
+  require @attempts.is_running(number)
+
+  @attempts.crowd_out(number)
+  :close(AttemptId { race: @id, number })
+}
+
 // Whether it dialed this route, on its latest network and since the route was stored, and has
 // closed that attempt as a failure.
 pub fn Race.has_seen_fail(self, entry: Entry) -> Bool {
@@ -358,7 +368,8 @@ pub fn Race.has_seen_fail(self, entry: Entry) -> Bool {
   for number in @round_start..@attempts.all.size {
     attempt = @attempts.all[number]
     if attempt.route != entry.route or attempt.endings <= entry.endings { continue }
-    if attempt.stage is :closed(loss) and loss is not :race_ended | :network_changed { return true }
+    :closed(loss) = attempt.stage else continue
+    if loss is not :race_ended | :network_changed | :crowded_out { return true }
   }
 
   false

@@ -28,7 +28,7 @@ fn short(address: Address) -> Text {
 fn Race.run(edit self, ms: Int) -> Text {
   var said = List<Text>()
   loop {
-    instruction = @next(at(ms))
+    instruction = @next(at(ms)) else panic("it was told that there's room")
     said.push(match instruction {
       :idle => "idle"
       :wake_at(time) => "wake {time.ms()}"

@@ -3,7 +3,7 @@
 
 import sorted { SortedMap }
 import ./attempts { Usage }
-import ./messages { AttemptId, RaceId }
+import ./messages { RaceId }
 
 // The races are kept in both orders, so that making room doesn't have to look at them all.
 pub type Sockets {
@@ -45,10 +45,10 @@ pub fn Sockets.first_releasing(self, now: Moment) -> RaceId? {
   if time <= now { id } else { none }
 }
 
-// The attempt to crowd out. One that hasn't connected goes first, then the one that was dialed
-// first, and then the older race's.
-pub fn Sockets.first_spare(self) -> AttemptId? {
-  race = (try @spares.first()).key.2
-  spare = @usages.get(race)?.spare else panic("only a race with a spare attempt is listed")
-  AttemptId { race, number: spare.number }
+// The race and the number of the attempt to crowd out. One that hasn't connected goes first, then
+// the one that was dialed first, and then the older race's.
+pub fn Sockets.first_spare(self) -> (RaceId, Size)? {
+  id = (try @spares.first()).key.2
+  spare = @usages.get(id)?.spare else panic("only a race with a spare attempt is listed")
+  (id, spare.number)
 }

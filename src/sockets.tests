@@ -29,9 +29,9 @@ test "spare attempts go by whether they've connected, then by dial time, then by
   sockets.set(1, sparing(0, has_connected: true))
   sockets.set(2, sparing(20))
   for id in [4, 3] { sockets.set(id, sparing(10)) }
-  while sockets.first_spare() is some(attempt) {
-    order.push(attempt.race)
-    sockets.remove(attempt.race)
+  while sockets.first_spare() is some((id, _)) {
+    order.push(id)
+    sockets.remove(id)
   }
 
   expect order == [3, 4, 2, 1]

@@ -21,6 +21,7 @@ fn recent<T: Copy>(edit rng: Rng, items: [T]) -> T? {
 
 // Every time is a small multiple of the tick, so that ties are common.
 fn draw_settings(edit rng: Rng, tick: Duration) -> Settings {
+  max_races = one_of(edit rng, [1, 2, 3, 4, 100, 100])
   Settings {
     attempt_delay: tick * rng.below(6),
     handshake_delay: tick * rng.below(8),
@@ -32,8 +33,9 @@ fn draw_settings(edit rng: Rng, tick: Duration) -> Settings {
     memory_lifetime: tick * rng.below(150),
     memory_size: one_of(edit rng, [0, 1, 2, 100, 100]),
     lookup_timeout: tick * (1 + rng.below(one_of(edit rng, [4, 20, 100]))),
-    max_races: one_of(edit rng, [1, 2, 3, 4, 100, 100]),
+    max_races,
     max_races_per_server: one_of(edit rng, [1, 2, 100, 100]),
+    max_open: max_races + one_of(edit rng, [1, 1, 2, 3, 100]),
   }
 }
 

@@ -141,7 +141,8 @@ fn PlainRace.connection(self, number: Size) -> Connection {
   Connection { attempt: AttemptId { race: @id, number }, route: @tries[number].route }
 }
 
-fn PlainRace.next(edit self, now: Moment) -> Instruction {
+// Returns none in place of a dial that there's no room for.
+fn PlainRace.next(edit self, now: Moment, has_room: Bool) -> Instruction? {
   if @decision is none {
     for edit each in @tries {
       if each.loss is none and now - each.dialed_at >= @settings.attempt_timeout {
@@ -160,7 +161,7 @@ fn PlainRace.next(edit self, now: Moment) -> Instruction {
 
   match @decision {
     none if @is_queued => :wake_at(@deadline)
-    none => @go_on(now)
+    none => @go_on(now, has_room)
     some(:won(number)) => :won(@connection(number))
     some(:failed(reason)) => :failed(Failure {
       race: @id,
@@ -176,7 +177,7 @@ fn PlainRace.next(edit self, now: Moment) -> Instruction {
   }
 }
 
-fn PlainRace.go_on(edit self, now: Moment) -> Instruction {
+fn PlainRace.go_on(edit self, now: Moment, has_room: Bool) -> Instruction? {
   for edit way in @ways {
     index = way.lookups.find_where(lookup => lookup.state is :unsent) else continue
     way.lookups[index].state = :pending
@@ -193,7 +194,7 @@ fn PlainRace.go_on(edit self, now: Moment) -> Instruction {
       wake = min(wake, last.started_at + @settings.fallback_delay)
     } else {
       @start_way(via, now)
-      return @go_on(now)
+      return @go_on(now, has_room)
     }
   }
 
@@ -218,6 +219,7 @@ fn PlainRace.go_on(edit self, now: Moment) -> Instruction {
 
   time = max(free, chosen.ready_time(@settings, now))
   if time > now { return :wake_at(min(wake, time)) }
+  if not has_room { return none }
 
   address = chosen.next_address() else panic("it has one waiting")
   for edit way in @ways {
@@ -304,7 +306,7 @@ fn PlainRacer.learn(edit self, race: PlainRace, ending: Instruction, now: Moment
   key = trip(race.network, race.request)
   :won(Connection { route, .. }) = ending else {
     for each in race.tries {
-      if each.is_old_news or each.loss == :race_ended { continue }
+      if each.is_old_news or each.loss is some(:race_ended | :crowded_out) { continue }
       @notes.retain(note => note.trip != key or note.route != each.route)
     }
 
@@ -359,7 +361,13 @@ pub fn PlainRacer.next(edit self, now: Moment) -> Instruction {
   index = @races.find_min_by(race => (race.due is not none, race.due else now)) else return :idle
   if @races[index].due is some(due) and due > now { return :wake_at(due) }
 
-  instruction = @races[index].next(now)
+  @run(index, now)
+}
+
+fn PlainRacer.run(edit self, index: Int, now: Moment) -> Instruction {
+  open = @races.sum(race => race.tries.count(each => not each.is_closed))
+  instruction =
+    @races[index].next(now, open < @settings.max_open) else return @make_room(index, now)
   if instruction is :wake_at(time) {
     @races[index].due = time
     return @next(now)
@@ -372,6 +380,34 @@ pub fn PlainRacer.next(edit self, now: Moment) -> Instruction {
   }
 
   instruction
+}
+
+fn PlainRacer.make_room(edit self, dialer: Int, now: Moment) -> Instruction {
+  @races[dialer].due = none
+
+  // In each list, the least goes first.
+  var due_anyway = List<(Bool, Moment, Int)>(), spare = List<(Bool, Moment, Int, Int)>()
+  for index, race in @races {
+    for number, each in race.tries {
+      if each.is_closed { continue }
+      limit = min(each.dialed_at + @settings.attempt_timeout, race.deadline)
+      if each.loss is not none or race.decision is not none {
+        due_anyway.push((false, now, index))
+      } else if limit <= now {
+        due_anyway.push((true, limit, index))
+      } else if race.tries[number + 1..].any(later => later.loss is none) {
+        spare.push((each.has_connected, each.dialed_at, index, number))
+      }
+    }
+  }
+
+  if due_anyway.min() is some((_, _, index)) { return @run(index, now) }
+
+  (_, _, index, number) = spare.min() else panic("some race has two running")
+  edit race = @races[index]
+  race.tries[number] = Try { ..race.tries[number], loss: :crowded_out, is_closed: true }
+  if index != dialer { race.due = now }
+  :close(AttemptId { race: race.id, number })
 }
 
 pub type Report = answer(LookupId, List<Address>, LookupState) | progress(Int, Progress) | cancel

@@ -15,9 +15,15 @@ pub data Script {
   ipv4: Reply? = Reply { found: [v4(1)] },
   working: List<Route> = [],
   refusing: List<Route> = [],
+  // These connect, but never finish their handshakes.
+  stalling: List<Route> = [],
 }
 
-type News = answer(LookupId, List<Address>) | refusal(AttemptId) | handshake(AttemptId)
+type News =
+  | answer(LookupId, List<Address>)
+  | refusal(AttemptId)
+  | connection(AttemptId)
+  | handshake(AttemptId)
 
 data Run { script: Script, began: Moment, story: List<Text> = [], lookups: List<Text> = [] }
 
@@ -26,6 +32,8 @@ pub type Scene {
   now: Moment = at(0),
   runs: Map<RaceId, Run> = Map(),
   inbox: List<(Moment, News)> = [],
+  // Every dial and close of every race, such as "15 dial 1.0" for the first race's first attempt.
+  pub readonly sockets: List<Text> = [],
 }
 
 pub fn Scene.new(settings: Settings = Settings {}) -> Scene {
@@ -73,12 +81,17 @@ pub fn Scene.play(edit self, duration: Duration) {
         @inbox.push((@now + reply.delay, :answer(query.id, reply.found)))
       }
       :dial(dial) => {
+        @log("dial", dial.attempt)
         @tell(dial.attempt.race, "dial {describe(dial.route)}")
         script = @runs[dial.attempt.race].script
+        if (script.working + script.stalling).has(dial.route) {
+          @inbox.push((@now + 20ms, :connection(dial.attempt)))
+        }
+
         if script.working.has(dial.route) { @inbox.push((@now + 60ms, :handshake(dial.attempt))) }
         if script.refusing.has(dial.route) { @inbox.push((@now + 20ms, :refusal(dial.attempt))) }
       }
-      :close(_) => {}
+      :close(attempt) => @log("close", attempt)
       :won(winner) => @tell(winner.attempt.race, "won {describe(winner.route)}")
       :failed(failure) => {
         losses = failure.attempts.map(attempt => attempt.loss)
@@ -100,6 +113,7 @@ fn Scene.wait(edit self, wake: Moment) {
   receipt = match news {
     :answer(id, found) => @racer.lookup_answered(id, found, false, @now)
     :refusal(attempt) => @racer.connect_failed(attempt, 111)
+    :connection(attempt) => @racer.connected(attempt)
     :handshake(attempt) => @racer.handshake_succeeded(attempt)
   }
 
@@ -109,6 +123,10 @@ fn Scene.wait(edit self, wake: Moment) {
 fn Scene.tell(edit self, id: RaceId, event: Str) {
   edit run = @runs[id]
   run.story.push("{(@now - run.began).ms()} {event}")
+}
+
+fn Scene.log(edit self, event: Str, attempt: AttemptId) {
+  @sockets.push("{@now.ms()} {event} {attempt.race}.{attempt.number}")
 }
 
 fn describe(route: Route) -> Text {

@@ -68,7 +68,7 @@ static void run(Load load) {
         listed += (long)next.failed.attempts.size;
         break;
       case racer_Instruction_dial:
-        dials++;
+        if (++dials - closes - wins > settings.max_open) exit(1);
         if (next.dial.attempt.number == load.winner) racer_Racer_handshake_succeeded(&racer, &next.dial.attempt);
         else if (load.is_refused) racer_Racer_connect_failed(&racer, &next.dial.attempt, 111);
         break;
@@ -90,6 +90,8 @@ int main(void) {
              .is_patient = true});
   run((Load){"100,000 queued for one server", .races = 100000, .addresses = 2, .winner = 3, .dials = 400000,
              .is_patient = true, .is_one_server = true});
+  run((Load){"100,000 at once, crowding each other out", .races = 100000, .addresses = 2, .winner = 3, .dials = 400000,
+             .max_races = 100000, .max_open = 100001});
 
   // There's time for three rounds of 32.
   run((Load){"100,000 that mostly time out untried", .races = 100000, .addresses = 2, .winner = -1, .dials = 384});
