@@ -249,3 +249,57 @@ test "a freed place passes over races that are canceled or out of time" {
   expect racer.next(at(9)) == :wake_at(at(10_009))
   expect racer.finish(none, at(9)) == []
 }
+
+// Starts a race that finds four addresses, and returns its first attempt.
+fn Racer.start_dialing(edit self, ms: Int) -> AttemptId {
+  _ = @start(request(), at(ms))
+  (six, _) = (@expect_lookup(ms), @expect_lookup(ms))
+  _ = @lookup_answered(six, [v6(1), v6(2), v6(3), v6(4)], false, at(ms))
+  @expect_dial(ms, v6(1))
+}
+
+// All three sockets are open. Race 1 dialed at 0 and 250 ms, and race 2 at 100 ms.
+fn full(settings: Settings = Settings {}) -> (Racer, [AttemptId; 3]) {
+  var racer = Racer.new(Settings { ..settings, max_races: 2, max_open: 3 }, "home")
+  first = racer.start_dialing(0)
+  second = racer.start_dialing(100)
+  third = racer.expect_dial(250, v6(2))
+  expect racer.next(at(250)) is :wake_at(_)
+  (racer, [first, second, third])
+}
+
+test "a report on an attempt that was crowded out is stale" {
+  var (racer, [first, _, _]) = full()
+  expect racer.next(at(350)) == :close(first)
+  expect racer.connected(first) == :stale and racer.handshake_succeeded(first) == :stale
+  expect racer.expect_dial(350, v6(2)).race == 2 and racer.next(at(350)) == :wake_at(at(500))
+}
+
+test "a late call closes what's out of time, though the dial was due first" {
+  var (racer, [first, _, _]) =
+    full(each(Settings { attempt_timeout: 400ms }, Settings { race_timeout: 400ms }))
+  expect racer.next(at(400)) == :close(first) and racer.expect_dial(400, v6(2)).race == 2
+  expect racer.races[1].attempts.all[0].stage is :closed(:timed_out | :race_ended)
+}
+
+test "a newer race's close or win makes the room, and nothing is crowded out" {
+  var (racer, [first, second, third]) = full(Settings { handshake_delay: 250ms })
+  _ = racer.connected(first)
+  if each(true, false) {
+    _ = racer.handshake_succeeded(second)
+    expect racer.next(at(500)) == :won(Connection { attempt: second, route: direct(v6(1)) })
+  } else {
+    _ = racer.connect_failed(second, 111)
+    expect racer.next(at(500)) == :close(second)
+  }
+
+  expect racer.expect_dial(500, v6(3)).race == 1
+  expect racer.connected(first) == :accepted and racer.connected(third) == :accepted
+}
+
+test "the room goes to the dial that it was made for, and the crowded race loses no time" {
+  var (racer, [first, second, _]) = full()
+  _ = racer.connected(first)  // Its head start now holds up race 1 until 1,000 ms.
+  expect racer.next(at(600)) == :close(first) and racer.expect_dial(600, v6(2)).race == 2
+  expect racer.next(at(600)) == :close(second) and racer.expect_dial(600, v6(3)).race == 1
+}
