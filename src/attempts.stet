@@ -59,6 +59,8 @@ pub data Usage {
   spare: Spare? = none,
 }
 
+pub spec fn Usage.is_releasing(self, now: Moment) -> Bool { @release is some(time) and time <= now }
+
 // An attempt's number is its index.
 pub type Attempts { pub readonly all: List<Attempt> = [], pub readonly winner: Size? = none }
   // There's at most one winner, and nothing runs beside it.
@@ -85,6 +87,26 @@ pub fn Attempts.new() -> Attempts { Attempts {} }
 // Whether the caller has this attempt's socket: it was told to dial it, and not yet to close it.
 pub spec fn Attempts.is_open(self, number: Int) -> Bool {
   0 <= number < @all.size and @all[number].stage is not :closed(_)
+}
+
+pub spec fn Attempts.open_count(self) -> Int {
+  @all.count(attempt => attempt.stage is not :closed(_))
+}
+
+// Whether this attempt is running, and so is a newer one.
+pub spec fn Attempts.can_spare(self, number: Int) -> Bool {
+  0 <= number < @all.size
+    and @all[number].stage is :running
+    and any newer in number + 1..@all.size { @all[newer].stage is :running }
+}
+
+// Whether a `close` or a `won` is due, even if no room is needed.
+pub spec fn Attempts.is_releasing(self, settings: Settings, deadline: Moment, now: Moment) -> Bool {
+  any attempt in @all {
+    attempt.stage is :won | :closing(_)
+      or (attempt.stage is :running
+        and (deadline <= now or attempt.dialed_at + settings.attempt_timeout <= now))
+  }
 }
 
 pub spec fn Attempts.has_same_dials(self, other: Attempts) -> Bool {
@@ -230,6 +252,15 @@ pub fn Attempts.next_timeout(self, settings: Settings) -> Moment? {
 }
 
 pub fn Attempts.usage(self, settings: Settings, deadline: Moment) -> Usage {
+  claim never panics
+  claim result.open == @open_count()
+  claim every now: Moment {
+    result.is_releasing(now) == @is_releasing(settings, deadline, now)
+  }
+
+  claim if result.spare is some(spare) { @can_spare(spare.number) }
+  claim if result.open > 1 { result.release == long_ago or result.spare is not none }
+
   Usage {
     open: @all.count(attempt => attempt.stage is not :closed(_)),
     release: @release_time(settings, deadline),
@@ -238,12 +269,22 @@ pub fn Attempts.usage(self, settings: Settings, deadline: Moment) -> Usage {
 }
 
 fn Attempts.release_time(self, settings: Settings, deadline: Moment) -> Moment? {
+  claim every now: Moment {
+    @is_releasing(settings, deadline, now) == (result is some(time) and time <= now)
+  }
+
   if @all.any(attempt => attempt.stage is :won | :closing(_)) { return long_ago }
   min(try @next_timeout(settings), deadline)
 }
 
 // The oldest spare attempt that hasn't connected, or else the oldest that has.
 fn Attempts.first_spare(self) -> Spare? {
+  claim if result is some(spare) {
+    @can_spare(spare.number)
+  } else {
+    @all.count(attempt => attempt.stage is :running) <= 1
+  }
+
   newest = try @all.find_last_where(attempt => attempt.stage is :running)
   older = @all[..newest]
   silent = older.find_where(attempt => attempt.stage is :running and not attempt.has_connected)
