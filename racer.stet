@@ -6,6 +6,8 @@
 
 must only panic explicitly
 
+part src/proofs/racer
+
 import sorted
 import ./src/addresses { Address }
 import ./src/lanes { LookupState }
@@ -37,7 +39,7 @@ pub type Racer {
   claim @settings.problem() is none
   claim every id, race in @races { race.id == id and 1 <= id <= @last_id and not race.is_over }
   claim every _, race in @races {
-    if promises.is_undecided(race) { race.network == @network }
+    if race.has_begun and promises.is_undecided(race) { race.network == @network }
   }
   // Exactly the running races are scheduled, and none for later than its deadline.
   claim every id, race in @races { @schedule.due.get(id) is some(due) and due <= race.deadline }
@@ -46,6 +48,29 @@ pub type Racer {
   claim every id, race in @races {
     @schedule.due.get(id) is some(due) and (due <= @clock or promises.may_sleep(race, due))
   }
+  // **Places.** Exactly the races that have begun hold places, and each of the others is in its
+  // server's queue until it's decided. The lemmas in places.stet say what follows for the limits.
+  claim @places.max_held == @settings.max_races
+    and @places.max_per_server == @settings.max_races_per_server
+  claim every id, race in @races { @places.is_held_by(id) == race.has_begun }
+  claim every id, race in @races {
+    if race.has_begun or promises.is_undecided(race) {
+      @places.server(id) == in_lower_case(race.plan.request.server)
+    }
+  }
+  claim every id, _ in @places.members { @races.has(id) }
+  claim every pub method {
+    if (old @places).is_settled() { @places.is_settled() }
+  }
+  // **Open sockets.** Only an instruction changes the count, and it covers each race that has
+  // begun.
+  claim @sockets.open <= @settings.max_open
+  claim every pub method except [next] { @sockets.open == old @sockets.open }
+  claim every id, race in @races {
+    @sockets.usages.get(id) == if race.has_begun { race.usage() } else { none }
+  }
+  claim every id, _ in @sockets.usages { @races.has(id) }
+  claim @sockets.usages.size == @places.held
   claim every method except [next] { @clock == old @clock }
   claim every pub method except [next, network_changed] {
     every id, race in @races {
@@ -64,7 +89,7 @@ pub type Racer {
   // Only a network change lets an address be dialed again, and only a handshake makes a winner.
   claim every pub method except [network_changed] {
     every id, race in @races {
-      if (old @races).get(id) is some(was) { race.is_in_same_round(was) }
+      if (old @races).get(id) is some(was) and was.has_begun { race.is_in_same_round(was) }
     }
   }
   claim every pub method except [handshake_succeeded] {
@@ -133,6 +158,51 @@ spec fn has_recalled(race: Race, memory: Memory) -> Bool {
   race.remembered is none or race.remembered == memory.entry(trip(race.network, race.plan.request))
 }
 
+spec fn Racer.has_taken_from_queue(self, was: Race, race: Race, now: Moment) -> Bool {
+  promises.has_left_queue(was, race, now) and has_recalled(race, @memory)
+}
+
+// A race's instruction keeps its promises, and is recorded. An ending drops the race, and is
+// learned for the network that the race was decided on.
+spec fn Racer.has_given(
+  self,
+  before: Racer,
+  id: RaceId,
+  instruction: Instruction,
+  now: Moment,
+) -> Bool {
+  opaque
+  was = before.races.get(id) else return false
+  promises.is_fair(was, instruction, now)
+    and has_learned(@memory, before.memory, was, instruction, now)
+    and if instruction is :won(_) | :failed(_) {
+      not @races.has(id)
+    } else {
+      @races.get(id) is some(race)
+        and race.has_same_terms(was)
+        and race.is_in_same_round(was)
+        and race.answers == was.answers
+        and race.attempts.winner == was.attempts.winner
+        and promises.is_recorded(was, race, instruction, now)
+        and (promises.is_patient(was, race, now)
+          or (before.is_crowded(now) and promises.has_made_room(was, race, instruction)))
+    }
+}
+
+// Whether `max_open` sockets are open, and no `close` or `won` is due anyway.
+spec fn Racer.is_crowded(self, now: Moment) -> Bool {
+  @sockets.open == @settings.max_open and every _, race in @races { not race.is_releasing(now) }
+}
+
+// Whether every race but the subject is as it was, unless it has left the queue.
+spec fn Racer.has_left_others(self, before: Racer, subject: RaceId?, now: Moment) -> Bool {
+  opaque
+  (every id, _ in before.races { id == subject or @races.has(id) }) and every id, race in @races {
+    before.races.get(id) is some(was)
+      and (id == subject or identical(race, was) or @has_taken_from_queue(was, race, now))
+  }
+}
+
 spec fn has_learned(
   memory: Memory,
   before: Memory,
@@ -160,6 +230,8 @@ export fn Racer.new(settings: Settings, network: [u8]) -> Racer fails BadSetting
     result.settings == settings
       and result.network == network
       and result.races.is_empty()
+      and result.places.is_settled()
+      and result.sockets.open == 0
       and result.clock == long_ago
   }
 
@@ -202,19 +274,57 @@ export fn Racer.start(edit self, request: Request, now: Moment) -> RaceId fails 
 
 // Gives a queued race its place, and what the memory has for it by now.
 fn Racer.begin(edit self, id: RaceId, now: Moment) {
+  proved require @places.standing(id) == :ready and @places.held < @places.max_held
+  proved require @races.get(id) is some(queued) and promises.is_undecided(queued)
+  claim never panics except [sorted.SortedMap.count_one_more]
+  claim terminates
+  claim @races.get(id) is some(race)
+    and race.has_begun
+    and race.is_untried()
+    and race.has_same_terms((old @races)[id])
+    and promises.is_undecided(race)
+    and has_recalled(race, old @memory)
+  claim every other: RaceId {
+    other == id or identical(@races.get(other), (old @races).get(other))
+  }
+
+  claim every other: RaceId {
+    other == id or @places.standing(other) == (old @places).standing(other)
+  }
+
+  claim @places.held == old @places.held + 1
+  claim @memory.has_same_routes(old @memory) and @sockets.open == old @sockets.open
+
   edit race = @races.get(id) else panic("a race leaves the queue as it ends")
   race.begin(@network, @memory.recall(@network, race.plan.request, now))
   @places.admit(id)
+  @sockets.set(id, race.usage())
   @schedule.set(id, long_ago)
 }
 
 // Begins what the limits allow. A race that's canceled or out of time is passed over, and is due to
 // fail already.
 fn Racer.fill_places(edit self, now: Moment) {
+  proved require now <= @clock
+  claim never panics except [sorted.SortedMap.count_one_more]
+  claim terminates
+  claim @places.is_settled() and @has_left_others(old self, none, now)
+  claim @memory.has_same_routes(old @memory) and @sockets.open == old @sockets.open
+
   while @places.first_allowed() is some(id) {
+    invariant @has_left_others(old self, none, now)
+    invariant @memory.has_same_routes(old @memory) and @sockets.open == old @sockets.open
+    decreases (@places.max_held - @places.held, @places.members.size)
+
+    spec before = self
     edit race = @races.get(id) else panic("a race leaves the queue as it ends")
     if now >= race.deadline { _ = race.give_up(:timed_out) }
     if race.is_decided() { @places.leave(id) } else { @begin(id, now) }
+    spec was = before.races[id]
+    prove @races.has(id) and if not promises.is_undecided(was) { identical(@races[id], was) }
+    prove if promises.is_undecided(was) { promises.has_left_queue(was, @races[id], now) }
+    prove has_recalled(@races[id], before.memory)
+    proof queue_moves_on(old self, before, self, id, now)
   }
 }
 
@@ -245,23 +355,9 @@ export fn Racer.next(edit self, now: Moment) -> Instruction {
     (old @races).get(id) is some(was) and promises.has_kept_time(was, race, now)
   }
 
-  // Any other instruction keeps its promises, and is recorded. An ending drops the race.
+  claim @sockets.open == old @sockets.open + promises.sockets_added(result)
   claim if promises.subject(result) is some(id) {
-    (old @races).get(id) is some(before)
-      and promises.is_fair(before, result, now)
-      and if result is :won(_) | :failed(_) {
-        not @races.has(id)
-      } else {
-        @races.get(id) is some(after)
-          and after.has_same_terms(before)
-          and promises.is_recorded(before, after, result, now)
-          and promises.is_patient(before, after, now)
-      }
-  }
-
-  // An ending is learned for the network that its race was decided on, and for no other.
-  claim if promises.subject(result) is some(id) {
-    (old @races).get(id) is some(race) and has_learned(@memory, old @memory, race, result, now)
+    @has_given(old self, id, result, now)
   } else {
     @memory.has_same_routes(old @memory)
   }
@@ -269,19 +365,14 @@ export fn Racer.next(edit self, now: Moment) -> Instruction {
   claim every id: RaceId { promises.subject(result) == id or @has_kept(old self, id) }
   claim every id, race in @races {
     promises.subject(result) == id
-      or (old @races).get(id) is some(was) and race.has_same_record(was)
+      or (old @races).get(id) is some(was)
+        and (race.has_same_record(was) or @has_taken_from_queue(was, race, now))
   }
 
   @clock = proof_only(max(@clock, now))
 
   loop {
-    invariant every id: RaceId { @has_kept(old self, id) }
-    invariant every id, race in @races {
-      (old @races).get(id) is some(was)
-        and race.has_same_record(was)
-        and promises.has_kept_time(was, race, now)
-    }
-
+    invariant @has_only_waited(old self, now)
     invariant every id, race in @races {
       identical((old @races).get(id), race) or (@schedule.due.get(id) is some(time) and time > now)
     }
@@ -289,15 +380,68 @@ export fn Racer.next(edit self, now: Moment) -> Instruction {
     decreases @schedule.count_due(now)
 
     (due, id) = @schedule.first() else return :idle
-    if due > now { return :wake_at(due) }
+    if due > now {
+      proof every_race_may_sleep(self, due)
+      return :wake_at(due)
+    }
 
-    instruction = @run(id, now) else return @make_room(id, now)
-    if instruction is not :wake_at(_) { return instruction }
+    spec before = self
+    instruction = @run(id, now) else {
+      proof waits_add_up(old self, before, self, id, now)
+      spec crowded = self
+      room = @make_room(id, now)
+      proof waiting_changes_no_promise(old self, crowded, self, room, now)
+      return room
+    }
+
+    if instruction is not :wake_at(_) {
+      proof waiting_changes_no_promise(old self, before, self, instruction, now)
+      return instruction
+    }
+
+    proof waits_add_up(old self, before, self, id, now)
   }
 }
 
 // Returns one race's next instruction, or none if that's a dial that there's no room for.
 fn Racer.run(edit self, id: RaceId, now: Moment) -> Instruction? {
+  proved require now <= @clock and @schedule.due.get(id) is some(due) and due <= @clock
+  claim never panics except [sorted.SortedMap.count_one_more]
+  claim terminates
+  claim @has_left_others(old self, id, now)
+  claim if @races.get(id) is some(race) { promises.has_kept_time((old @races)[id], race, now) }
+  claim if (old @places).is_settled() { @places.is_settled() }
+  claim @sockets.open == old @sockets.open + promises.sockets_added(result)
+  claim if result is some(instruction) and instruction is not :wake_at(_) {
+    promises.subject(instruction) == id and @has_given(old self, id, instruction, now)
+  } else {
+    @races.get(id) is some(race)
+      and race.has_same_record((old @races)[id])
+      and identical(@memory, old @memory)
+      and identical(@places, old @places)
+      and every other: RaceId {
+        other == id or identical(@races.get(other), (old @races).get(other))
+      }
+  }
+
+  claim if result is none {
+    @sockets.open == @settings.max_open and identical(@schedule, old @schedule)
+  }
+
+  claim if result is some(:wake_at(time)) {
+    now < time
+      and ((old @schedule).due[id] > now
+        or @schedule.count_due(now) < (old @schedule).count_due(now))
+      and every other: RaceId {
+        @schedule.due.get(other) == if other == id { time } else { (old @schedule).due.get(other) }
+      }
+  }
+
+  claim if (old @races)[id].is_releasing(now) {
+    result is some(:close(_) | :won(_))
+      and if @races.get(id) is some(race) { identical(race.plan, (old @races)[id].plan) }
+  }
+
   // This count puts dials and wins in order. The clock can't, since it may tie or step back.
   endings = @last_id - @races.size
 
@@ -313,7 +457,9 @@ fn Racer.run(edit self, id: RaceId, now: Moment) -> Instruction? {
     @schedule.remove(id)
     @sockets.remove(id)
     @places.leave(id)
+    spec learned = @memory
     @fill_places(now)
+    proof recalls_unlearn_nothing(old @memory, learned, @memory, (old @races)[id], instruction, now)
   }
 
   instruction
@@ -321,14 +467,28 @@ fn Racer.run(edit self, id: RaceId, now: Moment) -> Instruction? {
 
 // Frees one socket for this race's dial, by a `close` or a `won` that's due anyway if there is one.
 fn Racer.make_room(edit self, dialer: RaceId, now: Moment) -> Instruction {
+  proved require now <= @clock and @races.has(dialer) and @sockets.open == @settings.max_open
+  claim never panics except [sorted.SortedMap.count_one_more]
+  claim terminates
+  claim result is :close(_) | :won(_)
+  claim @sockets.open == old @sockets.open + promises.sockets_added(result)
+  claim if (old @places).is_settled() { @places.is_settled() }
+  claim promises.subject(result) is some(id)
+    and @has_given(old self, id, result, now)
+    and @has_left_others(old self, id, now)
+    and if @races.get(id) is some(race) { identical(race.plan, (old @races)[id].plan) }
+
   // It stays at the front, so that another race doesn't take the room.
   @schedule.set(dialer, long_ago)
   if @sockets.first_releasing(now) is some(id) {
     return @run(id, now) else panic("a race lets go of its sockets before it dials")
   }
 
+  prove (old self).is_crowded(now)
+  proof sockets.some_race_has_two(@sockets)
   (id, number) = @sockets.first_spare() else panic("there are more open sockets than places")
   edit race = @races.get(id) else panic("a race that has ended has no sockets")
+  prove race.attempts.can_spare(number)
   instruction = race.crowd_out(number)
   @sockets.set(id, race.usage())
 
@@ -339,6 +499,8 @@ fn Racer.make_room(edit self, dialer: RaceId, now: Moment) -> Instruction {
 
 // A race that was canceled says nothing about its routes.
 fn learn(edit memory: Memory, race: Race, ending: Instruction, now: Moment, endings: Int) {
+  claim has_learned(memory, old memory, race, ending, now)
+
   if ending is :won(connection) {
     memory.remember(
       race.network, race.plan.request, connection.route, now, race.remembered, endings,
@@ -447,7 +609,7 @@ export fn Racer.network_changed(edit self, network: [u8], now: Moment) {
 
     invariant every other, race in @races {
       (old @races).get(other) is some(was)
-        and if ids[..at].has(other) {
+        and if ids[..at].has(other) and was.has_begun {
           @schedule.due.get(other) == long_ago
             and promises.has_moved(was, race, network)
             and race.has_same_terms(was)
@@ -456,6 +618,13 @@ export fn Racer.network_changed(edit self, network: [u8], now: Moment) {
         } else {
           identical(race, was)
         }
+    }
+
+    invariant @sockets.open == old @sockets.open
+      and @sockets.usages.size == old @sockets.usages.size
+    invariant every other, _ in @sockets.usages { @races.has(other) }
+    invariant every other, race in @races {
+      @sockets.usages.get(other) == if race.has_begun { race.usage() } else { none }
     }
 
     prove not ids[..at].has(id)

@@ -81,6 +81,9 @@ pub type Attempts { pub readonly all: List<Attempt> = [], pub readonly winner: S
   claim every method except [dial, close_next, crowd_out] {
     every number in 0..@all.size { @is_open(number) == (old self).is_open(number) }
   }
+  claim every method except [dial, close_next, crowd_out] {
+    @open_count() == (old self).open_count()
+  }
 
 pub fn Attempts.new() -> Attempts { Attempts {} }
 
@@ -166,6 +169,7 @@ pub fn Attempts.win(edit self, number: Size) {
 // Ends every attempt that's still running.
 pub fn Attempts.lose_all(edit self, loss: Loss) {
   claim @all.all(attempt => attempt.stage is not :running)
+  claim @all == old @all or any attempt in @all { attempt.stage is :closing(_) }
 
   for edit attempt in @all {
     if attempt.stage is :running { attempt.stage = :closing(loss) }
@@ -180,6 +184,7 @@ pub spec fn Attempts.are_in_time(self, settings: Settings, now: Moment) -> Bool 
 
 pub fn Attempts.time_out(edit self, settings: Settings, now: Moment) {
   claim @are_in_time(settings, now)
+  claim @all == old @all or any attempt in @all { attempt.stage is :closing(_) }
   claim every number, attempt in old @all {
     if attempt.stage is not :running or now < attempt.dialed_at + settings.attempt_timeout {
       @all.get(number) == attempt
@@ -195,6 +200,7 @@ pub fn Attempts.time_out(edit self, settings: Settings, now: Moment) {
 
 // Returns a loser that the caller hasn't been told to close, and never returns it again.
 pub fn Attempts.close_next(edit self) -> Size? {
+  claim @open_count() == (old self).open_count() - if result is none { 0 } else { 1 }
   claim every number, attempt in old @all {
     if attempt.stage is :running { @all.get(number) == attempt }
   }

@@ -25,6 +25,15 @@ pub spec fn subject(instruction: Instruction) -> RaceId? {
   }
 }
 
+// **Open sockets.** How an instruction changes the number of sockets that are open.
+pub spec fn sockets_added(instruction: Instruction?) -> Int {
+  match instruction {
+    some(:dial(_)) => 1
+    some(:close(_) | :won(_)) => -1
+    else => 0
+  }
+}
+
 // A race gives a fair instruction and records it, unless that would be a dial that has no room.
 pub spec fn is_answered(
   before: Race,
@@ -46,12 +55,14 @@ pub spec fn is_fair(race: Race, instruction: Instruction, now: Moment) -> Bool {
   match instruction {
     :idle => false
     :wake_at(time) => now < time <= race.deadline
-    :look_up(query) => now < race.deadline
+    :look_up(query) => race.has_begun
+      and now < race.deadline
       and query.id.race == race.id
       and query.id.round == race.round
       and not was_asked(race, query.id)
       and may_look_up(race.plan.request, query)
-    :dial(dial) => now < race.deadline
+    :dial(dial) => race.has_begun
+      and now < race.deadline
       and dial.attempt.race == race.id
       and dial.attempt.number == race.attempts.all.size
       and may_dial(race.plan.request, dial.route)
@@ -68,6 +79,7 @@ pub spec fn is_fair(race: Race, instruction: Instruction, now: Moment) -> Bool {
     :failed(failure) => failure.race == race.id
       and race.attempts.winner is none
       and lists_all_closed(race.attempts, failure)
+      and (race.has_begun or failure.lookups.is_empty())
       and may_lose(race, failure.reason, now)
       and if failure.reason is :exhausted {
         every lost in failure.attempts { lost.loss is not :race_ended }
@@ -235,6 +247,28 @@ pub spec fn is_patient(before: Race, after: Race, now: Moment) -> Bool {
   }
 }
 
+// **Making room.** One running attempt was closed as `crowded_out`, and a newer one runs on.
+pub spec fn has_made_room(before: Race, after: Race, instruction: Instruction) -> Bool {
+  :close(closed) = instruction else return false
+  before.attempts.can_spare(closed.number)
+    and after.attempts.all.get(closed.number)?.stage == :closed(:crowded_out)
+    and after.attempts.is_any_running()
+    and every number, attempt in before.attempts.all {
+      number == closed.number or after.attempts.all.get(number) == attempt
+    }
+}
+
+// **Places.** A queued race that wasn't canceled has begun, with none of its delays used up. Or, if
+// it had reached its deadline, it has timed out instead.
+pub spec fn has_left_queue(before: Race, after: Race, now: Moment) -> Bool {
+  not before.has_begun
+    and is_undecided(before)
+    and after.has_same_terms(before)
+    and after.is_untried()
+    and after.has_begun == (now < before.deadline)
+    and if after.has_begun { after.defeat is none } else { after.defeat == :timed_out }
+}
+
 // Whether the race's record changed by just what the instruction says. `is_fair` goes by that
 // record, so this is what rules out a second close or a second ending.
 pub spec fn is_recorded(before: Race, after: Race, instruction: Instruction, now: Moment) -> Bool {
@@ -310,11 +344,13 @@ pub spec fn has_noted(before: Race, after: Race, number: Int, progress: Progress
     }
 }
 
-// An undecided race begins a new round, so no lookup's id is used on two networks.
+// An undecided race that holds a place begins a new round, so no lookup's id is used on two
+// networks.
 pub spec fn has_moved(before: Race, after: Race, network: [u8]) -> Bool {
-  if not is_undecided(before) { return identical(after, before) }
+  if not before.has_begun or not is_undecided(before) { return identical(after, before) }
 
   is_undecided(after)
+    and after.has_begun
     and after.network == network
     and after.round == before.round + 1
     and after.round_start == after.attempts.all.size
@@ -328,6 +364,8 @@ pub spec fn has_moved(before: Race, after: Race, network: [u8]) -> Bool {
 // loser to close, attempt to time out, lookup to send, way to fall back to or address to dial.
 pub spec fn may_sleep(race: Race, time: Moment) -> Bool {
   opaque
+  if not race.has_begun { return is_undecided(race) }
+
   is_undecided(race)
     and (every earlier: Moment { earlier >= time or has_hope(race, earlier) })
     and (every attempt in race.attempts.all {

@@ -43,6 +43,7 @@ pub type Race {
   claim if @defeat is not none {
     @attempts.winner is none and @attempts.all.all(attempt => attempt.stage is not :running)
   }
+  claim @has_begun or (@is_untried() and @remembered is none)
   // The plan knows of each attempt on this network, and so won't give its route again.
   claim @round_start <= @attempts.all.size
   claim every number in @round_start..@attempts.all.size {
@@ -90,11 +91,20 @@ pub type Race {
   claim every method { @has_same_terms(old self) }
   claim every method except [change_network, report_lookup] { @answers == old @answers }
   claim every method except [begin, change_network] { @is_in_same_round(old self) }
+  claim every method except [begin] { @has_begun == old @has_begun }
   claim every method except [change_network, next, advance] { @asked == old @asked }
   claim every method except [report_attempt] { @attempts.winner == old @attempts.winner }
   claim every method except [give_up, next] { @defeat == old @defeat }
   // Only an instruction opens a socket, closes one or ends the race.
   claim every method except [next, advance, dial, crowd_out] { @has_same_sockets(old self) }
+
+pub spec fn Race.is_untried(self) -> Bool {
+  @attempts.all.is_empty() and @plan.latest is none and @asked.is_empty() and @answers.is_empty()
+}
+
+pub spec fn Race.is_releasing(self, now: Moment) -> Bool {
+  @attempts.is_releasing(@settings, @deadline, now)
+}
 
 pub spec fn Race.has_same_terms(self, other: Race) -> Bool {
   @id == other.id
@@ -104,7 +114,8 @@ pub spec fn Race.has_same_terms(self, other: Race) -> Bool {
 }
 
 pub spec fn Race.is_in_same_round(self, other: Race) -> Bool {
-  @network == other.network
+  @has_begun == other.has_begun
+    and @network == other.network
     and @remembered == other.remembered
     and @round == other.round
     and @round_start == other.round_start
@@ -124,6 +135,7 @@ pub spec fn Race.has_same_record(self, other: Race) -> Bool {
 
 pub spec fn Race.has_same_sockets(self, other: Race) -> Bool {
   @is_over == other.is_over
+    and @attempts.open_count() == other.attempts.open_count()
     and @attempts.has_same_dials(other.attempts)
     and every number in 0..@attempts.all.size {
       @attempts.is_open(number) == other.attempts.is_open(number)
@@ -140,6 +152,7 @@ pub fn Race.new(id: RaceId, request: Request, settings: Settings, now: Moment) -
 
 pub fn Race.begin(edit self, network: [u8], remembered: Entry?) {
   proved require not @has_begun and not @is_decided()
+  claim @has_begun and @is_untried() and @network == network and @remembered == remembered
 
   @has_begun = true
   @network = network
@@ -216,6 +229,7 @@ pub fn Race.give_up(edit self, reason: Reason) -> Receipt {
 
   // An exhausted race has no attempt left to cut short.
   claim if reason is :exhausted { @attempts.all == old @attempts.all }
+  claim if promises.is_undecided(old self) { @defeat == reason } else { identical(self, old self) }
 
   if @is_decided() { return :stale }
 
@@ -227,6 +241,7 @@ pub fn Race.give_up(edit self, reason: Reason) -> Receipt {
 // Begins again, since the old network's sockets are dead and its answers may not hold here. The
 // deadline stays, so a network that keeps changing can't keep a race going.
 pub fn Race.change_network(edit self, network: [u8], remembered: Entry?) {
+  proved require @has_begun
   claim promises.has_moved(old self, self, network)
 
   if @is_decided() { return }
@@ -255,6 +270,16 @@ pub fn Race.next(edit self, now: Moment, endings: Int = 0, has_room: Bool = true
     @has_same_record(old self) and promises.may_sleep(self, time)
   }
 
+  claim if result is some(:won(_) | :failed(_)) {
+    (old @attempts).open_count() + promises.sockets_added(result) == 0
+  } else {
+    (old @attempts).open_count() + promises.sockets_added(result) == @attempts.open_count()
+  }
+
+  claim if (old self).is_releasing(now) and not old @is_over {
+    result is some(:close(_) | :won(_)) and identical(@plan, old @plan)
+  }
+
   if @is_over { return :idle }
 
   proof spent_plan_was_tried(self, now)
@@ -280,7 +305,7 @@ pub fn Race.next(edit self, now: Moment, endings: Int = 0, has_room: Bool = true
 
 // Starts the lookup or the dial that's due, or else says when one will be.
 fn Race.advance(edit self, now: Moment, endings: Int, has_room: Bool) -> Instruction? {
-  proved require not @is_decided() and not @is_over and now < @deadline
+  proved require @has_begun and not @is_decided() and not @is_over and now < @deadline
   proved require not @plan.is_exhausted(@attempts, now)
   proved require @attempts.are_in_time(@settings, now)
   proved require every attempt in @attempts.all { attempt.stage is not :closing(_) }
@@ -289,6 +314,7 @@ fn Race.advance(edit self, now: Moment, endings: Int, has_room: Bool) -> Instruc
   claim result is none | some(:look_up(_) | :dial(_) | :wake_at(_))
   claim every number, attempt in old @attempts.all { @attempts.all.get(number) == attempt }
   claim promises.is_answered(old self, self, result, has_room, now)
+  claim @attempts.open_count() == (old @attempts).open_count() + promises.sockets_added(result)
 
   proof due_way_may_start(self, now)
   var wake = @deadline
@@ -341,7 +367,7 @@ fn Race.advance(edit self, now: Moment, endings: Int, has_room: Bool) -> Instruc
 }
 
 fn Race.dial(edit self, via: Via, now: Moment, endings: Int) -> Connection {
-  proved require not @is_decided() and not @is_over and @plan.has_waiting(via)
+  proved require @has_begun and not @is_decided() and not @is_over and @plan.has_waiting(via)
   proved require if @attempts.all.last() is some(last) { last.dialed_at <= now }
   claim promises.may_dial(@plan.request, result.route) and promises.is_new(old self, result.route)
   claim promises.belongs_to(old self, result.route.via, result.route.address)
@@ -355,6 +381,12 @@ pub fn Race.usage(self) -> Usage { @attempts.usage(@settings, @deadline) }
 // Gives up a running attempt, and returns the instruction to close it.
 pub fn Race.crowd_out(edit self, number: Size) -> Instruction {
   require @attempts.is_running(number)
+  claim @attempts.open_count() == (old @attempts).open_count() - 1
+  claim every now: Moment {
+    @is_over or promises.is_answered(old self, self, result, false, now)
+  }
+
+  claim if (old @attempts).can_spare(number) { promises.has_made_room(old self, self, result) }
 
   @attempts.crowd_out(number)
   :close(AttemptId { race: @id, number })
@@ -382,8 +414,12 @@ fn Race.connection(self, number: Size) -> Connection {
 }
 
 fn Race.failure(self, reason: Reason) -> Failure {
+  claim @has_begun or result.lookups.is_empty()
+
   var lookups = List<LookupResult>()
   for via, lane in @plan.lanes {
+    invariant @has_begun or lookups.is_empty()
+
     for lookup in lane.lookups {
       lookups.push(LookupResult { via, family: lookup.family, state: lookup.state })
     }
