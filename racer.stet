@@ -313,7 +313,6 @@ fn Racer.fill_places(edit self, now: Moment) {
 
   while @places.first_allowed() is some(id) {
     invariant @has_left_others(old self, none, now)
-    invariant @memory.has_same_routes(old @memory) and @sockets.open == old @sockets.open
     decreases (@places.max_held - @places.held, @places.members.size)
 
     spec before = self

@@ -76,17 +76,11 @@ pub spec fn Places.has_changed_only(self, before: Places, id: RaceId) -> Bool {
 
 pub proof fn servers_keep_their_limit(places: Places, server: Endpoint) {
   claim places.held_for(server) <= places.max_per_server
-
-  prove places.held_for(server) <= places.counted_for(server)
 }
 
 pub proof fn only_a_limit_keeps_a_race_queued(places: Places, id: RaceId) {
   claim if places.is_settled() and not places.is_held_by(id) and places.server(id) is some(server) {
     places.held == places.max_held or places.held_for(server) == places.max_per_server
-  }
-
-  if places.is_settled() and places.held < places.max_held and places.server(id) is some(server) {
-    prove places.held_for(server) == places.counted_for(server)
   }
 }
 

@@ -129,12 +129,6 @@ proof fn recalls_unlearn_nothing(
 
 proof fn waking_early_is_allowed(race: Race, due: Moment, time: Moment) {
   claim if promises.may_sleep(race, due) and time <= due { promises.may_sleep(race, time) }
-
-  prove every via: routes.Via {
-    if promises.may_leave_addresses(race, via, due) and time <= due {
-      promises.may_leave_addresses(race, via, time)
-    }
-  }
 }
 
 proof fn every_race_may_sleep(racer: Racer, time: Moment) {
