@@ -136,6 +136,40 @@ static void test_odd_hosts(void) {
   expect_lookup("caf\xe9", racer_Family_ipv6);
 }
 
+static void test_the_limits(void) {
+  racer_Settings settings = racer_Settings_standard();
+  EXPECT(settings.max_races == 32 && settings.max_races_per_server == 6 && settings.max_open == 128);
+  settings.max_open = 2;
+  racer_RacerOrBadSettings made = racer_Racer_new(&settings, bytes("home"));
+  EXPECT(made.kind == racer_RacerOrBadSettings_failed && made.failed == racer_BadSettings_bad_limit);
+
+  settings.max_races = 1;
+  made = racer_Racer_new(&settings, bytes("home"));
+  EXPECT(made.kind == racer_RacerOrBadSettings_ok);
+  racer_drop_Racer(&racer);
+  racer = made.ok;
+
+  // The last race is left in the queue, for the Racer to free.
+  racer_Request request = {.server = endpoint("example.com", 443), .policy = racer_Policy_direct_first};
+  for (int race = 1; race <= 3; race++) EXPECT(start(request) == race);
+  answer(expect_lookup("example.com", racer_Family_ipv6), NULL, 0);
+  answer(expect_lookup("example.com", racer_Family_ipv4), (racer_Address[]){v4(1), v4(2), v4(3)}, 3);
+  for (int dial = 0; dial < 2; dial++) {
+    next(racer_Instruction_dial);
+    sleep_for(250);
+  }
+  EXPECT(next(racer_Instruction_close).close.number == 0);
+  next(racer_Instruction_dial);
+
+  racer_Racer_cancel(&racer, 1);
+  next(racer_Instruction_close);
+  next(racer_Instruction_close);
+  racer_Instruction end = next(racer_Instruction_failed);
+  EXPECT(end.failed.attempts.data[0].loss.kind == racer_Loss_crowded_out);
+  racer_drop_Instruction(&end);
+  EXPECT(expect_lookup("example.com", racer_Family_ipv6).race == 2);
+}
+
 static void run(void (*test)(void)) {
   racer_Settings settings = racer_Settings_standard();
   racer_RacerOrBadSettings made = racer_Racer_new(&settings, bytes("home"));
@@ -151,5 +185,6 @@ int main(void) {
   run(test_a_proxy_only_failure);
   run(test_a_network_change);
   run(test_odd_hosts);
+  run(test_the_limits);
   puts("The C interface works.");
 }
