@@ -25,8 +25,8 @@ None.
 12. **Making room.** Making room never leaves a race without a running attempt.
 
 ## Other rules
-- A network change restarts a race under its old deadline. It may then dial an address that it tried
-  on the old network.
+- A network change restarts a race that holds a place, under its old deadline. It may then dial an
+  address that it tried on the old network.
 - A repeat is the same address by the same way, so a proxy that's listed twice is tried twice.
 - An attempt wins when its handshake succeeds, and not when it connects.
 - A proxy is dialed even at the server's own address.

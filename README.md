@@ -1,8 +1,9 @@
 # racer
 A library for C that finds the first working route to a server, so that a client doesn't hang when
 the first address is unreachable. It interleaves IPv6 and IPv4, staggers its attempts, falls back to
-proxies, and remembers what worked on each network. You keep the resolver, the sockets and the
-clock. You report what happens, and it tells you what to look up, dial and close, and when to wake it.
+proxies, remembers what worked on each network, and limits how many races and sockets there are at
+once. You keep the resolver, the sockets and the clock. You report what happens, and it tells you
+what to look up, dial and close, and when to wake it.
 
 ## Try it
     stet build --lib c racer.stet -o dist/c
@@ -52,7 +53,7 @@ racer_drop_Racer(&racer);
 | `won` | Keep that socket | |
 | `failed` | Show the attempts and lookups that it lists | |
 | `wake_at` | Ask again at that time, or after any report | |
-| `idle` | Nothing, since no race is running | |
+| `idle` | Nothing, since no race is running or queued | |
 
 You can also call `network_changed` or `cancel` at any time. A report that comes too late is
 harmless, and returns `stale`. Use a Racer from one thread at a time. Dropping it gives no
@@ -68,12 +69,26 @@ instructions, so cancel its races first, and do what they say.
 | `attempt_timeout`, `race_timeout` | 10 s, 30 s | When an attempt, and a race, are given up |
 | `lookup_timeout` | 8 s | When a lookup is overdue, and stops holding up the next proxy or a failure. Its answers still join |
 | `memory_lifetime`, `memory_size` | 1 h, 1,024 | How long a winning route goes first, and how many are kept |
+| `max_races` | 32 | How many races may hold a place at once |
+| `max_races_per_server` | 6 | How many of those may be for one host and port |
+| `max_open` | 128 | How many sockets may be open, over all races |
+
+Each of the last three has to be at least 1, and `max_open` more than `max_races`, or you get `bad_limit`.
+
+A race that the limits leave no place for is queued, and the oldest that they allow begins as soon as
+another ends. **A queued race waits for slow ones, and can time out untried,** since its deadline counts
+from `start`. Its failure then lists no attempts or lookups. If you start many at once, set a
+`race_timeout` that's long enough for the queue to get through.
+
+`max_open` never delays a dial. If no `close` or `won` is due anyway, you're first told to close an
+older attempt, perhaps another race's. A failure lists that one as `crowded_out`.
 
 [NOTES.md](NOTES.md) has the finer rules.
 
 ## What's proved
 These hold for the exported calls, with any settings that are accepted and any reports in any order.
-The claims are in racer.stet and src/promises.stet. A *way* is the direct way, or one proxy.
+The claims are in racer.stet, src/promises.stet and src/places.stet. A *way* is the direct way, or one
+proxy.
 - **One ending.** A race ends at most once, and gives no instruction after that. A failure lists
   every attempt, with its route and when it was dialed.
 - **Closed once.** By the time a race ends, you've been told to close each losing attempt exactly
@@ -96,15 +111,24 @@ The claims are in racer.stet and src/promises.stet. A *way* is the direct way, o
 - **No flooding.** A race's dials are at least `min_dial_gap` apart, and each running attempt gets
   its head start. A way gets its whole `fallback_delay`, unless it has no address or attempt left,
   and no lookup that's unfinished and in time.
-- **No hanging.** While a race is running you're never told `idle`, and a wake-up is in the future
+- **Open sockets.** The `dial`s that you've been given, less the `close`s and `won`s, never come to
+  more than `max_open`.
+- **Places.** No more races hold places than `max_races` and `max_races_per_server` allow. After every
+  call, an undecided race is only queued if one of those limits is reached. A queued race gives no
+  `look_up` or `dial`, lists no attempts or lookups if it fails, and doesn't begin once it's canceled or
+  has reached its deadline. Which requests share a server is only tested.
+- **Making room.** An attempt is only crowded out if `max_open` sockets are open, no `close` or `won`
+  is due anyway, and its race has a newer one that goes on running.
+- **No hanging.** While a race is running or queued you're never told `idle`, and a wake-up is in the future
   and no later than its deadline. From its deadline on, a race only closes its attempts and ends.
   Unless your clock has stepped back, a wake-up is also no later than an attempt's timeout, the end
   of a `fallback_delay`, or a waiting address's turn. That turn comes, at the latest, once the gap
   and the head starts have passed, along with `resolution_delay` since its way's latest answer.
 - **Nothing is given up early.** A race only times out at its deadline, and is only canceled by you.
-  Before then, `next` doesn't stop an attempt that's within its timeout. A report changes no other race.
+  Before then, `next` doesn't stop an attempt that's within its timeout, except to make room. A report
+  changes no other race.
 - **Networks.** A change stops each undecided race's attempts and drops its answers, and leaves a
-  decided race as it was. A win is stored, and a failure may forget the route, for
+  decided or queued race as it was. A win is stored, and a failure may forget the route, for
   the network that the race was decided on. No other route changes, except that storing a win may
   drop others. A win isn't stored if `memory_size` is 0, or if it's by the way that the race
   remembered, and that route has expired since.
@@ -125,6 +149,9 @@ none of the library's logic, under generated settings and calls. With the other 
   are cut short when they should be.
 - That a race fails as soon as it's exhausted, and the losses and lookups that a failure lists.
 - That a remembered route goes first, which requests share one, when it expires and which is dropped.
+- Which queued race begins next, that it consults the memory then, and that one which never begins
+  doesn't change which route is dropped next.
+- That room is only made for a dial that's due, that this dial gets it, and which attempt is crowded out.
 - Whether a report that isn't accepted is `stale` or `unknown`.
 
 Other tests cover:
@@ -135,8 +162,9 @@ Other tests cover:
 - That the standard memory keeps exactly 1,024 routes.
 - That the header names the clock for each call that takes a time.
 - The C side: the interface under the address sanitizer, and the small caller on loopback IPv4 sockets.
-  The caller doesn't watch for network changes. 100,000 races at once take under a second and
-  about 200 MB in all.
+  The caller doesn't watch for network changes. 100,000 races started together take under a second
+  and about 90 MB in all, for one server or many. With limits so high that they all run at once, they
+  take about a second and 240 MB.
 
 ## What's checked as it runs
 Bad settings and bad requests are refused, and an id that was never given out returns `unknown`, or

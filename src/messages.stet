@@ -35,7 +35,7 @@ pub data Failure {
 }
 
 pub type Instruction =
-  // No race is running, so there's nothing to wake up for.
+  // No race is running or queued, so there's nothing to wake up for.
   | idle
   // Ask again at this time, or after your next report. This replaces any earlier wake-up.
   | wake_at(Moment)
