@@ -1,7 +1,10 @@
 # Notes
 
 ## Open questions
-None.
+- What should a `proxy_only` request for a local server do? A race to a local server is meant to go
+  straight to it, but rule 4 forbids that here. Rule 4 is kept, so such a race goes by its proxies, and
+  may reach a proxy's own machine. It could be refused instead, but that would stop a caller who
+  means to reach that machine, as through a tunnel.
 
 ## Rules that must always hold
 1. **One ending.** Each race ends exactly once, with one winner or with one failure that lists every
@@ -23,6 +26,8 @@ None.
 11. **Places.** No more races hold places than `max_races` and `max_races_per_server` allow, and no
     race that could begin is left in the queue.
 12. **Making room.** Making room never leaves a race without a running attempt.
+13. **Local servers.** A `direct_first` race to a local server never looks up or dials a proxy, even if
+    the server refuses or is slow, or the network changes. No other race leaves its proxies out.
 
 ## Other rules
 - A network change restarts a race that holds a place, under its old deadline. It may then dial an
@@ -69,6 +74,16 @@ None.
   race that holds a place, oldest race first.
 - A report on any lookup or attempt of a race that has ended is `stale`, even if it was never given
   out.
+
+### Local servers
+- A server is local, on any port, if its host is `localhost` or ends in `.localhost`, with ASCII case
+  ignored and at most one final dot. What comes before `.localhost` isn't checked, and may be empty.
+- It's also local if its host is written as ::1, or as an address in 127.0.0.0/8, mapped or not. So
+  `::ffff:7f00:1` is local. `127.1`, `127.0.0.1.`, `[::1]` and `::1%lo` are taken as names, and aren't.
+- What a lookup finds doesn't count. A local name is looked up, and dialed wherever it's found.
+- A race that leaves its proxies out is `exhausted` once the direct way has nothing left, and lists
+  only that way's attempts and lookups.
+- Proxies that are left out still have to be valid, and still tell requests apart in the memory.
 
 ### The queue
 - A server is a request's host and port, with ASCII case ignored, whatever its policy and proxies.
