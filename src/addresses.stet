@@ -59,6 +59,14 @@ pub spec fn is_all_zeros(address: Address) -> Bool {
   }
 }
 
+// Whether it's in 127.0.0.0/8, or is ::1.
+pub fn Address.is_loopback(self) -> Bool {
+  match self {
+    :ipv6(six) => six.bytes == [0, 0, 0, 0, 0, 0, 0, 0, 0, 0, 0, 0, 0, 0, 0, 1]
+    :ipv4(four) => four[0] == 127
+  }
+}
+
 // Whether a lookup's answer has this address, in either of its spellings. All zeros doesn't count.
 pub spec fn lists(answer: [Address], address: Address) -> Bool {
   not is_all_zeros(address) and any spelling in answer { spelling.unmapped() == address }

@@ -19,6 +19,18 @@ pub spec fn Endpoint.is_written_as(self, address: Address) -> Bool {
   addresses.parse(@host) is some(written) and written.unmapped() == address
 }
 
+// Whether the host, as it's written, means the machine of whoever reads it.
+fn Endpoint.is_local(self) -> Bool {
+  is_localhost(@host)
+    or (addresses.parse(@host) is some(address) and address.unmapped().is_loopback())
+}
+
+fn is_localhost(host: [u8]) -> Bool {
+  name = host.strip_suffix(".") else host
+  name.equals_no_case_ascii("localhost")
+    or name.last_items(".localhost".size).equals_no_case_ascii(".localhost")
+}
+
 // `direct_first` falls back to the proxies, if there are any. `proxy_only` never dials the server
 // or looks up its name. That one is zero in C, so leaving the field out can't bypass a proxy.
 pub type Policy = proxy_only | direct_first

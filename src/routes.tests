@@ -19,3 +19,71 @@ test "only a direct-first request has the direct way" {
   expect request(:direct_first, ["a", "b"]).ways() == [:direct, :proxy(0), :proxy(1)]
   expect request(:proxy_only, ["a", "b"]).ways() == [:proxy(0), :proxy(1)]
 }
+
+test "localhost and the names under it are local, on any port" (port: u16) {
+  name =
+    each("localhost", "LOCALHOST", "app.localhost", "a.b.LocalHost", "ü.localhost", ".localhost")
+  expect endpoint(name + each("", "."), port).is_local()
+}
+
+test "a loopback address is local, in any spelling" {
+  host = each(
+    "127.0.0.0",
+    "127.0.0.1",
+    "127.255.255.255",
+    "::ffff:127.0.0.1",
+    "::FFFF:127.9.9.9",
+    "::ffff:7f00:1",
+    "0:0:0:0:0:ffff:7FFF:ffff",
+    "::1",
+    "0:0:0:0:0:0:0:1",
+    "0::0001",
+    "::0.0.0.1",
+  )
+  expect endpoint(host).is_local()
+}
+
+test "a name that only looks local isn't" {
+  host = each(
+    "",
+    ".",
+    "..",
+    "localhos",
+    "notlocalhost",
+    "a-localhost.",
+    "localhosts",
+    "localhost.test",
+    "a.localhost.test",
+    "localhost..",
+    "a.localhost..",
+    "localhoſt",
+    "127.0.0.1.test",
+    "127.0.0.1.",
+    "127.1",
+    "127.0.0.01",
+    "127.0.0.256",
+    "[::1]",
+    "::1%lo",
+  )
+  expect not endpoint(host).is_local()
+}
+
+test "no other address is local, even with 127.0.0.1 inside it" {
+  host = each(
+    "126.255.255.255",
+    "128.0.0.0",
+    "1.0.0.127",
+    "0.0.0.0",
+    "0.0.0.1",
+    "::",
+    "::2",
+    "1::1",
+    "7f00::1",
+    "::ffff:0.0.0.1",
+    "::ffff:128.0.0.1",
+    "::127.0.0.1",
+    "64:ff9b::127.0.0.1",
+    "2002:7f00:1::",
+  )
+  expect not endpoint(host).is_local()
+}
