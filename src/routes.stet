@@ -31,8 +31,9 @@ fn is_localhost(host: [u8]) -> Bool {
     or name.last_items(".localhost".size).equals_no_case_ascii(".localhost")
 }
 
-// `direct_first` falls back to the proxies, if there are any. `proxy_only` never dials the server
-// or looks up its name. That one is zero in C, so leaving the field out can't bypass a proxy.
+// `direct_first` falls back to any proxies, unless the server is local, like localhost or ::1.
+// `proxy_only` never dials the server or looks up its name, even if it's local. That one is zero in
+// C, so leaving the field out can't bypass a proxy.
 pub type Policy = proxy_only | direct_first
 
 // A server to reach, and the proxies that are configured for it, in the order to try them.
@@ -54,18 +55,24 @@ pub fn Request.problem(self) -> BadRequest? {
   none
 }
 
+// A proxy would take a local server's host to mean the proxy's own machine. But a proxy-only
+// request has no other way to go.
+fn Request.uses_proxies(self) -> Bool { @policy is :proxy_only or not @server.is_local() }
+
 // The host to look up and dial for this way. Returns none if the request doesn't allow it.
 pub fn Request.endpoint(self, via: Via) -> read Endpoint? {
   claim if via is :direct {
     result == if @policy is :proxy_only { none } else { @server }
   }
 
-  claim if via is :proxy(index) { result == @proxies.get(index) }
+  claim if via is :proxy(index) {
+    result == if @uses_proxies() { @proxies.get(index) } else { none }
+  }
 
   match via {
     :direct if @policy is :direct_first => @server
-    :direct => none
-    :proxy(index) => @proxies.get(index)
+    :proxy(index) if @uses_proxies() => @proxies.get(index)
+    else => none
   }
 }
 
@@ -79,6 +86,8 @@ pub fn Request.ways(self) -> List<Via> {
 
   var ways = List<Via>()
   if @policy is :direct_first { ways.push(:direct) }
+  if @proxies.is_empty() or not @uses_proxies() { return ways }
+
   for index in 0..@proxies.size {
     invariant every via: Via {
       ways.has(via)

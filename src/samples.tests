@@ -1,6 +1,6 @@
 // Short names for the values that tests use.
 
-import ./addresses { Address, Ipv6 }
+import ./addresses { Address, Family, Ipv6 }
 import ./routes { Endpoint, Policy, Request, Route }
 
 // 192.0.2.n
@@ -9,6 +9,12 @@ pub fn v4(n: u8) -> Address { :ipv4([192, 0, 2, n]) }
 // 2001:db8::n
 pub fn v6(n: u8) -> Address {
   :ipv6(Ipv6 { bytes: [0x20, 0x01, 0x0d, 0xb8, 0, 0, 0, 0, 0, 0, 0, 0, 0, 0, 0, n] })
+}
+
+// ::1 or 127.0.0.1
+pub fn loopback(family: Family) -> Address {
+  if family is :ipv4 { return :ipv4([127, 0, 0, 1]) }
+  :ipv6(Ipv6 { bytes: [0, 0, 0, 0, 0, 0, 0, 0, 0, 0, 0, 0, 0, 0, 0, 1] })
 }
 
 // fe80::1, on this interface.

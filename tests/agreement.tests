@@ -40,6 +40,8 @@ fn draw_settings(edit rng: Rng, tick: Duration) -> Settings {
 }
 
 fn draw_request(edit rng: Rng) -> Request {
+  local = one_of(edit rng, ["localhost", "app.LocalHost.", "127.0.0.1", "::ffff:127.0.0.1", "::1"])
+  lookalike = one_of(edit rng, ["notlocalhost", "localhost.test", "localhost.."])
   one_of(edit rng, [
     request(),
     request(:direct_first, ["proxy"]),
@@ -50,6 +52,9 @@ fn draw_request(edit rng: Rng) -> Request {
     Request { ..request(:direct_first, ["proxy"]), server: endpoint(literal_host, 80) },
     Request { ..request(), server: endpoint("EXAMPLE.com") },
     Request { ..request(), server: endpoint("example.com", 80) },
+    Request { ..request(:direct_first, ["proxy", literal_host]), server: endpoint(local) },
+    Request { ..request(:proxy_only, ["proxy", literal_host]), server: endpoint(local) },
+    Request { ..request(:direct_first, [local]), server: endpoint(lookalike) },
   ])
 }
 

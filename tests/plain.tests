@@ -9,11 +9,24 @@ import /src/messages {
 }
 import /src/lanes { LookupState }
 import /src/routes { Endpoint, Request, Route, Via }
-import /src/samples { v4 }
+import /src/samples { loopback, v4 }
 import /src/settings { Settings }
 
-// The only host that's written as an address.
 pub const literal_host = "192.0.2.1"
+
+// These are the only hosts that are written as addresses.
+fn written_address(host: [u8]) -> Address? {
+  if host == literal_host.bytes { return v4(1) }
+  if host == "::1".bytes { return loopback(:ipv6) }
+  if host == "127.0.0.1".bytes or host == "::ffff:127.0.0.1".bytes { return loopback(:ipv4) }
+  none
+}
+
+fn is_local(host: [u8]) -> Bool {
+  if written_address(host) is some(address) { return address == loopback(family_of(address)) }
+  name = host.utf8_lossy().lower_ascii()
+  name.split('.').list().reversed() is ["localhost", ..] | ["", "localhost", ..]
+}
 
 fn family_of(address: Address) -> Family {
   if address is :ipv4(_) { :ipv4 } else { :ipv6 }
@@ -93,6 +106,10 @@ type PlainRace {
 }
 
 fn PlainRace.next_way(self) -> Via? {
+  if @request.policy is :direct_first and is_local(@request.server.host) {
+    return if @ways.is_empty() { :direct } else { none }
+  }
+
   var all = List<Via>()
   if @remembered is some(note) { all.push(note.route.via) }
   if @request.policy is :direct_first { all.push(:direct) }
@@ -105,8 +122,8 @@ fn PlainRace.start_way(edit self, via: Via, now: Moment) {
   favorite = if @remembered?.route.via == via { @remembered?.route.address } else { none }
   families: List<Family> = if favorite is some(:ipv4(_)) { [:ipv4, :ipv6] } else { [:ipv6, :ipv4] }
   var way = Way { via, endpoint, started_at: now, favorite, preferred: families[0] }
-  if endpoint.host == literal_host.bytes {
-    way.found.push(v4(1))
+  if written_address(endpoint.host) is some(address) {
+    way.found.push(address)
   } else {
     way.lookups = families.map(family => LookupResult { via, family, state: :unsent })
   }

@@ -4,7 +4,7 @@ import /racer { Racer }
 import /src/addresses { Address }
 import /src/messages { AttemptId, LookupId, RaceId }
 import /src/routes { Request, Route }
-import /src/samples { at, request, v4, v6 }
+import /src/samples { at, loopback, request, v4, v6 }
 import /src/settings { Settings }
 
 pub data Reply { found: List<Address>, delay: Duration = 15ms }
@@ -13,10 +13,14 @@ pub data Reply { found: List<Address>, delay: Duration = 15ms }
 pub data Script {
   ipv6: Reply? = Reply { found: [v6(1)] },
   ipv4: Reply? = Reply { found: [v4(1)] },
+  // These names are at ::1 and 127.0.0.1, whatever the replies list.
+  loopback_names: List<Text> = [],
   working: List<Route> = [],
   refusing: List<Route> = [],
   // These connect, but never finish their handshakes.
   stalling: List<Route> = [],
+  // How long after its dial a working route finishes its handshake.
+  handshake_time: Duration = 60ms,
 }
 
 type News =
@@ -75,10 +79,13 @@ pub fn Scene.play(edit self, duration: Duration) {
       :wake_at(time) => @wait(min(time, end))
       :look_up(query) => {
         edit run = @runs[query.id.race]
-        run.lookups.push("{(@now - run.began).ms()} {query.host.utf8_lossy()}")
+        host = query.host.utf8_lossy()
+        run.lookups.push("{(@now - run.began).ms()} {host}")
         script = run.script
         reply = (if query.id.family is :ipv6 { script.ipv6 } else { script.ipv4 }) else continue
-        @inbox.push((@now + reply.delay, :answer(query.id, reply.found)))
+        var found = reply.found
+        if script.loopback_names.has(host) { found = [loopback(query.id.family)] }
+        @inbox.push((@now + reply.delay, :answer(query.id, found)))
       }
       :dial(dial) => {
         @log("dial", dial.attempt)
@@ -88,7 +95,10 @@ pub fn Scene.play(edit self, duration: Duration) {
           @inbox.push((@now + 20ms, :connection(dial.attempt)))
         }
 
-        if script.working.has(dial.route) { @inbox.push((@now + 60ms, :handshake(dial.attempt))) }
+        if script.working.has(dial.route) {
+          @inbox.push((@now + script.handshake_time, :handshake(dial.attempt)))
+        }
+
         if script.refusing.has(dial.route) { @inbox.push((@now + 20ms, :refusal(dial.attempt))) }
       }
       :close(attempt) => @log("close", attempt)
@@ -133,6 +143,7 @@ fn describe(route: Route) -> Text {
   address = match route.address {
     :ipv4(bytes) => bytes.map(byte => "{byte}").join(".")
     :ipv6(six) if route.address == v6(six.bytes[15]) => "2001:db8::{six.bytes[15]}"
+    :ipv6(_) if route.address == loopback(:ipv6) => "::1"
     :ipv6(six) => "{six}"
   }
 

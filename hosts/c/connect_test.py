@@ -64,13 +64,27 @@ class ConnectTest(unittest.TestCase):
     def test_an_unreachable_server_falls_back_to_a_proxy(self):
         port = self.unreachable()
         proxy, asked = self.proxy(b"HTTP/1.1 200 OK\r\n\r\n")
-        steps, times = self.connect(f"--proxy 127.0.0.1 {proxy} 127.0.0.1 {port}", 0)
+        steps, times = self.connect(f"--proxy 127.0.0.1 {proxy} --address 127.0.0.1 app.test {port}", 0)
         self.assertEqual(steps, [
+            "look up app.test (IPv6)", "look up app.test (IPv4)",
             f"dial 127.0.0.1:{port}", f"dial 127.0.0.1:{proxy} (proxy)",
             f"close 127.0.0.1:{port}", f"won 127.0.0.1:{proxy} (proxy)",
         ])
-        self.assertGreaterEqual(times[1], 2000)
-        self.assertEqual(asked, [f"CONNECT 127.0.0.1:{port} HTTP/1.1"])
+        self.assertGreaterEqual(times[3], 2000)
+        self.assertEqual(asked, [f"CONNECT app.test:{port} HTTP/1.1"])
+
+    def test_a_local_server_that_refuses_spares_the_proxy(self):
+        _, closed = self.bound()
+        proxy, port = self.listening()
+        lookups = ["look up localhost (IPv6)", "look up localhost (IPv4)"]
+        for server, first_steps in [("127.0.0.1", []), ("--address 127.0.0.1 localhost", lookups)]:
+            with self.subTest(server=server):
+                steps, _ = self.connect(f"--proxy 127.0.0.1 {port} {server} {closed}", 1)
+                self.assertEqual(steps, [
+                    *first_steps, f"dial 127.0.0.1:{closed}", f"close 127.0.0.1:{closed}",
+                    "failed: no route works", f"127.0.0.1:{closed}: Connection refused",
+                ])
+        self.assertEqual(select.select([proxy], [], [], 0)[0], [])
 
     def test_a_proxy_only_failure_lists_its_attempts_and_spares_the_server(self):
         server, port = self.listening()

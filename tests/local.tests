@@ -1,0 +1,140 @@
+// A proxy that's asked for localhost reaches its own machine, so a local server is raced without
+// any.
+
+import /racer { Racer }
+import /src/routes { Policy, Request, Route }
+import /src/samples { at, direct, endpoint, loopback, request, v4, v6 }
+import /src/settings { Settings }
+import ./scenes { Scene, Script }
+import /src/addresses { Address }
+
+fn request_for(host: Str, policy: Policy = :direct_first) -> Request {
+  Request { ..request(policy, ["p.test"]), server: endpoint(host) }
+}
+
+fn by_proxy(address: Address) -> Route { Route { via: :proxy(0), address, port: 3128 } }
+
+// The proxy works, and the server refuses. If its host is a name, that's at ::1 and 127.0.0.1.
+fn refusing(host: Str) -> Script {
+  var found: List<Address> = [loopback(:ipv6), loopback(:ipv4)]
+  if addresses.parse(host) is some(written) { found = [written.unmapped()] }
+  Script {
+    loopback_names: [host],
+    working: [by_proxy(v6(1)), by_proxy(v4(1))],
+    refusing: found.map(direct),
+  }
+}
+
+fn silent(host: Str) -> Script { Script { ..refusing(host), refusing: [] } }
+
+const both_refused = "15 dial ::1, 35 dial 127.0.0.1, "
+  + "55 exhausted [connect_failed(111), connect_failed(111)] [ipv6 answered, ipv4 answered]"
+
+test "a local name that refuses fails without its proxy" {
+  var scene = Scene.new()
+  host = each("localhost", "LOCALHOST", "localhost.", "app.localhost", "a.b.LocalHost.")
+  id = scene.start(refusing(host), request_for(host))
+  expect scene.finish(id) == both_refused
+  expect scene.lookups(id) == ["0 {host}", "0 {host}"]
+}
+
+test "a local address that refuses fails after one dial, with no lookup" {
+  var scene = Scene.new()
+  (host, dialed) = each(
+    ("127.0.0.1", "127.0.0.1"),
+    ("127.255.0.9", "127.255.0.9"),
+    ("::1", "::1"),
+    ("0:0:0:0:0:0:0:1", "::1"),
+    ("::ffff:127.0.0.1", "127.0.0.1"),
+  )
+  id = scene.start(refusing(host), request_for(host))
+  expect scene.finish(id) == "0 dial {dialed}, 20 exhausted [connect_failed(111)] []"
+  expect scene.lookups(id).is_empty()
+}
+
+test "a slow local server is waited for" {
+  var scene = Scene.new()
+  var script = Script { ..silent("127.0.0.1"), handshake_time: 3s }
+  script.working.push(direct(loopback(:ipv4)))
+  id = scene.start(script, request_for("127.0.0.1"))
+  expect scene.finish(id) == "0 dial 127.0.0.1, 3000 won 127.0.0.1"
+  expect scene.lookups(id).is_empty()
+}
+
+test "a network change doesn't bring the proxy back" {
+  var scene = Scene.new()
+  id = scene.start(silent("localhost"), request_for("localhost"))
+  scene.play(1s)
+  scene.move_to("work")
+  expect scene.finish(id)
+    == "15 dial ::1, 265 dial 127.0.0.1, 1015 dial ::1, 1265 dial 127.0.0.1, 11265 exhausted "
+      + "[network_changed, network_changed, timed_out, timed_out] [ipv6 answered, ipv4 answered]"
+  expect scene.lookups(id) == ["0 localhost", "0 localhost", "1000 localhost", "1000 localhost"]
+}
+
+test "a local name whose lookups are overdue fails without its proxy" {
+  var scene = Scene.new()
+  expect scene.race(Script { ipv6: none, ipv4: none }, request_for("localhost"))
+    == "8000 exhausted [] [ipv6 pending, ipv4 pending]"
+}
+
+test "a name that only resolves to loopback falls back to its proxy" {
+  var scene = Scene.new()
+  host = each("notlocalhost", "localhost.test", "127.0.0.1.test")
+  expect scene.race(refusing(host), request_for(host))
+    == "15 dial ::1, 35 dial 127.0.0.1, 70 dial proxy 2001:db8::1, 130 won proxy 2001:db8::1"
+}
+
+test "an address that isn't loopback falls back to its proxy" {
+  var scene = Scene.new()
+  host = each("128.0.0.1", "::2", "0.0.0.0")
+  expect scene.race(refusing(host), request_for(host))
+    .ends_with(", 35 dial proxy 2001:db8::1, 95 won proxy 2001:db8::1")
+}
+
+test "a local proxy is used for another server" {
+  var scene = Scene.new()
+  script = Script {
+    loopback_names: ["localhost"],
+    working: [by_proxy(loopback(:ipv6)), by_proxy(loopback(:ipv4))],
+    refusing: [direct(v6(1)), direct(v4(1))],
+  }
+
+  wanted = Request { ..request(:direct_first, ["localhost"]), server: endpoint("a.test") }
+  expect scene.race(script, wanted)
+    == "15 dial 2001:db8::1, 35 dial 192.0.2.1, 70 dial proxy ::1, 130 won proxy ::1"
+}
+
+test "a bad proxy is refused, though it would be left out" {
+  var racer = Racer.new(Settings {}, "home")
+  wanted = Request { ..request_for("localhost"), proxies: [endpoint("p.test", 0)] }
+  expect racer.start(wanted, at(0)) fails :bad_proxy(0)
+}
+
+test "a proxy-only local server goes by its proxy, and a direct-first race doesn't learn that" {
+  var scene = Scene.new()
+  host = each("localhost", "127.0.0.1", "::1")
+  id = scene.start(refusing(host), request_for(host, :proxy_only))
+  expect scene.finish(id) == "15 dial proxy 2001:db8::1, 75 won proxy 2001:db8::1"
+  expect scene.lookups(id) == ["0 p.test", "0 p.test"]
+  expect not scene.race(refusing(host), request_for(host)).contains("proxy")
+}
+
+test "a local server's route is remembered, for requests with the same proxies" {
+  var scene = Scene.new()
+  script = Script { loopback_names: ["localhost"], working: [direct(loopback(:ipv4))] }
+  wanted = request_for("localhost")
+  unaided = "15 dial ::1, 265 dial 127.0.0.1, 325 won 127.0.0.1"
+  expect scene.race(script, wanted) == unaided
+  expect scene.race(script, wanted) == "15 dial 127.0.0.1, 75 won 127.0.0.1"
+  expect scene.race(script, Request { ..wanted, proxies: [] }) == unaided
+}
+
+test "a local race waits for a place, and then leaves its proxy out" {
+  var scene = Scene.new(Settings { max_races_per_server: 1 })
+  first = scene.start(refusing("localhost"), request_for("localhost"))
+  second = scene.start(refusing("localhost"), request_for("localhost"))
+  expect scene.finish(first) == both_refused
+  expect scene.finish(second).starts_with("70 dial ::1, 90 dial 127.0.0.1, 110 exhausted")
+  expect scene.lookups(second) == ["55 localhost", "55 localhost"]
+}
