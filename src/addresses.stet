@@ -61,9 +61,19 @@ pub spec fn is_all_zeros(address: Address) -> Bool {
 
 // Whether it's in 127.0.0.0/8, or is ::1.
 pub fn Address.is_loopback(self) -> Bool {
+  claim result == is_own_machine(self)
+
   match self {
     :ipv6(six) => six.bytes == [0, 0, 0, 0, 0, 0, 0, 0, 0, 0, 0, 0, 0, 0, 0, 1]
     :ipv4(four) => four[0] == 127
+  }
+}
+
+// RFC 1122, section 3.2.1.3, and RFC 4291, section 2.5.3.
+pub spec fn is_own_machine(address: Address) -> Bool {
+  match address {
+    :ipv6(six) => six.bytes[15] == 1 and every i in 0..15 { six.bytes[i] == 0 }
+    :ipv4(four) => four is [127, _, _, _]
   }
 }
 

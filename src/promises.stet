@@ -61,11 +61,13 @@ pub spec fn is_fair(race: Race, instruction: Instruction, now: Moment) -> Bool {
       and query.id.round == race.round
       and not was_asked(race, query.id)
       and may_look_up(race.plan.request, query)
+      and not is_left_out(race.plan.request, query.id.via)
     :dial(dial) => race.has_begun
       and now < race.deadline
       and dial.attempt.race == race.id
       and dial.attempt.number == race.attempts.all.size
       and may_dial(race.plan.request, dial.route)
+      and not is_left_out(race.plan.request, dial.route.via)
       and belongs_to(race, dial.route.via, dial.route.address)
       and is_unblocked(race.plan.request, dial.route)
       and is_new(race, dial.route)
@@ -76,15 +78,25 @@ pub spec fn is_fair(race: Race, instruction: Instruction, now: Moment) -> Bool {
     :won(winner) => winner.attempt.race == race.id
       and race.attempts.winner == winner.attempt.number
       and is_only_one_open(race.attempts, winner)
+      and not is_left_out(race.plan.request, winner.route.via)
     :failed(failure) => failure.race == race.id
       and race.attempts.winner is none
       and lists_all_closed(race.attempts, failure)
       and (race.has_begun or failure.lookups.is_empty())
+      and (every lookup in failure.lookups { not is_left_out(race.plan.request, lookup.via) })
       and may_lose(race, failure.reason, now)
       and if failure.reason is :exhausted {
         every lost in failure.attempts { lost.loss is not :race_ended }
       }
   }
+}
+
+// **Local servers.** A race that may go straight to the caller's own machine has no use for a
+// proxy, which would reach another.
+pub spec fn is_left_out(request: Request, via: Via) -> Bool {
+  via is :proxy(_)
+    and request.policy is :direct_first
+    and routes.means_own_machine(request.server.host)
 }
 
 // **Proxy only.** The server's name isn't looked up, since even that would give it away.
@@ -109,7 +121,9 @@ pub spec fn belongs_to(race: Race, via: Via, address: Address) -> Bool {
   request = race.plan.request
   has_found(race, via, address) or match via {
     :direct => request.policy is :direct_first and request.server.is_written_as(address)
-    :proxy(index) => request.proxies.get(index) is some(proxy) and proxy.is_written_as(address)
+    :proxy(index) => not is_left_out(request, via)
+      and request.proxies.get(index) is some(proxy)
+      and proxy.is_written_as(address)
   }
 }
 
@@ -180,6 +194,7 @@ pub spec fn has_failed(race: Race, via: Via, now: Moment) -> Bool {
 }
 
 spec fn has_name(request: Request, via: Via) -> Bool {
+  if is_left_out(request, via) { return false }
   match via {
     :direct => request.policy is :direct_first and addresses.parse(request.server.host) is none
     :proxy(index) =>
@@ -394,6 +409,7 @@ pub spec fn has_hope(race: Race, time: Moment) -> Bool {
 }
 
 spec fn allows(request: Request, via: Via) -> Bool {
+  if is_left_out(request, via) { return false }
   if via is :proxy(index) { index < request.proxies.size } else { request.policy is :direct_first }
 }
 

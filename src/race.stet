@@ -50,6 +50,10 @@ pub type Race {
     @plan.has_given(@attempts.all[number].route)
   }
   claim every number in 0..@round_start { @attempts.all[number].stage is not :running }
+  // **Local servers.** No attempt on any network, and so no winner, is by a proxy that's left out.
+  claim every attempt in @attempts.all {
+    not promises.is_left_out(@plan.request, attempt.route.via)
+  }
   // Each route that the plan has given was dialed.
   claim every route: Route {
     if @plan.has_given(route) { promises.has_dialed(self, route.via, route.address) }
@@ -415,6 +419,7 @@ fn Race.connection(self, number: Size) -> Connection {
 
 fn Race.failure(self, reason: Reason) -> Failure {
   claim @has_begun or result.lookups.is_empty()
+  claim every lookup in result.lookups { not promises.is_left_out(@plan.request, lookup.via) }
 
   var lookups = List<LookupResult>()
   for via, lane in @plan.lanes {

@@ -21,14 +21,36 @@ pub spec fn Endpoint.is_written_as(self, address: Address) -> Bool {
 
 // Whether the host, as it's written, means the machine of whoever reads it.
 fn Endpoint.is_local(self) -> Bool {
+  claim result == means_own_machine(@host)
+
   is_localhost(@host)
     or (addresses.parse(@host) is some(address) and address.unmapped().is_loopback())
 }
 
 fn is_localhost(host: [u8]) -> Bool {
+  claim result == is_under_localhost(host)
+
   name = host.strip_suffix(".") else host
   name.equals_no_case_ascii("localhost")
     or name.last_items(".localhost".size).equals_no_case_ascii(".localhost")
+}
+
+pub spec fn means_own_machine(host: [u8]) -> Bool {
+  opaque
+  is_under_localhost(host)
+    or (addresses.parse(host) is some(written) and addresses.is_own_machine(written.unmapped()))
+}
+
+// RFC 6761, section 6.3: the name's last label is localhost, and the root's dot may follow it.
+spec fn is_under_localhost(host: [u8]) -> Bool {
+  has_localhost_label(host, host.size - 9)
+    or (host.last() == '.' and has_localhost_label(host, host.size - 10))
+}
+
+spec fn has_localhost_label(host: [u8], start: Int) -> Bool {
+  0 <= start <= host.size - 9
+    and (start == 0 or host[start - 1] == '.')
+    and every i in 0..9 { host[start + i].lower_ascii() == "localhost"[i] }
 }
 
 // `direct_first` falls back to any proxies, unless the server is local, like localhost or ::1.
