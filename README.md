@@ -83,12 +83,25 @@ from `start`. Its failure then lists no attempts or lookups. If you start many a
 `max_open` never delays a dial. If no `close` or `won` is due anyway, you're first told to close an
 older attempt, perhaps another race's. A failure lists that one as `crowded_out`.
 
+### Local servers
+A `direct_first` race to a local server goes straight to it, and leaves its proxies out, since a proxy
+would take that host to mean its own machine. A server is local, on any port, if its host is:
+- `localhost`, or a name that ends in `.localhost`, with ASCII case ignored, and with or without one
+  final dot.
+- An address in 127.0.0.0/8, with or without `::ffff:` before it, or `::1`, in any spelling that's taken
+  as an address. `127.1` and `[::1]` are taken as names, and aren't local.
+
+Only the host as you wrote it counts, and not what its lookup finds. A local name is still looked up,
+and a bad proxy is still refused. A proxy that's on your machine is used like any other.
+**A `proxy_only` request goes by its proxies even if its server is local,** since it's never dialed
+directly.
+
 [NOTES.md](NOTES.md) has the finer rules.
 
 ## What's proved
 These hold for the exported calls, with any settings that are accepted and any reports in any order.
-The claims are in racer.stet, src/promises.stet and src/places.stet. A *way* is the direct way, or one
-proxy.
+The claims are in racer.stet, src/promises.stet, src/routes.stet and src/places.stet. A *way* is the
+direct way, or one proxy that isn't left out.
 - **One ending.** A race ends at most once, and gives no instruction after that. A failure lists
   every attempt, with its route and when it was dialed.
 - **Closed once.** By the time a race ends, you've been told to close each losing attempt exactly
@@ -108,6 +121,9 @@ proxy.
 - **Proxy only.** A proxy-only race only looks up its proxies' hosts, and only dials its proxies.
   Every dial has its way's port, and an address that's written as that way's host or was found by
   its lookup on this network. So a proxy is dialed wherever your resolver says that it is.
+- **Local servers.** A `direct_first` race to a local server never looks up a proxy, dials one or wins
+  by one, on any network, and its failure lists only the direct way's attempts and lookups. Exactly
+  the hosts listed above are local, and no other race leaves a proxy out.
 - **No flooding.** A race's dials are at least `min_dial_gap` apart, and each running attempt gets
   its head start. A way gets its whole `fallback_delay`, unless it has no address or attempt left,
   and no lookup that's unfinished and in time.
