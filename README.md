@@ -100,62 +100,79 @@ directly.
 
 ## What's proved
 These hold for the exported calls, with any settings that are accepted and any reports in any order.
-The claims are in racer.stet, src/promises.stet, src/routes.stet and src/places.stet. A *way* is the
-direct way, or one proxy that isn't left out.
+A *way* is the direct way, or one proxy that isn't left out. A *route* is one address by one way. A race
+is *decided* once it has a winner or a reason to fail, and *ends* when you're given its `won` or `failed`.
+
+How a race ends:
 - **One ending.** A race ends at most once, and gives no instruction after that. A failure lists
   every attempt, with its route and when it was dialed.
 - **Closed once.** By the time a race ends, you've been told to close each losing attempt exactly
   once. You're never told to close the winner, which is the first running attempt whose handshake
   you report as successful.
-- **No repeats.** A race doesn't dial an address twice by the same way, unless the network has
-  changed in between.
+- **Nothing is given up early.** A race only times out at its deadline, and is only canceled by you.
+  Before then, `next` doesn't stop an attempt that's within its timeout, except to make room. A report
+  on one race changes no other.
+- **Everything is tried.** A race only fails as `exhausted` once it has dialed every address of every
+  way, apart from blocked ones, and each lookup has had its last answer or is overdue. Only its last
+  network counts.
+
+What it looks up and dials:
+- **No repeats.** A race doesn't dial a route twice, unless the network has changed in between.
 - **Late answers join.** Until a race is decided, it accepts every answer to a lookup that it asked
-  for on this network, even after that lookup's last. It only fails as `exhausted` once, on its last
-  network, both lookups of each way's name have had their last answer or are overdue, and it has
-  dialed every address that was written as a host, or was accepted and isn't blocked.
+  for on this network, even after that lookup's last.
+- **Addresses.** Every dial has its way's port, and an address that you wrote as that way's host or
+  that its lookup found on this network. ::ffff:192.0.2.1 becomes 192.0.2.1, and any other address is
+  left as it is, scope and all.
 - **Blocked names.** 0.0.0.0, ::ffff:0.0.0.0 and ::, with any scope, are only dialed if you wrote
   that way's host as that address.
-- **Overdue lookups.** A lookup is overdue from `lookup_timeout` after its `look_up`. Unless your
-  clock has stepped back, you're never told to sleep past the time when only overdue lookups stand
-  between a race and its next way, or its failure.
-- **Proxy only.** A proxy-only race only looks up its proxies' hosts, and only dials its proxies.
-  Every dial has its way's port, and an address that's written as that way's host or was found by
-  its lookup on this network. So a proxy is dialed wherever your resolver says that it is.
+- **Proxy only.** A proxy-only race only looks up its proxies' hosts, and only dials its proxies. A
+  proxy is dialed wherever your resolver says that it is, even at the server's own address.
 - **Local servers.** A `direct_first` race to a local server never looks up a proxy, dials one or wins
   by one, on any network, and its failure lists only the direct way's attempts and lookups. Exactly
   the hosts listed above are local, and no other race leaves a proxy out.
+
+When it acts:
 - **No flooding.** A race's dials are at least `min_dial_gap` apart, and each running attempt gets
   its head start. A way gets its whole `fallback_delay`, unless it has no address or attempt left,
-  and no lookup that's unfinished and in time.
+  and each of its lookups has ended or is overdue.
+- **No hanging.** While a race is running or queued you're never told `idle`, and a wake-up is in the
+  future and no later than its deadline. From its deadline on, a race only closes its attempts and ends.
+  `next` always returns, and doesn't panic with fewer than 2⁴⁸ races, if memory lasts.
+- **Woken in time.** Unless your clock has stepped back, you're never told to sleep past:
+  - An attempt's timeout, or the end of a `fallback_delay`.
+  - A waiting address's turn. That comes, at the latest, once the gap and the head starts have passed,
+    and its way's latest answer is `resolution_delay` old.
+  - The time when only overdue lookups keep a race from its next way, or from failing. A lookup is
+    overdue from `lookup_timeout` after its `look_up`.
+
+The limits:
 - **Open sockets.** The `dial`s that you've been given, less the `close`s and `won`s, never come to
   more than `max_open`.
-- **Places.** No more races hold places than `max_races` and `max_races_per_server` allow. After every
-  call, an undecided race is only queued if one of those limits is reached. A queued race gives no
+- **Making room.** An attempt is only closed to make room if `max_open` sockets are open, no `close` or
+  `won` is due anyway, and its race has a newer one that goes on running.
+- **Places.** No more races hold places than `max_races` and `max_races_per_server` allow, and an
+  undecided race only waits in the queue while one of those limits is reached. A queued race gives no
   `look_up` or `dial`, lists no attempts or lookups if it fails, and doesn't begin once it's canceled or
-  has reached its deadline. Which requests share a server is only tested.
-- **Making room.** An attempt is only crowded out if `max_open` sockets are open, no `close` or `won`
-  is due anyway, and its race has a newer one that goes on running.
-- **No hanging.** While a race is running or queued you're never told `idle`, and a wake-up is in the future
-  and no later than its deadline. From its deadline on, a race only closes its attempts and ends.
-  Unless your clock has stepped back, a wake-up is also no later than an attempt's timeout, the end
-  of a `fallback_delay`, or a waiting address's turn. That turn comes, at the latest, once the gap
-  and the head starts have passed, along with `resolution_delay` since its way's latest answer.
-- **Nothing is given up early.** A race only times out at its deadline, and is only canceled by you.
-  Before then, `next` doesn't stop an attempt that's within its timeout, except to make room. A report
-  changes no other race.
-- **Networks.** A change stops each undecided race's attempts and drops its answers, and leaves a
-  decided or queued race as it was. A win is stored, and a failure may forget the route, for
-  the network that the race was decided on. No other route changes, except that storing a win may
-  drop others. A win isn't stored if `memory_size` is 0, or if it's by the way that the race
-  remembered, and that route has expired since.
-- **Forgetting.** A failure that isn't a cancel forgets the stored route exactly if, since the race's
-  last network change, an attempt by that route failed or timed out, and is marked as later than the
-  win that stored it. That those marks follow the order of dials and wins is only tested.
-- **Addresses.** ::ffff:192.0.2.1 becomes 192.0.2.1, and any other address is left as it is, scope and all.
-- `next` always returns, and doesn't panic with fewer than 2⁴⁸ races, if memory lasts.
+  has reached its deadline.
 
-The proofs stop at the C interface. They go by Stet's own `addr.parse` for which hosts are
-addresses, and by the library's own checks for which settings and requests are bad.
+Networks and the memory:
+- **Network changes.** A change stops a race's attempts and drops its answers. A race that's decided or
+  queued is left as it was.
+- **Remembering.** A win is stored for the network that the race was decided on, unless `memory_size` is
+  0, or the race won by its remembered way after that route had expired. Storing it may drop other
+  routes, but never alters one.
+- **Forgetting.** A failure can only forget the route that's stored for its own request and network, and
+  only if the race has dialed that route since its last network change. A cancel forgets nothing. The
+  rest of the rule is only tested: the route is forgotten exactly if that attempt failed or timed out,
+  and no win has stored the route since it was dialed.
+
+The proofs stop at the C interface. They go by Stet's own `addr.parse` for which hosts are addresses.
+They also take the library's word for these, which are only tested:
+- Which settings and requests are bad.
+- Why an attempt lost, such as `timed_out` or `crowded_out`.
+- Which requests share a server or a remembered route, and when that route expires.
+
+The claims are in racer.stet, src/promises.stet, src/routes.stet and src/places.stet.
 
 ## What's only tested
 tests/agreement.tests compares every instruction and receipt with those of a plain Racer, which shares
@@ -164,7 +181,8 @@ none of the library's logic, under generated settings and calls. With the other 
 - That the other family does wait for `resolution_delay`, and that this wait and a way's head start
   are cut short when they should be.
 - That a race fails as soon as it's exhausted, and the losses and lookups that a failure lists.
-- That a remembered route goes first, which requests share one, when it expires and which is dropped.
+- That a remembered route goes first, which requests share one, when it expires, which is dropped, and
+  exactly which failures forget one.
 - Which queued race begins next, that it consults the memory then, and that one which never begins
   doesn't change which route is dropped next.
 - That room is only made for a dial that's due, that this dial gets it, and which attempt is crowded out.
