@@ -48,3 +48,50 @@ README.md said that exactly which failures forget a route is proved. That rests 
 recorded for each attempt, which no claim fixes. In a scratch copy, I recorded attempts that the
 deadline cuts short as `timed_out`, and some failed handshakes as `crowded_out`, and `stet prove` still
 passed. The committed code recorded the right losses in my runs, so only README.md needs correcting.
+
+## 2027-01-07, at 36a3a47
+**No bug found.** This looked where the review above didn't. The code is the same, so its questions stand.
+
+### What I tried
+Everything went through the built C library.
+- About 4 million hosts that are addresses, or nearly. The library agreed with `inet_pton` on which are
+  addresses, what they are and which are local.
+- 2,500 random networks, each run again with one thing changed: the clock's origin (negative, and near
+  ±2⁵⁹), all times multiplied by 7, extra calls of `next`, each report made twice, and answers given one
+  address at a time. Each race did the same. With limits out of reach, it also did the same alone.
+- The order of 2,500 answers full of repeats, and 180,000 races against a plain model of the memory,
+  at six sizes from 1 to `INT64_MAX`.
+- Eight Racers at once on threads with small stacks, a `fork` with races under way, instructions that
+  outlive their Racer, C++, C99 and a shared object. `racer_TRY` with a bad time, and 414 caps on memory.
+- Steady load for ten minutes of made-up time, and a clock that steps back. With no deadline, one race
+  through 16,000 addresses or network changes took under 4 s, though that grows with the square.
+- The small caller with proxies that drip, reset, stop short or send `100 Continue` without end.
+
+### For the owner to decide
+I saw each of these. Settings are standard unless given, and lookups answer after 15 ms.
+1. **Under steady overload, no race wins at all.** A healthy server finishes each handshake 1 s after
+   the dial, so its six places serve about six races a second. Start ten a second, for ten minutes.
+   The first 420 win, the last of them at 72 s. All 5,580 others are dialed, and fail as `timed_out`,
+   since each leaves the queue with less than the second that it needs. Forty a second, each to its own
+   server, stop winning at 138 s. README.md only warns of timing out untried, and its advice just puts
+   this off: with a `race_timeout` of 60 s, wins stop at 146 s. With `max_races_per_server` at 32, all
+   6,000 win. Should a race with little time left give up its turn, or the queue have a limit?
+2. **An older race's win can send an hour of races by a proxy.** Direct dials are lost for the first
+   second, and then work. A race from 0 s wins by the proxy at 2,075 ms, after the same request from
+   1 s has won directly at 1,075 ms. Races at 5 s and 3,500 s then go by the proxy, and never try the
+   direct way. Should a proxy's win replace a direct route that was stored while its race ran?
+3. **Losing the link can erase what worked on that network.** At home the direct way is silent, and the
+   proxy is remembered. The link drops at 10 s, so a race's dials all fail at once, and it's `exhausted`
+   by 10,051 ms. The change is reported at 10,200 ms. Back at home, the next race takes 2,075 ms, and not
+   75. Should a caller be able to say that a failure was this machine's, and not the route's?
+4. **A clock that steps back can fail a queued race.** Six races to one server start at 0 ms. Its IPv6
+   address is silent, and its IPv4 one works. The clock goes back 60 s at 100 ms, and a seventh starts at
+   200 ms. It times out untried, where without the step it wins at 400 ms. NOTES.md says that a step back
+   "only delays things". I don't count it as a bug, since the clock has to be monotonic, and the six
+   are only delayed. Should that line mention the queue?
+5. **A host with a port or brackets isn't refused.** `localhost:8080`, `[2001:db8::1]` and `u@b.test/` are
+   all taken as names. The small caller sends a proxy `CONNECT [[2001:db8::1]]:443` and
+   `CONNECT u@b.test/:443`. Should such hosts be `bad_server`?
+6. **The small caller gives no reason when DNS is at fault.** For a blocked name
+   (`connect --address 0.0.0.0 a.test 9`), and after 8 s of a silent resolver, it says "failed: no route
+   works", and lists nothing. Should it show the lookups that found nothing or never answered?
