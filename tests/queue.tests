@@ -3,7 +3,7 @@
 import /src/routes { Request, Route }
 import /src/samples { direct, endpoint, request, v4, v6 }
 import /src/settings { Settings }
-import ./scenes { Scene, Script }
+import ./scenes { Reply, Scene, Script }
 
 const by_either = Script { working: [direct(v6(1)), direct(v4(1))] }
 const by_ipv4 = Script { working: [direct(v4(1))] }
@@ -72,7 +72,7 @@ test "a queued race is canceled, or times out, without ever beginning" {
   scene.move_to("office")
   expect scene.finish(1).contains(" 5000 timed_out [network_changed, ")
   expect scene.finish(2) == "100 canceled [] []" and scene.lookups(2) == []
-  expect scene.finish(3) == "5000 timed_out [] []" and scene.lookups(3) == []
+  expect scene.finish(3) == "4000 timed_out [] []" and scene.lookups(3) == []
 }
 
 test "the queue keeps its order through a network change, and begins on the new network" {
@@ -96,4 +96,48 @@ test "a race that never begins doesn't change which route is dropped next" {
   expect scene.finish(queued) == "0 canceled [] []"
   expect scene.race(by_ipv4, to("b.test")) == "15 dial 192.0.2.1, 75 won 192.0.2.1"
   expect scene.race(by_ipv4, to("a.test")) == slow_win
+}
+
+const silent = Script { ipv6: Reply { found: [] } }
+
+test "under steady overload, races go on winning as fast as the server allows" {
+  var scene = Scene.new()
+  for _ in 1..=6000 {
+    _ = scene.start(Script { ..silent, working: [direct(v4(1))], handshake_time: 1s }, to("a.test"))
+    scene.play(100ms)
+  }
+
+  var wins = 0
+  for id in 1..=6000 {
+    story = scene.finish(id)
+    if story.ends_with(" won 192.0.2.1") {
+      wins += 1
+    } else {
+      expect story == "24000 timed_out [] []" and scene.lookups(id) == []
+    }
+  }
+
+  expect wins > 3600
+}
+
+// Race 2 is queued behind race 1, which would keep its place until its deadline.
+fn behind_a_silent_server() -> Scene {
+  var scene = Scene.new(Settings { max_races: 1, attempt_timeout: 60s })
+  for host in ["a.test", "b.test"] { _ = scene.start(silent, to(host)) }
+  scene
+}
+
+test "a race that leaves the queue just in time keeps its deadline" {
+  var scene = behind_a_silent_server()
+  scene.play(23_999ms)
+  scene.cancel(1)
+  expect scene.finish(2)
+    == "24014 dial 192.0.2.1, 30000 timed_out [race_ended] [ipv6 answered, ipv4 answered]"
+}
+
+test "a race gives up after four fifths of its time in the queue, even if a place is freed then" {
+  var scene = behind_a_silent_server()
+  scene.play(24s)
+  if each(true, false) { scene.cancel(1) }
+  expect scene.finish(2) == "24000 timed_out [] []" and scene.lookups(2) == []
 }
