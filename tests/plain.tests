@@ -93,6 +93,7 @@ type PlainRace {
   id: RaceId,
   request: Request,
   settings: Settings,
+  started_at: Moment,
   deadline: Moment,
   is_queued: Bool = true,
   network: u8 = 0,
@@ -103,6 +104,12 @@ type PlainRace {
   decision: Decision? = none,
   // None means at once.
   due: Moment? = none,
+}
+
+// When it times out, if it stays queued or goes on running.
+fn PlainRace.limit(self) -> Moment {
+  if not @is_queued { return @deadline }
+  @started_at + 1us * (4 * @settings.race_timeout.micros()).ceil_div(5)
 }
 
 fn PlainRace.next_way(self) -> Via? {
@@ -169,7 +176,7 @@ fn PlainRace.next(edit self, now: Moment, has_room: Bool) -> Instruction? {
   }
 
   if @next_way() is none and @is_stuck(now) { _ = @decide(:failed(:exhausted)) }
-  if now >= @deadline { _ = @decide(:failed(:timed_out)) }
+  if now >= @limit() { _ = @decide(:failed(:timed_out)) }
 
   if @tries.find_where(each => each.loss is not none and not each.is_closed) is some(number) {
     @tries[number].is_closed = true
@@ -177,7 +184,7 @@ fn PlainRace.next(edit self, now: Moment, has_room: Bool) -> Instruction? {
   }
 
   match @decision {
-    none if @is_queued => :wake_at(@deadline)
+    none if @is_queued => :wake_at(@limit())
     none => @go_on(now, has_room)
     some(:won(number)) => :won(@connection(number))
     some(:failed(reason)) => :failed(Failure {
@@ -361,7 +368,7 @@ fn PlainRacer.begin(edit self, index: Int, now: Moment) {
 fn PlainRacer.go_through_queue(edit self, now: Moment) {
   for index in 0..@races.size {
     if not @races[index].is_queued or not @has_place_for(@races[index].request.server) { continue }
-    if now >= @races[index].deadline { _ = @races[index].decide(:failed(:timed_out)) }
+    if now >= @races[index].limit() { _ = @races[index].decide(:failed(:timed_out)) }
     if @races[index].decision is none { @begin(index, now) }
   }
 }
@@ -369,7 +376,8 @@ fn PlainRacer.go_through_queue(edit self, now: Moment) {
 pub fn PlainRacer.start(edit self, request: Request, now: Moment) -> RaceId {
   @started += 1
   deadline = now + @settings.race_timeout
-  @races.push(PlainRace { id: @started, request, settings: @settings, deadline, due: deadline })
+  race = PlainRace { id: @started, request, settings: @settings, started_at: now, deadline }
+  @races.push(PlainRace { ..race, due: race.limit() })
   if @has_place_for(request.server) { @begin(@races.size - 1, now) }
   @started
 }

@@ -1,5 +1,6 @@
 // Races that have to wait for a place.
 
+import random
 import /src/routes { Request, Route }
 import /src/samples { direct, endpoint, request, v4, v6 }
 import /src/settings { Settings }
@@ -140,4 +141,30 @@ test "a race gives up after four fifths of its time in the queue, even if a plac
   scene.play(24s)
   if each(true, false) { scene.cancel(1) }
   expect scene.finish(2) == "24000 timed_out [] []" and scene.lookups(2) == []
+}
+
+test "under any load, a server that needs under a fifth of the time wins every race that dials" (
+  seed: u64,
+) {
+  var rng = random.new(seed)
+  fifth = 100 + rng.below(900)
+  var scene = Scene.new(Settings {
+    race_timeout: 5ms * fifth,
+    max_races: 1 + rng.below(4),
+    max_races_per_server: 1 + rng.below(3),
+  })
+
+  // The lookup takes 15 ms of the fifth.
+  handshake_time = 1ms * (20 + rng.below(fifth - 35))
+  (servers, longest_pause) = (1 + rng.below(3), 1 + rng.below(fifth / 2))
+  for _ in 1..=100 {
+    script = Script { ..silent, working: [direct(v4(1))], handshake_time }
+    _ = scene.start(script, to("{rng.below(servers)}.test"))
+    scene.play(1ms * rng.below(longest_pause))
+  }
+
+  for id in 1..=100 {
+    story = scene.finish(id)
+    expect story.ends_with(" won 192.0.2.1") or story == "{4 * fifth} timed_out [] []"
+  }
 }
