@@ -28,6 +28,8 @@
 12. **Making room.** Making room never leaves a race without a running attempt.
 13. **Local servers.** A `direct_first` race to a local server never looks up or dials a proxy, even if
     the server refuses or is slow, or the network changes. No other race leaves its proxies out.
+14. **Time in the queue.** No race leaves the queue to begin after waiting four fifths of
+    `race_timeout`, rounded up to a microsecond, and none gives up there sooner unless I cancel it.
 
 ## Other rules
 - A network change restarts a race that holds a place, under its old deadline. It may then dial an
@@ -91,9 +93,9 @@
   race that both limits allow then begins, in that same call of `next`.
 - A race consults the memory when it begins, after the ending that freed its place has been learned.
   Waiting uses up none of its `fallback_delay` or `lookup_timeout`.
-- A queued race that's canceled, or has reached its deadline, never begins. It fails without waiting
-  for a place, lists no attempts or lookups, and leaves the memory alone.
-- A queued race that's passed over for having reached its deadline is decided then. A later cancel is
+- A queued race that's canceled, or has waited too long, never begins. It fails without waiting for a
+  place, lists no attempts or lookups, and leaves the memory alone.
+- A queued race that's passed over for having waited too long is decided then. A later cancel is
   `stale`, and a clock that steps back doesn't revive it.
 - Through a network change, races keep their places and the queue keeps its order. A queued race
   begins on whichever network is current then, and its lookups' `round` starts at 0.

@@ -76,9 +76,12 @@ instructions, so cancel its races first, and do what they say.
 Each of the last three has to be at least 1, and `max_open` more than `max_races`, or you get `bad_limit`.
 
 A race that the limits leave no place for is queued, and the oldest that they allow begins as soon as
-another ends. **A queued race waits for slow ones, and can time out untried,** since its deadline counts
-from `start`. Its failure then lists no attempts or lookups. If you start many at once, set a
-`race_timeout` that's long enough for the queue to get through.
+another ends. **A race may be queued for only four fifths of `race_timeout`,** rounded up to a
+microsecond, which is 24 s as standard. It then fails as `timed_out`, and lists no attempts or lookups.
+If you start many at once, set a `race_timeout` whose four fifths are enough for the queue to get through.
+
+A race that begins keeps its deadline, which counts from `start`. Under steady overload, each begins with
+little more than the last fifth, so **overload can still starve a server that needs more than that.**
 
 `max_open` never delays a dial. If no `close` or `won` is due anyway, you're first told to close an
 older attempt, perhaps another race's. A failure lists that one as `crowded_out`.

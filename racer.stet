@@ -41,8 +41,10 @@ pub type Racer {
   claim every _, race in @races {
     if race.has_begun and promises.is_undecided(race) { race.network == @network }
   }
-  // Exactly the running races are scheduled, and none for later than its deadline.
-  claim every id, race in @races { @schedule.due.get(id) is some(due) and due <= race.deadline }
+  // Exactly the running races are scheduled, and none for later than it times out.
+  claim every id, race in @races {
+    @schedule.due.get(id) is some(due) and due <= promises.last_chance(race)
+  }
   claim every id, _ in @schedule.due { @races.has(id) }
   // A race that has something to do is due already.
   claim every id, race in @races {
@@ -241,7 +243,8 @@ export fn Racer.new(settings: Settings, network: [u8]) -> Racer fails BadSetting
 }
 
 // Starts a race, with its own copy of the request. It's queued if the limits leave it no place, and
-// its deadline counts from now either way.
+// its deadline counts from now either way. It times out if it's still queued after four fifths of
+// `race_timeout`.
 // `now` is in monotonic microseconds, as from CLOCK_MONOTONIC, and not wall time.
 export fn Racer.start(edit self, request: Request, now: Moment) -> RaceId fails BadRequest {
   claim fails == (request.problem() is not none)
@@ -255,6 +258,7 @@ export fn Racer.start(edit self, request: Request, now: Moment) -> RaceId fails 
       and race.plan.request == request
       and race.settings == @settings
       and race.deadline == now + @settings.race_timeout
+      and race.queue_deadline == now + promises.four_fifths(@settings.race_timeout)
       and race.attempts.all.is_empty()
       and promises.is_undecided(race)
       and has_recalled(race, old @memory)
@@ -265,7 +269,7 @@ export fn Racer.start(edit self, request: Request, now: Moment) -> RaceId fails 
   @last_id += 1
   id = @last_id
   race = Race.new(id, request, @settings, now)
-  @schedule.set(id, race.deadline)
+  @schedule.set(id, race.queue_deadline)
   @races[id] = race
   @places.join(id, in_lower_case(request.server))
   if @places.first_allowed() == id { @begin(id, now) }
@@ -317,7 +321,7 @@ fn Racer.fill_places(edit self, now: Moment) {
 
     spec before = self
     edit race = @races.get(id) else panic("a race leaves the queue as it ends")
-    if now >= race.deadline { _ = race.give_up(:timed_out) }
+    if now >= race.time_limit() { _ = race.give_up(:timed_out) }
     if race.is_decided() { @places.leave(id) } else { @begin(id, now) }
     spec was = before.races[id]
     prove @races.has(id) and if not promises.is_undecided(was) { identical(@races[id], was) }
@@ -335,13 +339,13 @@ export fn Racer.next(edit self, now: Moment) -> Instruction {
   claim never panics except [sorted.SortedMap.count_one_more]
   claim terminates
 
-  // **No hanging.** While a race is running there's a wake-up, which is never after its deadline.
+  // **No hanging.** While a race is running there's a wake-up, which is never after it times out.
   claim if result is :idle {
     every id: RaceId { not @races.has(id) }
   }
 
   claim if result is :wake_at(time) {
-    now < time and every _, race in @races { time <= race.deadline }
+    now < time and every _, race in @races { time <= promises.last_chance(race) }
   }
 
   // Nor does any race have something to do before it, unless the clock has stepped back.

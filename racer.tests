@@ -239,9 +239,9 @@ test "a freed place passes over races that are canceled or out of time" {
   for n in 1..=4 { _ = racer.start(literal("192.0.2.{n}"), at(n)) }
   _ = racer.handshake_succeeded(racer.expect_dial(4, v4(1)))
   _ = racer.cancel(3)
-  expect racer.next(at(30_002)) is :won(_)
+  expect racer.next(at(24_002)) is :won(_)
 
-  // The second has reached its deadline, and a clock that steps back doesn't undo that.
+  // The second has waited too long, and a clock that steps back doesn't undo that.
   expect racer.cancel(2) == :stale
   expect racer.next(at(9))
     == :failed(Failure { race: 3, reason: :canceled, attempts: [], lookups: [] })

@@ -48,13 +48,23 @@ pub spec fn is_answered(
     and (has_room or instruction is not :dial(_))
 }
 
+// **The queue.** How long a race may wait for a place, rounded up to a microsecond.
+pub spec fn four_fifths(race_timeout: Duration) -> Duration {
+  1us * (4 * race_timeout.micros()).ceil_div(5)
+}
+
+// When a race's time is up. Only one that has begun gets all of it.
+pub spec fn last_chance(race: Race) -> Moment {
+  if race.has_begun { race.deadline } else { race.queue_deadline }
+}
+
 // Whether a race that's in this state may give this instruction now.
 pub spec fn is_fair(race: Race, instruction: Instruction, now: Moment) -> Bool {
   if race.is_over { return instruction is :idle }
 
   match instruction {
     :idle => false
-    :wake_at(time) => now < time <= race.deadline
+    :wake_at(time) => now < time <= last_chance(race)
     :look_up(query) => race.has_begun
       and now < race.deadline
       and query.id.race == race.id
@@ -237,11 +247,11 @@ pub spec fn has_dialed(race: Race, via: Via, address: Address) -> Bool {
 }
 
 // The first decision stands. A race never cancels itself, is only exhausted once it has tried
-// everything, and only times out at its deadline.
+// everything, and only times out once its time is up.
 spec fn may_lose(race: Race, reason: Reason, now: Moment) -> Bool {
   if race.defeat is some(earlier) { return reason == earlier }
   (reason is :exhausted and has_tried_everything(race, now))
-    or (reason is :timed_out and now >= race.deadline)
+    or (reason is :timed_out and now >= last_chance(race))
 }
 
 // Whether `next` gave up nothing without cause. An attempt that might still work is left to run
@@ -274,13 +284,13 @@ pub spec fn has_made_room(before: Race, after: Race, instruction: Instruction) -
 }
 
 // **Places.** A queued race that wasn't canceled has begun, with none of its delays used up. Or, if
-// it had reached its deadline, it has timed out instead.
+// it had waited too long, it has timed out instead.
 pub spec fn has_left_queue(before: Race, after: Race, now: Moment) -> Bool {
   not before.has_begun
     and is_undecided(before)
     and after.has_same_terms(before)
     and after.is_untried()
-    and after.has_begun == (now < before.deadline)
+    and after.has_begun == (now < before.queue_deadline)
     and if after.has_begun { after.defeat is none } else { after.defeat == :timed_out }
 }
 

@@ -19,6 +19,8 @@ pub type Race {
   pub readonly id: RaceId,
   pub readonly settings: Settings,
   pub readonly deadline: Moment,
+  // From this time on it's too late to begin, since too little would be left to connect in.
+  pub readonly queue_deadline: Moment,
   // Until it has begun it can only wait or fail, and is on no network.
   pub readonly has_begun: Bool = false,
   // The network that it's running on, or that it was decided on.
@@ -43,6 +45,7 @@ pub type Race {
   claim if @defeat is not none {
     @attempts.winner is none and @attempts.all.all(attempt => attempt.stage is not :running)
   }
+  claim @queue_deadline <= @deadline
   claim @has_begun or (@is_untried() and @remembered is none)
   // The plan knows of each attempt on this network, and so won't give its route again.
   claim @round_start <= @attempts.all.size
@@ -114,6 +117,7 @@ pub spec fn Race.has_same_terms(self, other: Race) -> Bool {
   @id == other.id
     and @settings == other.settings
     and @deadline == other.deadline
+    and @queue_deadline == other.queue_deadline
     and @plan.request == other.plan.request
 }
 
@@ -151,7 +155,8 @@ pub fn Race.new(id: RaceId, request: Request, settings: Settings, now: Moment) -
   proved require settings.problem() is none
 
   deadline = now + settings.race_timeout
-  Race { id, settings, deadline, plan: Plan.new(request), attempts: Attempts.new() }
+  queue_deadline = now + (settings.race_timeout - settings.race_timeout / 5)
+  Race { id, settings, deadline, queue_deadline, plan: Plan.new(request), attempts: Attempts.new() }
 }
 
 pub fn Race.begin(edit self, network: [u8], remembered: Entry?) {
@@ -162,6 +167,11 @@ pub fn Race.begin(edit self, network: [u8], remembered: Entry?) {
   @network = network
   @remembered = remembered
   @plan = Plan.new(@plan.request, remembered?.route)
+}
+
+// When it times out, unless it begins or is decided first.
+pub fn Race.time_limit(self) -> Moment {
+  if @has_begun { @deadline } else { @queue_deadline }
 }
 
 // The first decision stands, though the caller only hears of it once the losers are closed.
@@ -289,7 +299,7 @@ pub fn Race.next(edit self, now: Moment, endings: Int = 0, has_room: Bool = true
   proof spent_plan_was_tried(self, now)
   @attempts.time_out(@settings, now)
   if @plan.exhaustion_time(@attempts) is some(time) and time <= now { _ = @give_up(:exhausted) }
-  if now >= @deadline { _ = @give_up(:timed_out) }
+  if now >= @time_limit() { _ = @give_up(:timed_out) }
 
   if @attempts.close_next() is some(number) { return :close(AttemptId { race: @id, number }) }
 
@@ -303,7 +313,7 @@ pub fn Race.next(edit self, now: Moment, endings: Int = 0, has_room: Bool = true
     return :failed(@failure(reason))
   }
 
-  if not @has_begun { return :wake_at(@deadline) }
+  if not @has_begun { return :wake_at(@queue_deadline) }
   @advance(now, endings, has_room)
 }
 

@@ -15,7 +15,7 @@ pub data Settings {
   fallback_delay: Duration = 2s,
   // How long an attempt has to connect and finish its handshake.
   attempt_timeout: Duration = 10s,
-  // How long a race may last.
+  // How long a race may last. It may be queued for four fifths of that.
   race_timeout: Duration = 30s,
   // How long a route that won is tried first.
   memory_lifetime: Duration = 1h,
