@@ -5,7 +5,7 @@ import /racer { Racer }
 import /src/routes { Policy, Request, Route }
 import /src/samples { at, direct, endpoint, loopback, request, v4, v6 }
 import /src/settings { Settings }
-import ./scenes { Scene, Script }
+import ./scenes { Reply, Scene, Script }
 import /src/addresses { Address }
 
 fn request_for(host: Str, policy: Policy = :direct_first) -> Request {
@@ -46,10 +46,27 @@ test "a local address that refuses fails after one dial, with no lookup" {
     ("::1", "::1"),
     ("0:0:0:0:0:0:0:1", "::1"),
     ("::ffff:127.0.0.1", "127.0.0.1"),
+    ("0.0.0.0", "0.0.0.0"),
+    ("::", "::"),
+    ("::ffff:0.0.0.0", "0.0.0.0"),
   )
   id = scene.start(refusing(host), request_for(host))
   expect scene.finish(id) == "0 dial {dialed}, 20 exhausted [connect_failed(111)] []"
   expect scene.lookups(id).is_empty()
+}
+
+test "a local address with a zone is looked up, and fails without its proxy" {
+  var scene = Scene.new()
+  script = Script {
+    ..refusing("::1"),
+    ipv6: Reply { found: [loopback(:ipv6)] },
+    ipv4: Reply { found: [] },
+  }
+
+  id = scene.start(script, request_for("::1%lo"))
+  expect scene.finish(id)
+    == "15 dial ::1, 35 exhausted [connect_failed(111)] [ipv6 answered, ipv4 answered]"
+  expect scene.lookups(id) == ["0 ::1%lo", "0 ::1%lo"]
 }
 
 test "a slow local server is waited for" {
@@ -87,7 +104,7 @@ test "a name that only resolves to loopback falls back to its proxy" {
 
 test "an address that isn't loopback falls back to its proxy" {
   var scene = Scene.new()
-  host = each("128.0.0.1", "::2", "0.0.0.0")
+  host = each("128.0.0.1", "::2", "0.0.0.1")
   expect scene.race(refusing(host), request_for(host))
     .ends_with(", 35 dial proxy 2001:db8::1, 95 won proxy 2001:db8::1")
 }
@@ -113,7 +130,7 @@ test "a bad proxy is refused, though it would be left out" {
 
 test "a proxy-only local server goes by its proxy, and a direct-first race doesn't learn that" {
   var scene = Scene.new()
-  host = each("localhost", "127.0.0.1", "::1")
+  host = each("localhost", "127.0.0.1", "::1", "0.0.0.0")
   id = scene.start(refusing(host), request_for(host, :proxy_only))
   expect scene.finish(id) == "15 dial proxy 2001:db8::1, 75 won proxy 2001:db8::1"
   expect scene.lookups(id) == ["0 p.test", "0 p.test"]

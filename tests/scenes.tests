@@ -144,6 +144,7 @@ fn describe(route: Route) -> Text {
     :ipv4(bytes) => bytes.map(byte => "{byte}").join(".")
     :ipv6(six) if route.address == v6(six.bytes[15]) => "2001:db8::{six.bytes[15]}"
     :ipv6(_) if route.address == loopback(:ipv6) => "::1"
+    :ipv6(six) if six.bytes == [0; 16] => "::"
     :ipv6(six) => "{six}"
   }
 

@@ -1,0 +1,35 @@
+// Which hosts a request may have, as its server or as a proxy.
+
+import /racer { Racer }
+import /src/routes { Request, Route }
+import /src/samples { at, direct, endpoint, request, v4 }
+import /src/settings { Settings }
+import ./scenes { Reply, Scene, Script }
+
+fn to(host: Str, proxy: Str = "p.test") -> Request {
+  Request { ..request(:direct_first, [proxy]), server: endpoint(host) }
+}
+
+fn expect_refused(host: Str) {
+  var racer = Racer.new(Settings {}, "home")
+  expect racer.start(to(host), at(0)) fails :bad_server
+  expect racer.start(to("a.test", proxy: host), at(0)) fails :bad_proxy(0)
+}
+
+test "a number that a resolver would take for an address is refused" {
+  expect_refused(each("127.1", "127.0.0.1.", "2130706433", "0X7f000001"))
+}
+
+test "a host that only comes close to a bad one is looked up, and falls back to its proxy" {
+  var scene = Scene.new()
+  script = Script {
+    ipv6: Reply { found: [] },
+    refusing: [direct(v4(1))],
+    working: [Route { via: :proxy(0), address: v4(1), port: 3128 }],
+  }
+
+  host = each("1.test", "a.0xg", "my_host", "fe80::1%eth0.100")
+  id = scene.start(script, to(host))
+  expect scene.finish(id) == "15 dial 192.0.2.1, 50 dial proxy 192.0.2.1, 110 won proxy 192.0.2.1"
+  expect scene.lookups(id) == ["0 {host}", "0 {host}", "35 p.test", "35 p.test"]
+}
