@@ -38,7 +38,15 @@ fn is_localhost(host: [u8]) -> Bool {
 pub spec fn means_own_machine(host: [u8]) -> Bool {
   opaque
   is_under_localhost(host)
-    or (addresses.parse(host) is some(written) and addresses.is_own_machine(written.unmapped()))
+    or (addresses.parse(host) is some(written) and reaches_own_machine(written))
+    or (host.find('%') is some(zone_start)
+      and addresses.parse(host[..zone_start]) is some(zoned)
+      and zoned is :ipv6(_)
+      and reaches_own_machine(zoned))
+}
+
+spec fn reaches_own_machine(written: Address) -> Bool {
+  addresses.is_own_machine(written.unmapped()) or addresses.is_all_zeros(written.unmapped())
 }
 
 // RFC 6761, section 6.3: the name's last label is localhost, and the root's dot may follow it.

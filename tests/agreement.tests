@@ -40,8 +40,12 @@ fn draw_settings(edit rng: Rng, tick: Duration) -> Settings {
 }
 
 fn draw_request(edit rng: Rng) -> Request {
-  local = one_of(edit rng, ["localhost", "app.LocalHost.", "127.0.0.1", "::ffff:127.0.0.1", "::1"])
-  lookalike = one_of(edit rng, ["notlocalhost", "localhost.test", "localhost.."])
+  local = one_of(edit rng, [
+    "localhost", "app.LocalHost.", "127.0.0.1", "::ffff:127.0.0.1", "::1", "0.0.0.0",
+    "::ffff:0.0.0.0", "::1%lo", "::ffff:0.0.0.0%1",
+  ])
+
+  lookalike = one_of(edit rng, ["notlocalhost", "localhost.test", "localhost..", "fe80::1%lo"])
   one_of(edit rng, [
     request(),
     request(:direct_first, ["proxy"]),

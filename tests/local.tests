@@ -1,6 +1,7 @@
 // A proxy that's asked for localhost reaches its own machine, so a local server is raced without
 // any.
 
+import random { Rng }
 import /racer { Racer }
 import /src/routes { Policy, Request, Route }
 import /src/samples { at, direct, endpoint, loopback, request, v4, v6 }
@@ -154,4 +155,45 @@ test "a local race waits for a place, and then leaves its proxy out" {
   expect scene.finish(first) == both_refused
   expect scene.finish(second).starts_with("70 dial ::1, 90 dial 127.0.0.1, 110 exhausted")
   expect scene.lookups(second) == ["55 localhost", "55 localhost"]
+}
+
+// As inet_aton reads it: up to four numbers in any base, of which the last fills what's left.
+fn spell_ipv4(edit rng: Rng, address: Int) -> Text {
+  count = 1 + rng.below(4)
+  var parts = List<Text>()
+  for index in 0..count {
+    rest = address % (1 << (32 - 8 * index))
+    number = if index == count - 1 { rest } else { rest >> (24 - 8 * index) }
+    parts.push(match rng.below(4) {
+      0 => "0x{number.hex(1)}"
+      1 => "0{number.to_radix(8)}"
+      else => "{number}"
+    })
+  }
+
+  parts.join(".") + if rng.below(4) == 0 { "." } else { "" }
+}
+
+fn spell_own_machine(edit rng: Rng) -> Text {
+  four = if rng.below(2) == 0 { 0 } else { (127 << 24) + rng.below(1 << 24) }
+  zeros = ["::", "0::", "0:0:0:0:0:", "0000:0::0:"][rng.below(4)]
+  zone = ["", "%lo", "%1", "%eth0.100"][rng.below(4)]
+  match rng.below(4) {
+    0 => "{zeros}0:0:{rng.below(2)}{zone}"
+    1 => "{zeros}ffff:{(four >> 16).hex(1)}:{(four % 65536).hex(4)}{zone}"
+    else => spell_ipv4(edit rng, four)
+  }
+}
+
+test "however my own machine's address is spelled, no proxy is asked for it" (seed: u64) {
+  var rng = random.new(seed)
+  spelling = spell_own_machine(edit rng)
+  host = each(spelling, spelling.upper_ascii())
+  var scene = Scene.new()
+  story = scene.race(refusing(host), request_for(host)) catch e {
+    expect e is :bad_server and not host.has(':')
+    return
+  }
+
+  expect story.contains(" exhausted ") and not story.contains("proxy")
 }

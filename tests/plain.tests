@@ -19,11 +19,16 @@ fn written_address(host: [u8]) -> Address? {
   if host == literal_host.bytes { return v4(1) }
   if host == "::1".bytes { return loopback(:ipv6) }
   if host == "127.0.0.1".bytes or host == "::ffff:127.0.0.1".bytes { return loopback(:ipv4) }
+  if host == "0.0.0.0".bytes or host == "::ffff:0.0.0.0".bytes { return :ipv4([0; 4]) }
   none
 }
 
 fn is_local(host: [u8]) -> Bool {
-  if written_address(host) is some(address) { return address == loopback(family_of(address)) }
+  (before_zone, _) = host.cut('%')
+  if written_address(before_zone) is some(address) {
+    return address == loopback(family_of(address)) or is_blocked(address)
+  }
+
   name = host.utf8_lossy().lower_ascii()
   name.split('.').list().reversed() is ["localhost", ..] | ["", "localhost", ..]
 }
