@@ -80,8 +80,9 @@
 ### Local servers
 - A server is local, on any port, if its host is `localhost` or ends in `.localhost`, with ASCII case
   ignored and at most one final dot. What comes before `.localhost` isn't checked, and may be empty.
-- It's also local if its host is written as ::1, or as an address in 127.0.0.0/8, mapped or not. So
-  `::ffff:7f00:1` is local. `127.1`, `127.0.0.1.`, `[::1]` and `::1%lo` are taken as names, and aren't.
+- It's also local if its host is written as ::1 or ::, or as 0.0.0.0 or an address in 127.0.0.0/8,
+  mapped or not. So `::ffff:7f00:1` is local.
+- A zoned host is local if its address is. One whose zone ends in `.localhost` is local like any name.
 - What a lookup finds doesn't count. A local name is looked up, and dialed wherever it's found.
 - A race that leaves its proxies out is `exhausted` once the direct way has nothing left, and lists
   only that way's attempts and lookups.

@@ -86,13 +86,25 @@ little more than the last fifth, so **overload can still starve a server that ne
 `max_open` never delays a dial. If no `close` or `won` is due anyway, you're first told to close an
 older attempt, perhaps another race's. A failure lists that one as `crowded_out`.
 
+### Hosts
+A server's or a proxy's host is one of these:
+- An address, which isn't looked up. That's IPv6 with no brackets, or IPv4 as four decimal numbers with
+  no leading zeros.
+- A *zoned host*, which is an IPv6 address, `%` and a zone, like `fe80::1%eth0`. It's looked up.
+- A name. Its last label, ignoring one final dot and ASCII case, can't be digits, or `0x` and zero or
+  more hex digits. So `127.1` and `0x7f000001` are bad, since a resolver would take them as addresses.
+
+No host can be empty, or have a space or a control character. A bad host, or port 0, gives `bad_server`
+or `bad_proxy`.
+
 ### Local servers
 A `direct_first` race to a local server goes straight to it, and leaves its proxies out, since a proxy
 would take that host to mean its own machine. A server is local, on any port, if its host is:
 - `localhost`, or a name that ends in `.localhost`, with ASCII case ignored, and with or without one
   final dot.
-- An address in 127.0.0.0/8, with or without `::ffff:` before it, or `::1`, in any spelling that's taken
-  as an address. `127.1` and `[::1]` are taken as names, and aren't local.
+- 0.0.0.0 or an address in 127.0.0.0/8, with or without `::ffff:` before it, or `::` or `::1`, in any
+  spelling that's taken as an address.
+- A zoned host whose address is one of those, like `::1%lo`.
 
 Only the host as you wrote it counts, and not what its lookup finds. A local name is still looked up,
 and a bad proxy is still refused. A proxy that's on your machine is used like any other.

@@ -102,3 +102,10 @@ pub fn parse(host: [u8]) -> Address? {
     }
   }
 }
+
+// Reads the address in a zoned host, like fe80::1%eth0. Returns none for any other host. Only the
+// caller's resolver knows what the zone means.
+pub fn parse_zoned(host: [u8]) -> Address? {
+  address = try parse(host[..try host.find('%')])
+  if address is :ipv6(_) { address } else { none }
+}

@@ -8,7 +8,8 @@ pub type Via = direct | proxy(Size)
 // Where to open a socket. With a proxy, the address and the port are the proxy's.
 pub data Route { via: Via, address: Address, port: u16 }
 
-// A host is a name, or an IP address as text with no brackets.
+// A host is a name, or an IP address as text with no brackets. An IPv6 address may have a zone, as
+// in fe80::1%eth0, and is then looked up like a name.
 pub data Endpoint { host: List<u8>, port: u16 }
 
 pub fn in_lower_case(endpoint: Endpoint) -> Endpoint {
@@ -23,8 +24,10 @@ pub spec fn Endpoint.is_written_as(self, address: Address) -> Bool {
 fn Endpoint.is_local(self) -> Bool {
   claim result == means_own_machine(@host)
 
-  is_localhost(@host)
-    or (addresses.parse(@host) is some(address) and address.unmapped().is_loopback())
+  if is_localhost(@host) { return true }
+  written = (addresses.parse(@host) else addresses.parse_zoned(@host)) else return false
+  address = written.unmapped()
+  address.is_loopback() or address.is_unspecified()
 }
 
 fn is_localhost(host: [u8]) -> Bool {
@@ -69,13 +72,26 @@ pub type Policy = proxy_only | direct_first
 // A server to reach, and the proxies that are configured for it, in the order to try them.
 pub data Request { server: Endpoint, policy: Policy, proxies: List<Endpoint> = [] }
 
-// A bad endpoint has port 0, or a host that's empty or has a space or a control character.
+// A bad endpoint has port 0, or a host that's empty or has a space or a control character. A name
+// is also bad if its last label is a number, as in 127.1 or 0x7f000001.
 pub type BadRequest = bad_server | bad_proxy(Size) | no_proxy
 
-// A zero byte would have a C resolver look up a different name, and a line break would add to a
-// proxy's handshake.
-fn Endpoint.is_valid(self) -> Bool {
-  @port != 0 and not @host.is_empty() and @host.all(byte => byte > ' ' and byte != 0x7f)
+fn Endpoint.is_valid(self) -> Bool { @port != 0 and is_host(@host) }
+
+fn is_host(host: [u8]) -> Bool {
+  // A zero byte would have a C resolver look up a different name, and a line break would add to a
+  // proxy's handshake.
+  if host.is_empty() or host.any(byte => byte <= ' ' or byte == 0x7f) { return false }
+  if addresses.parse(host) is not none or addresses.parse_zoned(host) is not none { return true }
+  not ends_in_number(host)
+}
+
+// A resolver or a proxy may take such a name for an address, and that may be a local one.
+fn ends_in_number(host: [u8]) -> Bool {
+  name = host.strip_suffix(".") else host
+  label = if name.find_last('.') is some(dot) { name[dot + 1..] } else { name }
+  if label is ['0', 'x' | 'X', ..] { return label[2..].all(byte => byte.to_digit(16) is not none) }
+  not label.is_empty() and label.all(byte => byte.is_digit())
 }
 
 pub fn Request.problem(self) -> BadRequest? {

@@ -15,6 +15,13 @@ test "a request that can't be dialed is refused" {
   expect request().problem() is none and request(:proxy_only, ["bücher", "::1"]).problem() is none
 }
 
+test "a name is bad just if its last label is a number" {
+  name = each("", ".", "a.", "1.", "a.b.")
+  dot = each("", ".")
+  expect not is_host(name + each("0", "08", "99999999999999999999", "0x", "0X", "0xaF09") + dot)
+  expect is_host(name + each("1a", "a1", "x1", "0xg", "00x1", "1x1", "-1", "ff", "1..", "١") + dot)
+}
+
 test "only a direct-first request has the direct way" {
   expect request(:direct_first, ["a", "b"]).ways() == [:direct, :proxy(0), :proxy(1)]
   expect request(:proxy_only, ["a", "b"]).ways() == [:proxy(0), :proxy(1)]
@@ -43,6 +50,11 @@ test "a loopback address is local, in any spelling" {
   expect endpoint(host).is_local()
 }
 
+test "all zeros is local, and so is a local IPv6 address with a zone" {
+  expect endpoint(each("0.0.0.0", "::", "0:0:0:0:0:0:0:0", "::0.0.0.0", "::FFFF:0:0")).is_local()
+  expect endpoint(each("::1%lo", "::%1", "::ffff:127.0.0.1%lo", "::ffff:0.0.0.0%lo")).is_local()
+}
+
 test "a name that only looks local isn't" {
   host = each(
     "",
@@ -63,7 +75,8 @@ test "a name that only looks local isn't" {
     "127.0.0.01",
     "127.0.0.256",
     "[::1]",
-    "::1%lo",
+    "127.0.0.1%lo",
+    "fe80::1%lo",
   )
   expect not endpoint(host).is_local()
 }
@@ -73,9 +86,7 @@ test "no other address is local, even with 127.0.0.1 inside it" {
     "126.255.255.255",
     "128.0.0.0",
     "1.0.0.127",
-    "0.0.0.0",
     "0.0.0.1",
-    "::",
     "::2",
     "1::1",
     "7f00::1",
