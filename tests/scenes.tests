@@ -70,6 +70,12 @@ pub fn Scene.move_to(edit self, network: Str) { @racer.network_changed(network, 
 // Lets time pass with no call to the library.
 pub fn Scene.sleep(edit self, duration: Duration) { @now += duration }
 
+// Plays until this time, even if every race ends sooner.
+pub fn Scene.play_until(edit self, time: Moment) {
+  @play(time - @now)
+  @now = time
+}
+
 // Plays for this long, or until no race is running.
 pub fn Scene.play(edit self, duration: Duration) {
   end = @now + duration
