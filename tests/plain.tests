@@ -103,6 +103,8 @@ type PlainRace {
   is_queued: Bool = true,
   network: u8 = 0,
   remembered: Note? = none,
+  // The routes that wins have stored for its trip, since it began or began again.
+  seen_stored: List<Route> = [],
   round: Int = 0,
   ways: List<Way> = [],
   tries: List<Try> = [],
@@ -342,8 +344,17 @@ fn PlainRacer.learn(edit self, race: PlainRace, ending: Instruction, now: Moment
     return
   }
 
+  if route.via is :proxy(_)
+      and @notes.first_where(note => note.trip == key) is some(held)
+      and held.route.via is :direct
+      and now < held.expires
+      and race.seen_stored.has(held.route) {
+    return
+  }
+
   for edit other in @races {
-    if trip(other.network, other.request) != key { continue }
+    if other.is_queued or trip(other.network, other.request) != key { continue }
+    other.seen_stored.push(route)
     for edit each in other.tries {
       if each.route == route { each.is_old_news = true }
     }
@@ -471,6 +482,13 @@ pub fn PlainRacer.move_to(edit self, network: u8, now: Moment) {
       each.is_old_news = true
     }
 
-    race = PlainRace { ..race, network, remembered, round: race.round + 1, ways: [] }
+    race = PlainRace {
+      ..race,
+      network,
+      remembered,
+      seen_stored: [],
+      round: race.round + 1,
+      ways: [],
+    }
   }
 }

@@ -1,7 +1,9 @@
 // Whether a win by a proxy replaces a direct route, as a caller sees it.
 
+import random
 import /src/routes { Request, Route }
 import /src/samples { at, direct, endpoint, request, v4 }
+import /src/settings { Settings }
 import ./scenes { Reply, Scene, Script }
 
 const proxied = Route { via: :proxy(0), address: v4(1), port: 3128 }
@@ -36,4 +38,61 @@ test "a newer race's win by a proxy replaces an older direct route" {
   scene.start_at([(0, healthy), (1000, outage), (5000, outage)])
   expect scene.finish(1) == direct_win and scene.finish(2) == fallback_win
   expect scene.finish(3) == proxy_win
+}
+
+test "a proxy only goes first if it won a race that began after the last direct win" (seed: u64) {
+  var rng = random.new(seed), scene = Scene.new(Settings { max_races_per_server: 100 })
+
+  // They all start, and the direct wins all come, before any proxy can win.
+  var starts = List<(Int, Script)>(), last_direct_win: Int? = none, last_outage: Int? = none
+  for step in 0..20 {
+    ms = 100 * step
+    match rng.below(8) {
+      0 => (starts, last_direct_win) = (starts + [(ms, healthy)], ms + 75)
+      1 => (starts, last_outage) = (starts + [(ms, outage)], ms)
+      else => {}
+    }
+  }
+
+  scene.start_at(starts)
+  scene.play_until(at(10_000))
+  is_proxy_newer = (last_outage else -1) > (last_direct_win else -1)
+  expect scene.race(healthy, to()) == if is_proxy_newer { proxy_win } else { direct_win }
+}
+
+test "a direct route that wins again is new again" {
+  var scene = Scene.new()
+  scene.start_at([(0, healthy), (1000, outage), (2000, healthy), (5000, healthy)])
+  expect scene.finish(2) == fallback_win and scene.finish(4) == direct_win
+}
+
+test "a newer direct route is only kept until it expires" {
+  // It's stored at 1,075 ms, and the proxy wins a second later.
+  (memory_lifetime, story) = each((1s, proxy_win), (1s + 1us, direct_win))
+  var scene = Scene.new(Settings { memory_lifetime })
+  scene.start_at([(0, outage), (1000, healthy), (2100, healthy)])
+  expect scene.finish(3) == story
+}
+
+test "a direct route isn't new to a race that begins after it's stored, or begins again" {
+  is_queued = each(true, false)
+  var scene = Scene.new(Settings { max_races: if is_queued { 1 } else { 2 } })
+  scene.start_at([(0, healthy), (0, outage)])
+  scene.play_until(at(1000))
+  if not is_queued {
+    for network in ["office", "home"] { scene.move_to(network) }
+  }
+
+  expect scene.finish(2).ends_with(" won proxy 192.0.2.1")
+  expect scene.race(healthy, to()) == proxy_win
+}
+
+test "a win that isn't stored doesn't change which route is dropped next" {
+  var scene = Scene.new(Settings { memory_size: 2 })
+  scene.start_at([(0, outage), (1000, healthy)])
+  scene.play_until(at(1500))
+  _ = scene.start(Script { ..outage, refusing: [direct(v4(1))] }, to("b.test"))
+  expect scene.finish(1) == fallback_win
+  expect scene.race(healthy, to("c.test")) == direct_win
+  expect scene.race(healthy, to("b.test")) == proxy_win
 }
