@@ -5,6 +5,9 @@
   straight to it, but rule 4 forbids that here. Rule 4 is kept, so such a race goes by its proxies, and
   may reach a proxy's own machine. It could be refused instead, but that would stop a caller who
   means to reach that machine, as through a tunnel.
+- A race sees a direct route stored, moves to another network, comes back and wins by a proxy. Should
+  that replace the route? It was stored while the race ran on that network, but before it last began
+  again. Rule 15 goes by the last beginning, so it's replaced: the race has since put that route first.
 
 ## Rules that must always hold
 1. **One ending.** Each race ends exactly once, with one winner or with one failure that lists every
@@ -30,6 +33,8 @@
     the server refuses or is slow, or the network changes. No other race leaves its proxies out.
 14. **Time in the queue.** No race leaves the queue to begin after waiting four fifths of
     `race_timeout`, rounded up to a microsecond, and none gives up there sooner unless I cancel it.
+15. **Newer direct routes.** A proxy's win never replaces an unexpired direct route that a `won` has
+    stored since its race began, or last began again on a new network.
 
 ## Other rules
 - A network change restarts a race that holds a place, under its old deadline. It may then dial an
@@ -66,6 +71,8 @@
   lookup finds it again.
 - Winning again by the same way doesn't extend `memory_lifetime`, so the usual order is tried again
   that often. That holds even if the route expires, or is dropped, while the race is running.
+- A win that rule 15 keeps out leaves the memory as it was, including which route is dropped next. A
+  direct route that wins again counts as stored again.
 - A failure forgets the stored route exactly when, since its last network change, the race dialed
   that address by that way, that attempt failed to connect, failed its handshake or reached
   `attempt_timeout`, and no `won` has stored the route since that `dial`. Being cut short by the

@@ -216,6 +216,8 @@ spec fn has_learned(
   match instruction {
     :won(connection) if is_outdated(race.remembered, connection.route, now) =>
       memory.has_same_routes(before)
+    :won(connection) if promises.is_old_news(race, connection.route, before.entry(key), now) =>
+      memory.has_same_routes(before)
     :won(connection) => memory.has_remembered(before, key, connection.route)
     :failed(failure)
       if failure.reason is :exhausted | :timed_out
@@ -276,6 +278,10 @@ export fn Racer.start(edit self, request: Request, now: Moment) -> RaceId fails 
   id
 }
 
+// How many races have ended. This count puts beginnings, dials and wins in order. The clock can't,
+// since it may tie or step back.
+fn Racer.endings(self) -> Int { @last_id - @races.size }
+
 // Gives a queued race its place, and what the memory has for it by now.
 fn Racer.begin(edit self, id: RaceId, now: Moment) {
   proved require @places.standing(id) == :ready and @places.held < @places.max_held
@@ -299,8 +305,9 @@ fn Racer.begin(edit self, id: RaceId, now: Moment) {
   claim @places.held == old @places.held + 1
   claim @memory.has_same_routes(old @memory) and @sockets.open == old @sockets.open
 
+  endings = @endings()
   edit race = @races.get(id) else panic("a race leaves the queue as it ends")
-  race.begin(@network, @memory.recall(@network, race.plan.request, now))
+  race.begin(@network, @memory.recall(@network, race.plan.request, now), endings)
   @places.admit(id)
   @sockets.set(id, race.usage())
   @schedule.set(id, long_ago)
@@ -445,9 +452,7 @@ fn Racer.run(edit self, id: RaceId, now: Moment) -> Instruction? {
       and if @races.get(id) is some(race) { identical(race.plan, (old @races)[id].plan) }
   }
 
-  // This count puts dials and wins in order. The clock can't, since it may tie or step back.
-  endings = @last_id - @races.size
-
+  endings = @endings()
   edit race = @races.get(id) else panic("a race that has ended is never due")
   instruction = try race.next(now, endings, has_room: @sockets.open < @settings.max_open)
   if instruction is :wake_at(time) {
@@ -505,6 +510,13 @@ fn learn(edit memory: Memory, race: Race, ending: Instruction, now: Moment, endi
   claim has_learned(memory, old memory, race, ending, now)
 
   if ending is :won(connection) {
+    // Another race has got through directly since this one began, so the proxy may be old news.
+    if connection.route.via is :proxy(_)
+        and memory.peek(race.network, race.plan.request) is some(entry)
+        and race.is_overtaken_by(entry, now) {
+      return
+    }
+
     memory.remember(
       race.network, race.plan.request, connection.route, now, race.remembered, endings,
     )
@@ -600,6 +612,7 @@ export fn Racer.network_changed(edit self, network: [u8], now: Moment) {
   if network == @network { return }
 
   @network = network
+  endings = @endings()
 
   // The oldest race goes first, since the order of the recalls decides what a full memory drops.
   ids = @races.keys().sorted()
@@ -634,7 +647,7 @@ export fn Racer.network_changed(edit self, network: [u8], now: Moment) {
     prove @races.has(id)  // So the panic below is never reached.
     edit race = @races.get(id) else panic("no race ends during a network change")
     if not race.has_begun { continue }
-    race.change_network(network, @memory.recall(network, race.plan.request, now))
+    race.change_network(network, @memory.recall(network, race.plan.request, now), endings)
     @sockets.set(id, race.usage())
     @schedule.set(id, long_ago)
   }

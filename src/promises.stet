@@ -327,6 +327,16 @@ pub spec fn is_recorded(before: Race, after: Race, instruction: Instruction, now
   }
 }
 
+// **Newer direct routes.** The win is by a proxy, and the memory holds an unexpired direct route
+// that was stored since the race began, or last began again.
+pub spec fn is_old_news(race: Race, won: Route, held: Entry?, now: Moment) -> Bool {
+  won.via is not :direct
+    and held is some(entry)
+    and entry.route.via is :direct
+    and now < entry.expires
+    and race.endings <= entry.endings
+}
+
 // **Forgetting.** An attempt on this network had the stored route, was dialed after the win that
 // stored it, and failed by itself.
 pub spec fn has_seen_fail(race: Race, entry: Entry) -> Bool {

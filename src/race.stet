@@ -27,6 +27,8 @@ pub type Race {
   pub readonly network: List<u8> = [],
   // What the memory had for it on that network.
   pub readonly remembered: Entry? = none,
+  // How many races had ended before it began on that network.
+  pub readonly endings: Int = 0,
   pub readonly plan: Plan,
   pub readonly attempts: Attempts,
   // How many times the network has changed.
@@ -125,6 +127,7 @@ pub spec fn Race.is_in_same_round(self, other: Race) -> Bool {
   @has_begun == other.has_begun
     and @network == other.network
     and @remembered == other.remembered
+    and @endings == other.endings
     and @round == other.round
     and @round_start == other.round_start
 }
@@ -159,13 +162,14 @@ pub fn Race.new(id: RaceId, request: Request, settings: Settings, now: Moment) -
   Race { id, settings, deadline, queue_deadline, plan: Plan.new(request), attempts: Attempts.new() }
 }
 
-pub fn Race.begin(edit self, network: [u8], remembered: Entry?) {
+pub fn Race.begin(edit self, network: [u8], remembered: Entry?, endings: Int = 0) {
   proved require not @has_begun and not @is_decided()
   claim @has_begun and @is_untried() and @network == network and @remembered == remembered
 
   @has_begun = true
   @network = network
   @remembered = remembered
+  @endings = endings
   @plan = Plan.new(@plan.request, remembered?.route)
 }
 
@@ -254,7 +258,7 @@ pub fn Race.give_up(edit self, reason: Reason) -> Receipt {
 
 // Begins again, since the old network's sockets are dead and its answers may not hold here. The
 // deadline stays, so a network that keeps changing can't keep a race going.
-pub fn Race.change_network(edit self, network: [u8], remembered: Entry?) {
+pub fn Race.change_network(edit self, network: [u8], remembered: Entry?, endings: Int = 0) {
   proved require @has_begun
   claim promises.has_moved(old self, self, network)
 
@@ -263,6 +267,7 @@ pub fn Race.change_network(edit self, network: [u8], remembered: Entry?) {
   @attempts.lose_all(:network_changed)
   @network = network
   @remembered = remembered
+  @endings = endings
   @plan = Plan.new(@plan.request, remembered?.route)
   @round += 1
   @round_start = @attempts.all.size
@@ -419,6 +424,12 @@ pub fn Race.has_seen_fail(self, entry: Entry) -> Bool {
   }
 
   false
+}
+
+// Whether this is a direct route that's still good, and was stored while the race ran on its latest
+// network.
+pub fn Race.is_overtaken_by(self, entry: Entry, now: Moment) -> Bool {
+  entry.route.via is :direct and now < entry.expires and entry.endings >= @endings
 }
 
 fn Race.connection(self, number: Size) -> Connection {
