@@ -20,6 +20,10 @@ test "a number that a resolver would take for an address is refused" {
   expect_refused(each("127.1", "127.0.0.1.", "2130706433", "0X7f000001"))
 }
 
+test "a host with brackets, a port, a user or an empty zone is refused" {
+  expect_refused(each("[2001:db8::1]", "[::1]", "localhost:8080", "u@b.test/", "::1%"))
+}
+
 test "a host that only comes close to a bad one is looked up, and falls back to its proxy" {
   var scene = Scene.new()
   script = Script {
