@@ -1,7 +1,7 @@
 // Which hosts a request may have, as its server or as a proxy.
 
 import /racer { Racer }
-import /src/routes { Request, Route }
+import /src/routes { Endpoint, Request, Route }
 import /src/samples { at, direct, endpoint, request, v4 }
 import /src/settings { Settings }
 import ./scenes { Reply, Scene, Script }
@@ -36,4 +36,44 @@ test "a host that only comes close to a bad one is looked up, and falls back to 
   id = scene.start(script, to(host))
   expect scene.finish(id) == "15 dial 192.0.2.1, 50 dial proxy 192.0.2.1, 110 won proxy 192.0.2.1"
   expect scene.lookups(id) == ["0 {host}", "0 {host}", "35 p.test", "35 p.test"]
+}
+
+test "a name or a zone may hold any byte but a blank, a control or one that divides a URL" {
+  // The byte goes between each pair, so it's first, inside or last.
+  places = [
+    ("", "a.test"),
+    ("a", "a.test"),
+    ("a.test", ""),
+    ("a.test", "80a"),
+    ("192.0.2.1", "lo"),
+    ("fe80::1%", ""),
+    ("fe80::1%", "lo"),
+    ("fe80::1%l", "o"),
+    ("fe80::1%lo", ""),
+  ]
+
+  for (before, after) in places {
+    for byte in 0..256 {
+      odd = Endpoint { host: concat([before, [u8(byte)], after]), port: 443 }
+      is_bad = byte <= 0x20 or byte == 0x7f or `:/\@?#%[]`.bytes.has(u8(byte))
+      expect (Request { ..request(), server: odd }.problem() == :bad_server) == is_bad
+      expect (Request { ..request(), proxies: [odd] }.problem() == :bad_proxy(0)) == is_bad
+    }
+  }
+}
+
+test "only an IPv6 address may have a colon or a zone" {
+  address = each("2001:db8::1", "::ffff:192.0.2.1", "1:2:3:4:5:6:7:8")
+  expect to(address).problem() is none and to("{address}%1").problem() is none
+  expect_refused(
+    each(
+      "[{address}]",
+      "[{address}]:443",
+      "[{address}%lo]",
+      "{address}:g",
+      "{address}:g%lo",
+      "{address}/64",
+      "{address}%",
+    )
+  )
 }
