@@ -94,8 +94,8 @@ A server's or a proxy's host is one of these:
 - A name. Its last label, ignoring one final dot and ASCII case, can't be digits, or `0x` and zero or
   more hex digits. So `127.1` and `0x7f000001` are bad, since a resolver would take them as addresses.
 
-No host can be empty, or have a space or a control character. A bad host, or port 0, gives `bad_server`
-or `bad_proxy`.
+A name or a zone can't be empty, or have a space, a control character or any of `: / \ @ ? # % [ ]`. So
+`[::1]` and `localhost:8080` are bad. A bad host, or port 0, gives `bad_server` or `bad_proxy`.
 
 ### Local servers
 A `direct_first` race to a local server goes straight to it, and leaves its proxies out, since a proxy

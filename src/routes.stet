@@ -73,7 +73,8 @@ pub type Policy = proxy_only | direct_first
 pub data Request { server: Endpoint, policy: Policy, proxies: List<Endpoint> = [] }
 
 // A bad endpoint has port 0, or a host that's empty or has a space or a control character. A name
-// is also bad if its last label is a number, as in 127.1 or 0x7f000001.
+// is also bad if its last label is a number, as in 127.1 or 0x7f000001. A name or a zone is bad if
+// it's empty or has any of : / \ @ ? # % [ ].
 pub type BadRequest = bad_server | bad_proxy(Size) | no_proxy
 
 fn Endpoint.is_valid(self) -> Bool { @port != 0 and is_host(@host) }
@@ -82,9 +83,16 @@ fn is_host(host: [u8]) -> Bool {
   // A zero byte would have a C resolver look up a different name, and a line break would add to a
   // proxy's handshake.
   if host.is_empty() or host.any(byte => byte <= ' ' or byte == 0x7f) { return false }
-  if addresses.parse(host) is not none or addresses.parse_zoned(host) is not none { return true }
-  not ends_in_number(host)
+  if addresses.parse(host) is not none { return true }
+  if addresses.parse_zoned(host) is not none and host.cut('%').1 is some(zone) {
+    return not zone.is_empty() and zone.find_in(delimiters) is none
+  }
+
+  host.find_in(delimiters) is none and not ends_in_number(host)
 }
+
+// A proxy would take one of these to end the host, or to begin a port, a user or an escape.
+const delimiters = ascii_set(`:/\@?#%[]`)
 
 // A resolver or a proxy may take such a name for an address, and that may be a local one.
 fn ends_in_number(host: [u8]) -> Bool {
