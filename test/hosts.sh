@@ -16,6 +16,8 @@ compile() {
 compile api_test -fsanitize=address,undefined -fno-sanitize-recover=all
 dist/api_test
 
+compile connect -Wl,--wrap=getaddrinfo hosts/c/fakes.c
+mv dist/connect dist/connect_with_fakes
 compile connect
 python3 -B hosts/c/connect_test.py
 

@@ -42,10 +42,10 @@ class ConnectTest(unittest.TestCase):
         threading.Thread(target=serve, daemon=True).start()
         return port, asked
 
-    def connect(self, arguments, status, max_files=None):
+    def connect(self, arguments, status, max_files=None, program="dist/connect"):
         """Returns the steps that it prints, and the time of each."""
         limit = ["sh", "-c", f'ulimit -n {max_files} && exec "$@"', "sh"] if max_files else []
-        done = subprocess.run([*limit, "dist/connect", *arguments.split()], capture_output=True, text=True, timeout=40)
+        done = subprocess.run([*limit, program, *arguments.split()], capture_output=True, text=True, timeout=40)
         self.assertEqual(done.returncode, status, done.stdout + done.stderr)
         lines = [line.rpartition(" ms ") for line in done.stdout.splitlines()]
         return [step.strip() for _, _, step in lines], [int(time) for time, _, _ in lines if time]
@@ -114,6 +114,25 @@ class ConnectTest(unittest.TestCase):
                 spares = f"--proxy 127.0.0.1 {closed} " * proxies
                 steps, _ = self.connect(f"{found}{spares} app.test {closed}", 1, max_files=16)
                 self.assertEqual(sum(step.endswith(": Connection refused") for step in steps), addresses + proxies)
+
+    def test_a_blocked_name_has_no_usable_address(self):
+        steps, _ = self.connect("--address 0.0.0.0 a.test 9", 1)
+        self.assertEqual(steps[2:], [
+            "failed: no route works",
+            "IPv6 lookup of the server: no usable address", "IPv4 lookup of the server: no usable address",
+        ])
+
+    def test_a_silent_resolver_gives_no_answer(self):
+        steps, times = self.connect("a.test 9", 1, program="dist/connect_with_fakes")
+        self.assertEqual(steps[2:], [
+            "failed: no route works", "IPv6 lookup of the server: no answer", "IPv4 lookup of the server: no answer",
+        ])
+        self.assertGreaterEqual(times[2], 8000)
+
+    def test_a_name_that_was_dialed_lists_only_its_attempt(self):
+        _, closed = self.bound()
+        steps, _ = self.connect(f"--address 127.0.0.1 a.test {closed}", 1)
+        self.assertEqual(steps[4:], ["failed: no route works", f"127.0.0.1:{closed}: Connection refused"])
 
     def ask_proxy(self, reply, status):
         """Returns what the caller makes of a proxy that gives this reply."""
