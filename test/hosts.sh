@@ -19,7 +19,12 @@ dist/api_test
 compile connect -Wl,--wrap=getaddrinfo hosts/c/fakes.c
 mv dist/connect dist/connect_with_fakes
 compile connect
-python3 -B hosts/c/connect_test.py
+
+# This one sleeps for 30 s, so it runs beside the others.
+python3 -B hosts/c/connect_test.py DeadlineTest &
+deadline_test=$!
+python3 -B hosts/c/connect_test.py ConnectTest || { wait; exit 1; }
+wait $deadline_test
 
 compile scale_test
 dist/scale_test

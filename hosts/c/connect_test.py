@@ -6,9 +6,20 @@ import socket
 import subprocess
 import threading
 import unittest
+from concurrent.futures import ThreadPoolExecutor
 
 
-class ConnectTest(unittest.TestCase):
+class CallerTest(unittest.TestCase):
+    def connect(self, arguments, status, max_files=None, program="dist/connect"):
+        """Returns the steps that it prints, and the time of each."""
+        limit = ["sh", "-c", f'ulimit -n {max_files} && exec "$@"', "sh"] if max_files else []
+        done = subprocess.run([*limit, program, *arguments.split()], capture_output=True, text=True, timeout=40)
+        self.assertEqual(done.returncode, status, done.stdout + done.stderr)
+        lines = [line.rpartition(" ms ") for line in done.stdout.splitlines()]
+        return [step.strip() for _, _, step in lines], [int(time) for time, _, _ in lines if time]
+
+
+class ConnectTest(CallerTest):
     def bound(self, host="127.0.0.1", port=0):
         """A socket that refuses connections until it listens."""
         server = self.enterContext(socket.socket())
@@ -41,14 +52,6 @@ class ConnectTest(unittest.TestCase):
 
         threading.Thread(target=serve, daemon=True).start()
         return port, asked
-
-    def connect(self, arguments, status, max_files=None, program="dist/connect"):
-        """Returns the steps that it prints, and the time of each."""
-        limit = ["sh", "-c", f'ulimit -n {max_files} && exec "$@"', "sh"] if max_files else []
-        done = subprocess.run([*limit, program, *arguments.split()], capture_output=True, text=True, timeout=40)
-        self.assertEqual(done.returncode, status, done.stdout + done.stderr)
-        lines = [line.rpartition(" ms ") for line in done.stdout.splitlines()]
-        return [step.strip() for _, _, step in lines], [int(time) for time, _, _ in lines if time]
 
     def test_an_unreachable_first_address(self):
         port = self.unreachable()
@@ -134,6 +137,32 @@ class ConnectTest(unittest.TestCase):
         steps, _ = self.connect(f"--address 127.0.0.1 a.test {closed}", 1)
         self.assertEqual(steps[4:], ["failed: no route works", f"127.0.0.1:{closed}: Connection refused"])
 
+    def test_every_way_that_fails_has_a_reason(self):
+        """Whatever its two lookups do, a way lists an attempt or both lookups."""
+        _, closed = self.bound()
+        reasons = {"silent": "no answer", "blocked": "no usable address", "missing": "Name or service not known"}
+
+        def check(names):
+            server, *proxies = [f"{six}.{four}.test" for six, four in names]
+            arguments = "".join(f"--proxy {proxy} {closed} " for proxy in proxies) + f"{server} {closed}"
+            steps, _ = self.connect(arguments, 1, program="dist/connect_with_fakes")
+            lookups, attempts = [], []
+            for way, fates in enumerate(names):
+                if "found" in fates:
+                    attempts.append(f"127.0.0.1:{closed}{' (proxy)' if way else ''}: Connection refused")
+                for family, fate in zip(["IPv6", "IPv4"], fates):
+                    if fate == "found" or (fate == "blocked" and "found" in fates): continue
+                    lookups.append(f"{family} lookup of {'a proxy' if way else 'the server'}: {reasons[fate]}")
+            listed = steps[steps.index("failed: no route works") + 1:]
+            self.assertEqual(listed, lookups + attempts, arguments)
+
+        # Each pair of fates is the server's, the first proxy's and the second's, beside ways that dial or don't.
+        pairs = list(itertools.product(["found", *reasons], repeat=2))
+        others = [("found", "found"), ("blocked", "blocked")]
+        cases = [[other] * way + [pair] + [other] * (2 - way) for pair in pairs for other in others for way in range(3)]
+        with ThreadPoolExecutor(len(cases)) as pool:
+            list(pool.map(check, cases))
+
     def ask_proxy(self, reply, status):
         """Returns what the caller makes of a proxy that gives this reply."""
         proxy, _ = self.proxy(reply.encode())
@@ -159,6 +188,17 @@ class ConnectTest(unittest.TestCase):
     def test_bad_arguments(self):
         for arguments in ["", "app.test", "app.test 65536", "--proxy app.test 80", "--proxy-only app.test 80"]:
             self.assertEqual(self.connect(arguments, 2), ([], []))
+
+
+class DeadlineTest(CallerTest):
+    def test_a_race_that_runs_out_of_time_does_not_blame_an_answer(self):
+        # The twelfth proxy is looked up at 24 s, so it's still awaited at the deadline.
+        steps, _ = self.connect("--proxy silent.silent.test 9 " * 12 + "blocked.silent.test 9", 1,
+                                program="dist/connect_with_fakes")
+        self.assertEqual(steps[26:], [
+            "failed: out of time", "IPv4 lookup of the server: no answer",
+            *["IPv6 lookup of a proxy: no answer", "IPv4 lookup of a proxy: no answer"] * 12,
+        ])
 
 
 unittest.main()
