@@ -22,6 +22,10 @@ proxies. It prints each step. With a server on 127.0.0.1:8000, and none on the o
 
 `--address` stands in for DNS. It also takes `--proxy HOST PORT` and `--proxy-only`.
 
+A failure lists the lookups that are to blame, and then each attempt. A lookup is listed with its error if
+it failed, and with "no answer" if it's still pending. One that was answered is listed with "no usable
+address" if the race is `exhausted` and made no attempt by that way, as for a blocked name.
+
 ## Calling it
 dist/c/racer.h documents each type and call. Make one `Racer`, and start as many races as you like.
 Times are microseconds on your monotonic clock, despite the generated comment on `racer_Moment`.

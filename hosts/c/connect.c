@@ -77,13 +77,30 @@ static void print_connection(const char *what, racer_Connection connection) {
   printf("\n");
 }
 
+static bool has_attempt_by(const racer_Failure *failure, racer_Via via) {
+  for (size_t i = 0; i < failure->attempts.size; i++) {
+    racer_Via tried = failure->attempts.data[i].route.via;
+    if (tried.kind == via.kind && (via.kind == racer_Via_direct || tried.proxy == via.proxy)) return true;
+  }
+  return false;
+}
+
+// Returns NULL if this lookup isn't to blame. Only an exhausted race has dialed all that it could.
+static const char *lookup_fault(const racer_Failure *failure, racer_LookupResult lookup) {
+  if (lookup.state.kind == racer_LookupState_failed) return gai_strerror((int)lookup.state.failed);
+  if (lookup.state.kind == racer_LookupState_pending) return "no answer";
+  if (lookup.state.kind != racer_LookupState_answered || failure->reason != racer_Reason_exhausted) return NULL;
+  return has_attempt_by(failure, lookup.via) ? NULL : "no usable address";
+}
+
 static void print_failure(const racer_Failure *failure) {
   print_step(failure->reason == racer_Reason_timed_out ? "failed: out of time\n" : "failed: no route works\n");
   for (size_t i = 0; i < failure->lookups.size; i++) {
     racer_LookupResult lookup = failure->lookups.data[i];
-    if (lookup.state.kind != racer_LookupState_failed) continue;
+    const char *fault = lookup_fault(failure, lookup);
+    if (!fault) continue;
     printf("            %s lookup of %s: %s\n", lookup.family == racer_Family_ipv6 ? "IPv6" : "IPv4",
-           lookup.via.kind == racer_Via_proxy ? "a proxy" : "the server", gai_strerror((int)lookup.state.failed));
+           lookup.via.kind == racer_Via_proxy ? "a proxy" : "the server", fault);
   }
   for (size_t i = 0; i < failure->attempts.size; i++) {
     racer_Loss loss = failure->attempts.data[i].loss;
