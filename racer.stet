@@ -611,8 +611,8 @@ export fn Racer.network_changed(edit self, network: [u8], now: Moment) {
 
   if network == @network { return }
 
-  @network = network
   endings = @endings()
+  @network = network
 
   // The oldest race goes first, since the order of the recalls decides what a full memory drops.
   ids = @races.keys().sorted()
