@@ -128,9 +128,9 @@ How a race ends:
 - **Closed once.** By the time a race ends, you've been told to close each losing attempt exactly
   once. You're never told to close the winner, which is the first running attempt whose handshake
   you report as successful.
-- **Nothing is given up early.** A race only times out at its deadline, and is only canceled by you.
-  Before then, `next` doesn't stop an attempt that's within its timeout, except to make room. A report
-  on one race changes no other.
+- **Nothing is given up early.** A race only times out at its deadline, or in the queue after four fifths
+  of `race_timeout`, and is only canceled by you. Before then, `next` doesn't stop an attempt that's
+  within its timeout, except to make room. A report on one race changes no other.
 - **Everything is tried.** A race only fails as `exhausted` once it has dialed every address of every
   way, apart from blocked ones, and each lookup has had its last answer or is overdue. Only its last
   network counts.
@@ -171,15 +171,18 @@ The limits:
   `won` is due anyway, and its race has a newer one that goes on running.
 - **Places.** No more races hold places than `max_races` and `max_races_per_server` allow, and an
   undecided race only waits in the queue while one of those limits is reached. A queued race gives no
-  `look_up` or `dial`, lists no attempts or lookups if it fails, and doesn't begin once it's canceled or
-  has reached its deadline.
+  `look_up` or `dial`, and lists no attempts or lookups if it fails.
+- **Time in the queue.** A queued race doesn't begin once it's canceled, or has waited four fifths of
+  `race_timeout`, rounded up to a microsecond. You're never told to sleep past that time.
 
 Networks and the memory:
 - **Network changes.** A change stops a race's attempts and drops its answers. A race that's decided or
   queued is left as it was.
 - **Remembering.** A win is stored for the network that the race was decided on, unless `memory_size` is
-  0, or the race won by its remembered way after that route had expired. Storing it may drop other
-  routes, but never alters one.
+  0, the race won by its remembered way after that route had expired, or the next rule keeps it out.
+  Storing it may drop other routes, but never alters one.
+- **Newer direct routes.** A win by a proxy changes no route if the memory has an unexpired direct one,
+  for its request and network, that a `won` has stored since the race began or last began again.
 - **Forgetting.** A failure can only forget the route that's stored for its own request and network, and
   only if the race has dialed that route since its last network change. A cancel forgets nothing. The
   rest of the rule is only tested: the route is forgotten exactly if that attempt failed or timed out,
@@ -187,7 +190,8 @@ Networks and the memory:
 
 The proofs stop at the C interface. They go by Stet's own `addr.parse` for which hosts are addresses.
 They also take the library's word for these, which are only tested:
-- Which settings and requests are bad.
+- Which settings and requests are bad. So it's only tested that a host like `127.1` is refused, which is
+  what keeps it from a proxy.
 - Why an attempt lost, such as `timed_out` or `crowded_out`.
 - Which requests share a server or a remembered route, and when that route expires.
 
@@ -201,7 +205,7 @@ none of the library's logic, under generated settings and calls. With the other 
   are cut short when they should be.
 - That a race fails as soon as it's exhausted, and the losses and lookups that a failure lists.
 - That a remembered route goes first, which requests share one, when it expires, which is dropped, and
-  exactly which failures forget one.
+  exactly which failures forget one. A win that isn't stored doesn't change which is dropped next.
 - Which queued race begins next, that it consults the memory then, and that one which never begins
   doesn't change which route is dropped next.
 - That room is only made for a dial that's due, that this dial gets it, and which attempt is crowded out.
@@ -211,13 +215,14 @@ Other tests cover:
 - That no way keeps its place at the front for more than `memory_lifetime` by winning from there.
 - That a race finds a working route, and how soon, in generated networks, and that it ends with a
   caller that reports in any order.
+- That under generated loads, every race that dials wins, if its server needs less than the last fifth.
 - Which settings and requests are refused.
 - That the standard memory keeps exactly 1,024 routes.
 - That the header names the clock for each call that takes a time.
-- The C side: the interface under the address sanitizer, and the small caller on loopback IPv4 sockets.
-  The caller doesn't watch for network changes. 100,000 races started together take under a second
-  and about 90 MB in all, for one server or many. With limits so high that they all run at once, they
-  take about a second and 240 MB.
+- The C side: the interface under the address sanitizer, and the small caller on loopback IPv4 sockets,
+  with a fake resolver for lookups that fail or never answer. The caller doesn't watch for network
+  changes. 100,000 races started together take under a second and about 90 MB in all, for one server or
+  many. With limits so high that they all run at once, they take about a second and 240 MB.
 
 ## What's checked as it runs
 Bad settings and bad requests are refused, and an id that was never given out returns `unknown`, or

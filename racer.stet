@@ -11,7 +11,7 @@ part src/proofs/racer
 import sorted
 import ./src/addresses { Address }
 import ./src/lanes { LookupState }
-import ./src/memory { Memory, is_outdated, trip }
+import ./src/memory { Memory, Trip, is_outdated, trip }
 import ./src/messages { AttemptId, Instruction, LookupId, Progress, RaceId, Receipt }
 import ./src/places { Places }
 import ./src/promises { Answer }
@@ -79,6 +79,17 @@ pub type Racer {
       race.plan.latest == (old @races).get(id)?.plan.latest
         and if (old @races).get(id) is some(was) { race.plan.has_same_ways(was.plan) }
     }
+  }
+  // **Newer direct routes.** A win is marked with the number of races that had ended, and no race
+  // that's running has a higher mark. So whatever a win stores is new to each of them.
+  claim every _, race in @races {
+    if race.has_begun { race.endings <= @last_id - @races.size }
+  }
+  claim every key: Trip {
+    if @memory.entry(key) is some(entry) { entry.endings < @last_id - @races.size }
+  }
+  claim every method except [next, run, make_room] {
+    @last_id - @races.size == old @last_id - old @races.size
   }
   claim @memory.has_room() == (@settings.memory_size > 0)
   claim every pub method except [next] { @memory.has_same_routes(old @memory) }
@@ -155,9 +166,12 @@ spec fn Racer.has_noted(
     }
 }
 
-// What a race remembers is what the memory holds for its own request and network.
+// What a race remembers is what the memory holds for its own request and network. That's not new
+// to a race that has just begun.
 spec fn has_recalled(race: Race, memory: Memory) -> Bool {
-  race.remembered is none or race.remembered == memory.entry(trip(race.network, race.plan.request))
+  held = memory.entry(trip(race.network, race.plan.request))
+  (race.remembered is none or race.remembered == held)
+    and if race.has_begun and held is some(entry) { entry.endings < race.endings }
 }
 
 spec fn Racer.has_taken_from_queue(self, was: Race, race: Race, now: Moment) -> Bool {
@@ -176,7 +190,14 @@ spec fn Racer.has_given(
   opaque
   was = before.races.get(id) else return false
   promises.is_fair(was, instruction, now)
-    and has_learned(@memory, before.memory, was, instruction, now)
+    and has_learned(
+      @memory,
+      before.memory,
+      was,
+      instruction,
+      now,
+      before.last_id - before.races.size,
+    )
     and if instruction is :won(_) | :failed(_) {
       not @races.has(id)
     } else {
@@ -211,6 +232,7 @@ spec fn has_learned(
   race: Race,
   instruction: Instruction,
   now: Moment,
+  endings: Int,
 ) -> Bool {
   key = trip(race.network, race.plan.request)
   match instruction {
@@ -218,7 +240,7 @@ spec fn has_learned(
       memory.has_same_routes(before)
     :won(connection) if promises.is_old_news(race, connection.route, before.entry(key), now) =>
       memory.has_same_routes(before)
-    :won(connection) => memory.has_remembered(before, key, connection.route)
+    :won(connection) => memory.has_remembered(before, key, connection.route, endings)
     :failed(failure)
       if failure.reason is :exhausted | :timed_out
         and before.entry(key) is some(entry)
@@ -429,6 +451,7 @@ fn Racer.run(edit self, id: RaceId, now: Moment) -> Instruction? {
       and race.has_same_record((old @races)[id])
       and identical(@memory, old @memory)
       and identical(@places, old @places)
+      and @last_id - @races.size == old @last_id - old @races.size
       and every other: RaceId {
         other == id or identical(@races.get(other), (old @races).get(other))
       }
@@ -467,7 +490,15 @@ fn Racer.run(edit self, id: RaceId, now: Moment) -> Instruction? {
     @places.leave(id)
     spec learned = @memory
     @fill_places(now)
-    proof recalls_unlearn_nothing(old @memory, learned, @memory, (old @races)[id], instruction, now)
+    proof recalls_unlearn_nothing(
+      old @memory,
+      learned,
+      @memory,
+      (old @races)[id],
+      instruction,
+      now,
+      endings,
+    )
   }
 
   instruction
@@ -507,7 +538,7 @@ fn Racer.make_room(edit self, dialer: RaceId, now: Moment) -> Instruction {
 
 // A race that was canceled says nothing about its routes.
 fn learn(edit memory: Memory, race: Race, ending: Instruction, now: Moment, endings: Int) {
-  claim has_learned(memory, old memory, race, ending, now)
+  claim has_learned(memory, old memory, race, ending, now, endings)
 
   if ending is :won(connection) {
     // Another race has got through directly since this one began, so the proxy may be old news.
@@ -638,6 +669,11 @@ export fn Racer.network_changed(edit self, network: [u8], now: Moment) {
 
     invariant @sockets.open == old @sockets.open
       and @sockets.usages.size == old @sockets.usages.size
+    invariant @races.size == old @races.size
+    invariant every _, race in @races {
+      if race.has_begun { race.endings <= endings }
+    }
+
     invariant every other, _ in @sockets.usages { @races.has(other) }
     invariant every other, race in @races {
       @sockets.usages.get(other) == if race.has_begun { race.usage() } else { none }

@@ -37,18 +37,27 @@ pub spec fn Memory.has_same_routes(self, before: Memory) -> Bool {
 }
 
 // Another trip's route may be dropped to make room, but it's never replaced.
-pub spec fn Memory.has_remembered(self, before: Memory, key: Trip, route: Route) -> Bool {
-  @route(key) == (if @has_room() { route } else { none }) and every other: Trip {
-    other == key or @route(other) is none or @route(other) == before.route(other)
-  }
+pub spec fn Memory.has_remembered(
+  self,
+  before: Memory,
+  key: Trip,
+  route: Route,
+  endings: Int,
+) -> Bool {
+  @route(key) == (if @has_room() { route } else { none })
+    and (if @entry(key) is some(entry) { entry.endings == endings })
+    and every other: Trip {
+      other == key or @entry(other) is none or @entry(other) == before.entry(other)
+    }
 }
 
 pub spec fn Memory.has_forgotten(self, before: Memory, key: Trip) -> Bool {
-  @route(key) is none and every other: Trip { other == key or @route(other) == before.route(other) }
+  @route(key) is none and every other: Trip { other == key or @entry(other) == before.entry(other) }
 }
 
 pub fn Memory.new(settings: Settings) -> Memory {
   claim result.has_room() == (settings.memory_size > 0)
+  claim every key: Trip { result.entry(key) is none }
 
   // Each entry weighs 1, so that a size of 0 keeps nothing.
   entries: lru.Lru<Trip, Entry> = lru.Lru.new(settings.memory_size, settings.memory_size)
@@ -84,7 +93,7 @@ pub fn Memory.remember(
   claim if is_outdated(recalled, route, now) {
     @has_same_routes(old self)
   } else {
-    @has_remembered(old self, trip(network, request), route)
+    @has_remembered(old self, trip(network, request), route, endings)
   }
 
   var expires = now + @lifetime

@@ -8,6 +8,7 @@ spec fn Racer.has_only_waited(self, start: Racer, now: Moment) -> Bool {
     and identical(@memory, start.memory)
     and identical(@places, start.places)
     and @sockets.open == start.sockets.open
+    and @last_id - @races.size == start.last_id - start.races.size
     and (every id: RaceId { @has_kept(start, id) })
     and every id, race in @races {
       start.races.get(id) is some(was)
@@ -19,6 +20,7 @@ spec fn Racer.has_only_waited(self, start: Racer, now: Moment) -> Bool {
 proof fn waits_add_up(start: Racer, before: Racer, after: Racer, id: RaceId, now: Moment) {
   require before.has_only_waited(start, now)
   require after.settings == before.settings and after.sockets.open == before.sockets.open
+  require after.last_id - after.races.size == before.last_id - before.races.size
   require identical(after.memory, before.memory) and identical(after.places, before.places)
   require every other: RaceId {
     other == id or identical(after.races.get(other), before.races.get(other))
@@ -121,10 +123,11 @@ proof fn recalls_unlearn_nothing(
   race: Race,
   ending: Instruction,
   now: Moment,
+  endings: Int,
 ) {
-  require has_learned(learned, start, race, ending, now)
+  require has_learned(learned, start, race, ending, now, endings)
   require after.has_same_routes(learned) and after.has_room() == learned.has_room()
-  claim has_learned(after, start, race, ending, now)
+  claim has_learned(after, start, race, ending, now, endings)
 }
 
 proof fn waking_early_is_allowed(race: Race, due: Moment, time: Moment) {
