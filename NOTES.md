@@ -1,13 +1,9 @@
 # Notes
 
 ## Open questions
-- What should a `proxy_only` request for a local server do? A race to a local server is meant to go
-  straight to it, but rule 4 forbids that here. Rule 4 is kept, so such a race goes by its proxies, and
-  may reach a proxy's own machine. It could be refused instead, but that would stop a caller who
-  means to reach that machine, as through a tunnel.
 - A race sees a direct route stored, moves to another network, comes back and wins by a proxy. Should
   that replace the route? It was stored while the race ran on that network, but before it last began
-  again. Rule 15 goes by the last beginning, so it's replaced: the race has since put that route first.
+  again. Rule 15 goes by the last beginning, so it's replaced.
 
 ## Rules that must always hold
 1. **One ending.** Each race ends exactly once, with one winner or with one failure that lists every
@@ -62,7 +58,8 @@
 - Time only runs out in `next`, so a handshake that's reported late, but before that call, wins.
 - The first decision stands. A cancel or a network change doesn't undo a win that hasn't been
   announced yet.
-- A clock that steps back only delays things.
+- A clock that steps back delays things. That can time out a queued race, since one that starts after
+  the step waits for those that it delayed.
 - Reporting the network's current name again does nothing. To restart races on the same network,
   put something that has changed, such as the local address, in its name.
 - A route is remembered for one network and one request: its host, port, policy and proxies, with

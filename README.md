@@ -88,7 +88,9 @@ A race that begins keeps its deadline, which counts from `start`. Under steady o
 little more than the last fifth, so **overload can still starve a server that needs more than that.**
 
 `max_open` never delays a dial. If no `close` or `won` is due anyway, you're first told to close an
-older attempt, perhaps another race's. A failure lists that one as `crowded_out`.
+older attempt, perhaps another race's. A failure lists that one as `crowded_out`. Its address isn't dialed
+again on that network, so **making room can fail a race that has a working route,** if that route is slow
+to answer. A higher `max_open` makes that rarer.
 
 ### Hosts
 A server's or a proxy's host is one of these:
