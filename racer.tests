@@ -250,6 +250,20 @@ test "a freed place passes over races that are canceled or out of time" {
   expect racer.finish(none, at(9)) == []
 }
 
+test "the time that a race may be queued is rounded up to a microsecond" {
+  (race_timeout, limit) = each((1us, 1us), (7us, 6us), (10us, 8us))
+  var racer = Racer.new(Settings { max_races: 1, race_timeout }, "home")
+  for _ in 1..=2 { _ = racer.start(request(), at(0)) }
+  for _ in 1..=2 { _ = racer.expect_lookup(0) }
+  expect racer.next(at(0) + limit - 1us) == :wake_at(at(0) + limit)
+  if limit == race_timeout {
+    expect racer.next(at(0) + limit) is :failed(Failure { race: 1, .. })
+  }
+
+  expect racer.next(at(0) + limit)
+    == :failed(Failure { race: 2, reason: :timed_out, attempts: [], lookups: [] })
+}
+
 // Starts a race that finds four addresses, and returns its first attempt.
 fn Racer.start_dialing(edit self, ms: Int) -> AttemptId {
   _ = @start(request(), at(ms))

@@ -70,6 +70,22 @@ test "a local address with a zone is looked up, and fails without its proxy" {
   expect scene.lookups(id) == ["0 ::1%lo", "0 ::1%lo"]
 }
 
+test "a zone makes its host local if it ends in .localhost, and not if it's only localhost" {
+  var scene = Scene.new()
+  script = Script {
+    ipv6: Reply { found: [] },
+    working: [by_proxy(v4(1))],
+    refusing: [direct(v4(1))],
+  }
+
+  id = scene.start(script, request_for("fe80::1%a.localhost"))
+  expect scene.finish(id)
+    == "15 dial 192.0.2.1, 35 exhausted [connect_failed(111)] [ipv6 answered, ipv4 answered]"
+  expect scene.lookups(id) == ["0 fe80::1%a.localhost", "0 fe80::1%a.localhost"]
+  expect scene.race(script, request_for(each("fe80::1%localhost", "fe80::1%0x1")))
+    == "15 dial 192.0.2.1, 50 dial proxy 192.0.2.1, 110 won proxy 192.0.2.1"
+}
+
 test "a slow local server is waited for" {
   var scene = Scene.new()
   var script = Script { ..silent("127.0.0.1"), handshake_time: 3s }

@@ -96,3 +96,43 @@ test "a win that isn't stored doesn't change which route is dropped next" {
   expect scene.race(healthy, to("c.test")) == direct_win
   expect scene.race(healthy, to("b.test")) == proxy_win
 }
+
+test "a race that leaves a network and comes back replaces a direct route from before it left" {
+  var scene = Scene.new()
+  scene.start_at([(0, outage), (1000, healthy)])
+  for (ms, network) in [(1500, "office"), (1600, "home")] {
+    scene.play_until(at(ms))
+    scene.move_to(network)
+  }
+
+  scene.start_at([(5000, outage)])
+  expect scene.finish(1).ends_with(" 3675 won proxy 192.0.2.1") and scene.finish(2) == direct_win
+  expect scene.finish(3) == proxy_win
+}
+
+test "a direct route is stored by its `won`, and not by the report of its handshake" {
+  var scene = Scene.new()
+  _ = scene.start(healthy, to())
+
+  // The handshake is reported at 75 ms. Playing any further gives the `won`, at that same time.
+  scene.play(75ms)
+  is_after_won = each(true, false)
+  if is_after_won { _ = scene.finish(1) }
+  scene.start_at([(75, outage), (5000, outage)])
+  expect scene.finish(1) == direct_win and scene.finish(2) == fallback_win
+  expect scene.finish(3) == if is_after_won { proxy_win } else { fallback_win }
+}
+
+test "an older race's win by a proxy replaces a newer route by another proxy" {
+  var scene = Scene.new()
+  wanted = Request { ..request(:direct_first, ["p.test", "q.test"]), server: endpoint("a.test") }
+  by_second = Script { ..outage, working: [Route { ..proxied, via: :proxy(1) }] }
+  by_both = Script { ..outage, working: outage.working + by_second.working }
+  for (ms, script) in [(0, by_second), (1000, by_both), (5000, by_both)] {
+    scene.play_until(at(ms))
+    _ = scene.start(script, wanted)
+  }
+
+  expect scene.finish(1).ends_with(" 4075 won proxy 192.0.2.1") and scene.finish(2) == fallback_win
+  expect scene.finish(3) == proxy_win and scene.lookups(3) == ["0 q.test", "0 q.test"]
+}

@@ -4,7 +4,7 @@ import /racer { Racer }
 import /src/addresses { Address }
 import /src/messages { AttemptId, LookupId, RaceId }
 import /src/routes { Request, Route }
-import /src/samples { at, loopback, request, v4, v6 }
+import /src/samples { at, link_local, loopback, request, v4, v6 }
 import /src/settings { Settings }
 
 pub data Reply { found: List<Address>, delay: Duration = 15ms }
@@ -150,6 +150,7 @@ fn describe(route: Route) -> Text {
     :ipv4(bytes) => bytes.map(byte => "{byte}").join(".")
     :ipv6(six) if route.address == v6(six.bytes[15]) => "2001:db8::{six.bytes[15]}"
     :ipv6(_) if route.address == loopback(:ipv6) => "::1"
+    :ipv6(six) if route.address == link_local(six.scope) => "fe80::1%{six.scope}"
     :ipv6(six) if six.bytes == [0; 16] => "::"
     :ipv6(six) => "{six}"
   }

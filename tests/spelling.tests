@@ -2,7 +2,7 @@
 
 import /racer { Racer }
 import /src/routes { Endpoint, Request, Route }
-import /src/samples { at, direct, endpoint, request, v4 }
+import /src/samples { at, direct, endpoint, link_local, request, v4 }
 import /src/settings { Settings }
 import ./scenes { Reply, Scene, Script }
 
@@ -36,6 +36,19 @@ test "a host that only comes close to a bad one is looked up, and falls back to 
   id = scene.start(script, to(host))
   expect scene.finish(id) == "15 dial 192.0.2.1, 50 dial proxy 192.0.2.1, 110 won proxy 192.0.2.1"
   expect scene.lookups(id) == ["0 {host}", "0 {host}", "35 p.test", "35 p.test"]
+}
+
+test "a zoned proxy is looked up as it's written, and dialed with the scope that's found" {
+  var scene = Scene.new()
+  script = Script {
+    ipv6: Reply { found: [link_local(3)] },
+    ipv4: Reply { found: [] },
+    working: [Route { via: :proxy(0), address: link_local(3), port: 3128 }],
+  }
+
+  id = scene.start(script, request(:proxy_only, ["fe80::1%eth0"]))
+  expect scene.finish(id) == "15 dial proxy fe80::1%3, 75 won proxy fe80::1%3"
+  expect scene.lookups(id) == ["0 fe80::1%eth0", "0 fe80::1%eth0"]
 }
 
 test "a name or a zone may hold any byte but a blank, a control or one that divides a URL" {

@@ -40,14 +40,14 @@ class ConnectTest(CallerTest):
         return port
 
     def proxy(self, reply):
-        """Answers one CONNECT. Returns its port, and a list that gets the request's first line."""
+        """Answers one CONNECT. Returns its port, and a list that gets the request."""
         server, port = self.listening()
         server.settimeout(20)
         asked = []
 
         def serve():
             with server.accept()[0] as client:
-                asked.append(client.recv(4096).split(b"\r\n")[0].decode())
+                asked.append(client.recv(4096).decode())
                 client.sendall(reply)
 
         threading.Thread(target=serve, daemon=True).start()
@@ -74,7 +74,12 @@ class ConnectTest(CallerTest):
             f"close 127.0.0.1:{port}", f"won 127.0.0.1:{proxy} (proxy)",
         ])
         self.assertGreaterEqual(times[3], 2000)
-        self.assertEqual(asked, [f"CONNECT app.test:{port} HTTP/1.1"])
+        self.assertEqual(asked, [f"CONNECT app.test:{port} HTTP/1.1\r\nHost: app.test:{port}\r\n\r\n"])
+
+    def test_a_proxy_is_asked_for_an_ipv6_address_in_brackets(self):
+        proxy, asked = self.proxy(b"HTTP/1.1 200 OK\r\n\r\n")
+        self.connect(f"--proxy-only --proxy 127.0.0.1 {proxy} 2001:db8::1 443", 0)
+        self.assertEqual(asked, ["CONNECT [2001:db8::1]:443 HTTP/1.1\r\nHost: [2001:db8::1]:443\r\n\r\n"])
 
     def test_a_local_server_that_refuses_spares_the_proxy(self):
         _, closed = self.bound()
@@ -188,6 +193,17 @@ class ConnectTest(CallerTest):
     def test_bad_arguments(self):
         for arguments in ["", "app.test", "app.test 65536", "--proxy app.test 80", "--proxy-only app.test 80"]:
             self.assertEqual(self.connect(arguments, 2), ([], []))
+
+    def test_a_bad_request_is_explained(self):
+        for arguments, complaint in [
+            ("127.1 9", "that isn't a host"),
+            ("--proxy [::1] 3128 a.test 9", "that isn't a host"),
+            ("--proxy-only 127.1 9", "that isn't a host"),
+            ("--proxy-only a.test 9", "--proxy-only needs a --proxy"),
+        ]:
+            with self.subTest(arguments=arguments):
+                done = subprocess.run(["dist/connect", *arguments.split()], capture_output=True, text=True, timeout=40)
+                self.assertEqual((done.returncode, done.stdout, done.stderr), (2, "", complaint + "\n"))
 
 
 class DeadlineTest(CallerTest):
