@@ -20,7 +20,7 @@ import ./src/routes { BadRequest, Request, in_lower_case }
 import ./src/schedule { Schedule }
 import ./src/settings { BadSettings, Settings }
 import ./src/sockets { Sockets }
-import ./src/time { long_ago }
+import ./src/time { Era, long_ago }
 
 // Takes any number of races, queues those that its limits leave no place for, and remembers what
 // won on each network. It drops a race as it ends.
@@ -80,17 +80,15 @@ pub type Racer {
         and if (old @races).get(id) is some(was) { race.plan.has_same_ways(was.plan) }
     }
   }
-  // **Newer direct routes.** A win is marked with the number of races that had ended, and no race
-  // that's running has a higher mark. So whatever a win stores is new to each of them.
+  // **Newer direct routes.** No race began in a later era than this one, and each route was stored
+  // in an earlier one. So what the next win stores is new to just the races that have begun.
   claim every _, race in @races {
-    if race.has_begun { race.endings <= @last_id - @races.size }
+    if race.has_begun { race.began_in <= @era() }
   }
   claim every key: Trip {
-    if @memory.entry(key) is some(entry) { entry.endings < @last_id - @races.size }
+    if @memory.entry(key) is some(entry) { entry.stored_in < @era() }
   }
-  claim every method except [next, run, make_room] {
-    @last_id - @races.size == old @last_id - old @races.size
-  }
+  claim every method except [next, run, make_room] { @era() == (old self).era() }
   claim @memory.has_room() == (@settings.memory_size > 0)
   claim every pub method except [next] { @memory.has_same_routes(old @memory) }
   claim every method except [network_changed] { @network == old @network }
@@ -171,15 +169,15 @@ spec fn Racer.has_noted(
 spec fn has_recalled(race: Race, memory: Memory) -> Bool {
   held = memory.entry(trip(race.network, race.plan.request))
   (race.remembered is none or race.remembered == held)
-    and if race.has_begun and held is some(entry) { entry.endings < race.endings }
+    and if race.has_begun and held is some(entry) { entry.stored_in < race.began_in }
 }
 
 spec fn Racer.has_taken_from_queue(self, was: Race, race: Race, now: Moment) -> Bool {
   promises.has_left_queue(was, race, now) and has_recalled(race, @memory)
 }
 
-// A race's instruction keeps its promises, and is recorded. An ending drops the race, and is
-// learned for the network that the race was decided on.
+// A race's instruction keeps its promises, and is recorded. An ending drops the race, closes the
+// era, and is learned for the network that the race was decided on.
 spec fn Racer.has_given(
   self,
   before: Racer,
@@ -190,18 +188,12 @@ spec fn Racer.has_given(
   opaque
   was = before.races.get(id) else return false
   promises.is_fair(was, instruction, now)
-    and has_learned(
-      @memory,
-      before.memory,
-      was,
-      instruction,
-      now,
-      before.last_id - before.races.size,
-    )
+    and has_learned(@memory, before.memory, was, instruction, now, before.era())
     and if instruction is :won(_) | :failed(_) {
-      not @races.has(id)
+      not @races.has(id) and @era() == before.era() + 1
     } else {
       @races.get(id) is some(race)
+        and @era() == before.era()
         and race.has_same_terms(was)
         and race.is_in_same_round(was)
         and race.answers == was.answers
@@ -232,7 +224,7 @@ spec fn has_learned(
   race: Race,
   instruction: Instruction,
   now: Moment,
-  endings: Int,
+  era: Era,
 ) -> Bool {
   key = trip(race.network, race.plan.request)
   match instruction {
@@ -240,7 +232,7 @@ spec fn has_learned(
       memory.has_same_routes(before)
     :won(connection) if promises.is_old_news(race, connection.route, before.entry(key), now) =>
       memory.has_same_routes(before)
-    :won(connection) => memory.has_remembered(before, key, connection.route, endings)
+    :won(connection) => memory.has_remembered(before, key, connection.route, era)
     :failed(failure)
       if failure.reason is :exhausted | :timed_out
         and before.entry(key) is some(entry)
@@ -300,9 +292,8 @@ export fn Racer.start(edit self, request: Request, now: Moment) -> RaceId fails 
   id
 }
 
-// How many races have ended. This count puts beginnings, dials and wins in order. The clock can't,
-// since it may tie or step back.
-fn Racer.endings(self) -> Int { @last_id - @races.size }
+// Each race that was started, and is no longer here, has ended.
+fn Racer.era(self) -> Era { Era(@last_id - @races.size) }
 
 // Gives a queued race its place, and what the memory has for it by now.
 fn Racer.begin(edit self, id: RaceId, now: Moment) {
@@ -327,9 +318,9 @@ fn Racer.begin(edit self, id: RaceId, now: Moment) {
   claim @places.held == old @places.held + 1
   claim @memory.has_same_routes(old @memory) and @sockets.open == old @sockets.open
 
-  endings = @endings()
+  era = @era()
   edit race = @races.get(id) else panic("a race leaves the queue as it ends")
-  race.begin(@network, @memory.recall(@network, race.plan.request, now), endings)
+  race.begin(@network, @memory.recall(@network, race.plan.request, now), era)
   @places.admit(id)
   @sockets.set(id, race.usage())
   @schedule.set(id, long_ago)
@@ -451,7 +442,7 @@ fn Racer.run(edit self, id: RaceId, now: Moment) -> Instruction? {
       and race.has_same_record((old @races)[id])
       and identical(@memory, old @memory)
       and identical(@places, old @places)
-      and @last_id - @races.size == old @last_id - old @races.size
+      and @era() == (old self).era()
       and every other: RaceId {
         other == id or identical(@races.get(other), (old @races).get(other))
       }
@@ -475,15 +466,15 @@ fn Racer.run(edit self, id: RaceId, now: Moment) -> Instruction? {
       and if @races.get(id) is some(race) { identical(race.plan, (old @races)[id].plan) }
   }
 
-  endings = @endings()
+  era = @era()
   edit race = @races.get(id) else panic("a race that has ended is never due")
-  instruction = try race.next(now, endings, has_room: @sockets.open < @settings.max_open)
+  instruction = try race.next(now, era, has_room: @sockets.open < @settings.max_open)
   if instruction is :wake_at(time) {
     @schedule.set(id, time)
   } else if not race.is_over {
     @sockets.set(id, race.usage())
   } else {
-    learn(edit @memory, race, instruction, now, endings)
+    learn(edit @memory, race, instruction, now, era)
     _ = @races.swap_remove(id)
     @schedule.remove(id)
     @sockets.remove(id)
@@ -497,7 +488,7 @@ fn Racer.run(edit self, id: RaceId, now: Moment) -> Instruction? {
       (old @races)[id],
       instruction,
       now,
-      endings,
+      era,
     )
   }
 
@@ -537,8 +528,8 @@ fn Racer.make_room(edit self, dialer: RaceId, now: Moment) -> Instruction {
 }
 
 // A race that was canceled says nothing about its routes.
-fn learn(edit memory: Memory, race: Race, ending: Instruction, now: Moment, endings: Int) {
-  claim has_learned(memory, old memory, race, ending, now, endings)
+fn learn(edit memory: Memory, race: Race, ending: Instruction, now: Moment, era: Era) {
+  claim has_learned(memory, old memory, race, ending, now, era)
 
   if ending is :won(connection) {
     // Another race has got through directly since this one began, so the proxy may be old news.
@@ -548,9 +539,7 @@ fn learn(edit memory: Memory, race: Race, ending: Instruction, now: Moment, endi
       return
     }
 
-    memory.remember(
-      race.network, race.plan.request, connection.route, now, race.remembered, endings,
-    )
+    memory.remember(race.network, race.plan.request, connection.route, now, race.remembered, era)
   } else if ending is :failed(failure) and failure.reason is not :canceled {
     entry = memory.peek(race.network, race.plan.request) else return
     if race.has_seen_fail(entry) { memory.forget(race.network, race.plan.request) }
@@ -642,7 +631,7 @@ export fn Racer.network_changed(edit self, network: [u8], now: Moment) {
 
   if network == @network { return }
 
-  endings = @endings()
+  era = @era()
   @network = network
 
   // The oldest race goes first, since the order of the recalls decides what a full memory drops.
@@ -671,7 +660,7 @@ export fn Racer.network_changed(edit self, network: [u8], now: Moment) {
       and @sockets.usages.size == old @sockets.usages.size
     invariant @races.size == old @races.size
     invariant every _, race in @races {
-      if race.has_begun { race.endings <= endings }
+      if race.has_begun { race.began_in <= era }
     }
 
     invariant every other, _ in @sockets.usages { @races.has(other) }
@@ -683,7 +672,7 @@ export fn Racer.network_changed(edit self, network: [u8], now: Moment) {
     prove @races.has(id)  // So the panic below is never reached.
     edit race = @races.get(id) else panic("no race ends during a network change")
     if not race.has_begun { continue }
-    race.change_network(network, @memory.recall(network, race.plan.request, now), endings)
+    race.change_network(network, @memory.recall(network, race.plan.request, now), era)
     @sockets.set(id, race.usage())
     @schedule.set(id, long_ago)
   }

@@ -178,8 +178,8 @@ test "a race that runs out of time before it dials forgets nothing" {
 test "a network change uses the older race's route first, whichever other races have ended" {
   var racer = Racer.new(Settings { memory_size: 2 }, "home")
   (older, newer, other) = (literal("192.0.2.1"), literal("192.0.2.2"), literal("192.0.2.3"))
-  racer.memory.remember("home", older, direct(v4(1)), at(0))
-  racer.memory.remember("home", newer, direct(v4(2)), at(0))
+  racer.memory.remember("home", older, direct(v4(1)), at(0), recalled: none, era: 0)
+  racer.memory.remember("home", newer, direct(v4(2)), at(0), recalled: none, era: 0)
 
   racer.network_changed("office", at(0))
   for wanted in [other, older, newer] { _ = racer.start(wanted, at(0)) }
@@ -187,7 +187,7 @@ test "a network change uses the older race's route first, whichever other races 
   racer.network_changed("home", at(0))
 
   // The memory is full, so it drops the route that was used longest ago.
-  racer.memory.remember("home", other, direct(v4(3)), at(0))
+  racer.memory.remember("home", other, direct(v4(3)), at(0), recalled: none, era: 0)
   expect racer.memory.recall("home", older, at(0)) is none
   expect racer.memory.recall("home", newer, at(0))?.route == direct(v4(2))
 }

@@ -2,7 +2,7 @@
 
 import ./routes { Route, Via }
 import ./settings { Settings }
-import ./time { long_ago }
+import ./time { Era, long_ago }
 
 // Why an attempt lost. The numbers are the caller's own error codes.
 pub type Loss =
@@ -20,8 +20,7 @@ pub type Stage = running | won | closing(Loss) | closed(Loss)
 pub data Attempt {
   route: Route,
   dialed_at: Moment,
-  // How many races had ended before it was dialed.
-  endings: Int,
+  dialed_in: Era,
   has_connected: Bool = false,
   stage: Stage = :running,
 }
@@ -131,11 +130,11 @@ pub fn Attempts.is_running_via(self, via: Via) -> Bool {
 }
 
 // Records a new attempt, and returns its number.
-pub fn Attempts.dial(edit self, route: Route, now: Moment, endings: Int = 0) -> Size {
+pub fn Attempts.dial(edit self, route: Route, now: Moment, era: Era) -> Size {
   proved require @winner is none
   proved require if @all.last() is some(last) { last.dialed_at <= now }
 
-  @all.push(Attempt { route, dialed_at: now, endings })
+  @all.push(Attempt { route, dialed_at: now, dialed_in: era })
   @all.size - 1
 }
 
@@ -310,7 +309,7 @@ pub fn Attempts.losers(self) -> List<LostAttempt> {
 
   var losers = List<LostAttempt>()
   for attempt in @all {
-    Attempt { route, dialed_at, endings: _, has_connected, stage } = attempt
+    Attempt { route, dialed_at, dialed_in: _, has_connected, stage } = attempt
     if stage is :closed(loss) {
       losers.push(LostAttempt { route, dialed_at, has_connected, loss })
     }

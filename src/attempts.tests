@@ -3,7 +3,7 @@ import ./samples { at, direct, v4 }
 // Three attempts, which were dialed at 0, 250 and 500 ms.
 fn three() -> Attempts {
   var attempts = Attempts.new()
-  for n in 0..3 { _ = attempts.dial(direct(v4(u8(n))), at(250 * n)) }
+  for n in 0..3 { _ = attempts.dial(direct(v4(u8(n))), at(250 * n), era: 0) }
   attempts
 }
 

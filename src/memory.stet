@@ -3,17 +3,17 @@
 import lru
 import ./routes { Request, Route, in_lower_case }
 import ./settings { Settings }
+import ./time { Era }
 
 // The whole request is in the key, so a route is never offered to a request that has another policy
 // or other proxies.
 pub data Trip { network: List<u8>, request: Request }
 
-pub data Entry {
-  route: Route,
-  expires: Moment,
-  // How many races had ended before the win that last stored it.
-  endings: Int,
-}
+pub data Entry { route: Route, expires: Moment, stored_in: Era }
+
+// Whether it was last stored after something that happened in this era. The win that stores it is
+// the last event of its own era, so it comes after all the others.
+pub fn Entry.is_newer_than(self, era: Era) -> Bool { @stored_in >= era }
 
 // Whether a race that recalled this entry has won by its way, after it expired.
 pub spec fn is_outdated(recalled: Entry?, won: Route, now: Moment) -> Bool {
@@ -37,15 +37,9 @@ pub spec fn Memory.has_same_routes(self, before: Memory) -> Bool {
 }
 
 // Another trip's route may be dropped to make room, but it's never replaced.
-pub spec fn Memory.has_remembered(
-  self,
-  before: Memory,
-  key: Trip,
-  route: Route,
-  endings: Int,
-) -> Bool {
+pub spec fn Memory.has_remembered(self, before: Memory, key: Trip, route: Route, era: Era) -> Bool {
   @route(key) == (if @has_room() { route } else { none })
-    and (if @entry(key) is some(entry) { entry.endings == endings })
+    and (if @entry(key) is some(entry) { entry.stored_in == era })
     and every other: Trip {
       other == key or @entry(other) is none or @entry(other) == before.entry(other)
     }
@@ -87,13 +81,13 @@ pub fn Memory.remember(
   request: Request,
   route: Route,
   now: Moment,
-  recalled: Entry? = none,
-  endings: Int = 0,
+  recalled: Entry?,
+  era: Era,
 ) {
   claim if is_outdated(recalled, route, now) {
     @has_same_routes(old self)
   } else {
-    @has_remembered(old self, trip(network, request), route, endings)
+    @has_remembered(old self, trip(network, request), route, era)
   }
 
   var expires = now + @lifetime
@@ -107,7 +101,7 @@ pub fn Memory.remember(
     expires = entry.expires
   }
 
-  _ = @entries.put(key, Entry { route, expires, endings }, weight: 1)
+  _ = @entries.put(key, Entry { route, expires, stored_in: era }, weight: 1)
 }
 
 pub fn Memory.forget(edit self, network: [u8], request: Request) {

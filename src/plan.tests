@@ -8,7 +8,7 @@ test "the next way is due after a delay, or as soon as the latest one has failed
   plan.fall_back(at(5))
   route = plan.give(:proxy(0), at(5)) else panic("the proxy is an address")
   expect route == Route { via: :proxy(0), address: v4(1), port: 3128 }
-  number = attempts.dial(route, at(5))
+  number = attempts.dial(route, at(5), era: 0)
   expect plan.fallback_time(attempts, standard, at(30)) == at(2005)
 
   attempts.lose(number, :connect_failed(111))

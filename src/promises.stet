@@ -334,7 +334,7 @@ pub spec fn is_old_news(race: Race, won: Route, held: Entry?, now: Moment) -> Bo
     and held is some(entry)
     and entry.route.via is :direct
     and now < entry.expires
-    and race.endings <= entry.endings
+    and race.began_in <= entry.stored_in
 }
 
 // **Forgetting.** An attempt on this network had the stored route, was dialed after the win that
@@ -342,7 +342,7 @@ pub spec fn is_old_news(race: Race, won: Route, held: Entry?, now: Moment) -> Bo
 pub spec fn has_seen_fail(race: Race, entry: Entry) -> Bool {
   any number in race.round_start..race.attempts.all.size {
     race.attempts.all[number].route == entry.route
-      and race.attempts.all[number].endings > entry.endings
+      and race.attempts.all[number].dialed_in > entry.stored_in
       and race.attempts.all[number].stage is :closed(loss)
       and loss is :connect_failed(_) | :handshake_failed(_) | :timed_out
   }

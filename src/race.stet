@@ -14,6 +14,7 @@ import ./plan { Plan }
 import ./promises { Answer, Question }
 import ./routes { Request, Route, Via }
 import ./settings { Settings }
+import ./time { Era }
 
 pub type Race {
   pub readonly id: RaceId,
@@ -27,8 +28,8 @@ pub type Race {
   pub readonly network: List<u8> = [],
   // What the memory had for it on that network.
   pub readonly remembered: Entry? = none,
-  // How many races had ended before it began on that network.
-  pub readonly endings: Int = 0,
+  // When it began on that network.
+  pub readonly began_in: Era = 0,
   pub readonly plan: Plan,
   pub readonly attempts: Attempts,
   // How many times the network has changed.
@@ -127,7 +128,7 @@ pub spec fn Race.is_in_same_round(self, other: Race) -> Bool {
   @has_begun == other.has_begun
     and @network == other.network
     and @remembered == other.remembered
-    and @endings == other.endings
+    and @began_in == other.began_in
     and @round == other.round
     and @round_start == other.round_start
 }
@@ -162,14 +163,14 @@ pub fn Race.new(id: RaceId, request: Request, settings: Settings, now: Moment) -
   Race { id, settings, deadline, queue_deadline, plan: Plan.new(request), attempts: Attempts.new() }
 }
 
-pub fn Race.begin(edit self, network: [u8], remembered: Entry?, endings: Int = 0) {
+pub fn Race.begin(edit self, network: [u8], remembered: Entry?, era: Era) {
   proved require not @has_begun and not @is_decided()
   claim @has_begun and @is_untried() and @network == network and @remembered == remembered
 
   @has_begun = true
   @network = network
   @remembered = remembered
-  @endings = endings
+  @began_in = era
   @plan = Plan.new(@plan.request, remembered?.route)
 }
 
@@ -258,7 +259,7 @@ pub fn Race.give_up(edit self, reason: Reason) -> Receipt {
 
 // Begins again, since the old network's sockets are dead and its answers may not hold here. The
 // deadline stays, so a network that keeps changing can't keep a race going.
-pub fn Race.change_network(edit self, network: [u8], remembered: Entry?, endings: Int = 0) {
+pub fn Race.change_network(edit self, network: [u8], remembered: Entry?, era: Era) {
   proved require @has_begun
   claim promises.has_moved(old self, self, network)
 
@@ -267,7 +268,7 @@ pub fn Race.change_network(edit self, network: [u8], remembered: Entry?, endings
   @attempts.lose_all(:network_changed)
   @network = network
   @remembered = remembered
-  @endings = endings
+  @began_in = era
   @plan = Plan.new(@plan.request, remembered?.route)
   @round += 1
   @round_start = @attempts.all.size
@@ -275,10 +276,9 @@ pub fn Race.change_network(edit self, network: [u8], remembered: Entry?, endings
   @answers = proof_only([])
 }
 
-// Returns the next thing for the caller to do, and counts it as done. A dial is marked with
-// `endings`, the number of races that have ended so far. Returns none if a dial is due and there's
-// no room for it.
-pub fn Race.next(edit self, now: Moment, endings: Int = 0, has_room: Bool = true) -> Instruction? {
+// Returns the next thing for the caller to do, and counts it as done. Returns none if a dial is
+// due and there's no room for it.
+pub fn Race.next(edit self, now: Moment, era: Era, has_room: Bool) -> Instruction? {
   claim terminates
   claim never panics
   claim promises.is_answered(old self, self, result, has_room, now)
@@ -319,11 +319,11 @@ pub fn Race.next(edit self, now: Moment, endings: Int = 0, has_room: Bool = true
   }
 
   if not @has_begun { return :wake_at(@queue_deadline) }
-  @advance(now, endings, has_room)
+  @advance(now, era, has_room)
 }
 
 // Starts the lookup or the dial that's due, or else says when one will be.
-fn Race.advance(edit self, now: Moment, endings: Int, has_room: Bool) -> Instruction? {
+fn Race.advance(edit self, now: Moment, era: Era, has_room: Bool) -> Instruction? {
   proved require @has_begun and not @is_decided() and not @is_over and now < @deadline
   proved require not @plan.is_exhausted(@attempts, now)
   proved require @attempts.are_in_time(@settings, now)
@@ -369,7 +369,7 @@ fn Race.advance(edit self, now: Moment, endings: Int, has_room: Bool) -> Instruc
   if @plan.next_turn(now) is some(turn) {
     time = max(turn.time, @attempts.next_dial_time(@settings) else now)
     if time <= now and not has_room { return none }
-    if time <= now { return :dial(@dial(turn.via, now, endings)) }
+    if time <= now { return :dial(@dial(turn.via, now, era)) }
     wake = min(wake, time)
   }
 
@@ -385,14 +385,14 @@ fn Race.advance(edit self, now: Moment, endings: Int, has_room: Bool) -> Instruc
   :wake_at(wake)
 }
 
-fn Race.dial(edit self, via: Via, now: Moment, endings: Int) -> Connection {
+fn Race.dial(edit self, via: Via, now: Moment, era: Era) -> Connection {
   proved require @has_begun and not @is_decided() and not @is_over and @plan.has_waiting(via)
   proved require if @attempts.all.last() is some(last) { last.dialed_at <= now }
   claim promises.may_dial(@plan.request, result.route) and promises.is_new(old self, result.route)
   claim promises.belongs_to(old self, result.route.via, result.route.address)
 
   route = @plan.give(via, now) else panic("a way only has a turn if an address is waiting")
-  @connection(@attempts.dial(route, now, endings))
+  @connection(@attempts.dial(route, now, era))
 }
 
 pub fn Race.usage(self) -> Usage { @attempts.usage(@settings, @deadline) }
@@ -418,7 +418,7 @@ pub fn Race.has_seen_fail(self, entry: Entry) -> Bool {
 
   for number in @round_start..@attempts.all.size {
     attempt = @attempts.all[number]
-    if attempt.route != entry.route or attempt.endings <= entry.endings { continue }
+    if attempt.route != entry.route or entry.is_newer_than(attempt.dialed_in) { continue }
     :closed(loss) = attempt.stage else continue
     if loss is not :race_ended | :network_changed | :crowded_out { return true }
   }
@@ -429,7 +429,7 @@ pub fn Race.has_seen_fail(self, entry: Entry) -> Bool {
 // Whether this is a direct route that's still good, and was stored while the race ran on its latest
 // network.
 pub fn Race.is_overtaken_by(self, entry: Entry, now: Moment) -> Bool {
-  entry.route.via is :direct and now < entry.expires and entry.endings >= @endings
+  entry.route.via is :direct and now < entry.expires and entry.is_newer_than(@began_in)
 }
 
 fn Race.connection(self, number: Size) -> Connection {

@@ -5,7 +5,7 @@ fn begun(wanted: Request, settings: Settings = Settings {}) -> Race {
   require settings.problem() is none
 
   var race = Race.new(1, wanted, settings, at(0))
-  race.begin("home", none)
+  race.begin("home", none, era: 0)
   race
 }
 
@@ -28,7 +28,7 @@ fn short(address: Address) -> Text {
 fn Race.run(edit self, ms: Int) -> Text {
   var said = List<Text>()
   loop {
-    instruction = @next(at(ms)) else panic("it was told that there's room")
+    instruction = @next(at(ms), era: 0, has_room: true) else panic("it was told that there's room")
     said.push(match instruction {
       :idle => "idle"
       :wake_at(time) => "wake {time.ms()}"
@@ -178,7 +178,7 @@ test "a new network starts the lookups again, and keeps the gap, the deadline an
   var race = started()
   race.answer(0, :ipv6, [v6(1)])
   expect race.run(0) == "dial v6(1):443, wake 10000"
-  race.change_network("office", none)
+  race.change_network("office", none, era: 0)
   expect race.report_attempt(0, :handshake_succeeded) == :stale
   expect race.run(1) == "close 0, look up example.com ipv6, look up example.com ipv4, wake 8001"
 
@@ -196,6 +196,6 @@ test "a new network doesn't undo a win" {
   race.answer(0, :ipv6, [v6(1)])
   _ = race.run(0)
   race.tell(0, :handshake_succeeded)
-  race.change_network("office", none)
+  race.change_network("office", none, era: 0)
   expect race.run(1) == "won 0"
 }

@@ -8,7 +8,7 @@ spec fn Racer.has_only_waited(self, start: Racer, now: Moment) -> Bool {
     and identical(@memory, start.memory)
     and identical(@places, start.places)
     and @sockets.open == start.sockets.open
-    and @last_id - @races.size == start.last_id - start.races.size
+    and @era() == start.era()
     and (every id: RaceId { @has_kept(start, id) })
     and every id, race in @races {
       start.races.get(id) is some(was)
@@ -20,7 +20,7 @@ spec fn Racer.has_only_waited(self, start: Racer, now: Moment) -> Bool {
 proof fn waits_add_up(start: Racer, before: Racer, after: Racer, id: RaceId, now: Moment) {
   require before.has_only_waited(start, now)
   require after.settings == before.settings and after.sockets.open == before.sockets.open
-  require after.last_id - after.races.size == before.last_id - before.races.size
+  require after.era() == before.era()
   require identical(after.memory, before.memory) and identical(after.places, before.places)
   require every other: RaceId {
     other == id or identical(after.races.get(other), before.races.get(other))
@@ -123,11 +123,11 @@ proof fn recalls_unlearn_nothing(
   race: Race,
   ending: Instruction,
   now: Moment,
-  endings: Int,
+  era: Era,
 ) {
-  require has_learned(learned, start, race, ending, now, endings)
+  require has_learned(learned, start, race, ending, now, era)
   require after.has_same_routes(learned) and after.has_room() == learned.has_room()
-  claim has_learned(after, start, race, ending, now, endings)
+  claim has_learned(after, start, race, ending, now, era)
 }
 
 proof fn waking_early_is_allowed(race: Race, due: Moment, time: Moment) {
