@@ -11,7 +11,8 @@ part src/proofs/racer
 import sorted
 import ./src/addresses { Address }
 import ./src/lanes { LookupState }
-import ./src/memory { Memory, Trip, is_outdated, trip }
+import ./src/learning { learn }
+import ./src/memory { Memory, Trip, trip }
 import ./src/messages { AttemptId, Instruction, LookupId, Progress, RaceId, Receipt }
 import ./src/places { Places }
 import ./src/promises { Answer }
@@ -188,7 +189,7 @@ spec fn Racer.has_given(
   opaque
   was = before.races.get(id) else return false
   promises.is_fair(was, instruction, now)
-    and has_learned(@memory, before.memory, was, instruction, now, before.era())
+    and promises.has_learned(@memory, before.memory, was, instruction, now, before.era())
     and if instruction is :won(_) | :failed(_) {
       not @races.has(id) and @era() == before.era() + 1
     } else {
@@ -215,29 +216,6 @@ spec fn Racer.has_left_others(self, before: Racer, subject: RaceId?, now: Moment
   (every id, _ in before.races { id == subject or @races.has(id) }) and every id, race in @races {
     before.races.get(id) is some(was)
       and (id == subject or identical(race, was) or @has_taken_from_queue(was, race, now))
-  }
-}
-
-spec fn has_learned(
-  memory: Memory,
-  before: Memory,
-  race: Race,
-  instruction: Instruction,
-  now: Moment,
-  era: Era,
-) -> Bool {
-  key = trip(race.network, race.plan.request)
-  match instruction {
-    :won(connection) if is_outdated(race.remembered, connection.route, now) =>
-      memory.has_same_routes(before)
-    :won(connection) if promises.is_old_news(race, connection.route, before.entry(key), now) =>
-      memory.has_same_routes(before)
-    :won(connection) => memory.has_remembered(before, key, connection.route, era)
-    :failed(failure)
-      if failure.reason is :exhausted | :timed_out
-        and before.entry(key) is some(entry)
-        and promises.has_seen_fail(race, entry) => memory.has_forgotten(before, key)
-    else => memory.has_same_routes(before)
   }
 }
 
@@ -525,25 +503,6 @@ fn Racer.make_room(edit self, dialer: RaceId, now: Moment) -> Instruction {
   // That attempt may have been holding up its race's next dial, or its next way.
   if id != dialer { @schedule.set(id, now) }
   instruction
-}
-
-// A race that was canceled says nothing about its routes.
-fn learn(edit memory: Memory, race: Race, ending: Instruction, now: Moment, era: Era) {
-  claim has_learned(memory, old memory, race, ending, now, era)
-
-  if ending is :won(connection) {
-    // Another race has got through directly since this one began, so the proxy may be old news.
-    if connection.route.via is :proxy(_)
-        and memory.peek(race.network, race.plan.request) is some(entry)
-        and race.is_overtaken_by(entry, now) {
-      return
-    }
-
-    memory.remember(race.network, race.plan.request, connection.route, now, race.remembered, era)
-  } else if ending is :failed(failure) and failure.reason is not :canceled {
-    entry = memory.peek(race.network, race.plan.request) else return
-    if race.has_seen_fail(entry) { memory.forget(race.network, race.plan.request) }
-  }
 }
 
 // Reports the addresses that a lookup found, best first. There may be none. If your resolver

@@ -15,11 +15,6 @@ pub data Entry { route: Route, expires: Moment, stored_in: Era }
 // the last event of its own era, so it comes after all the others.
 pub fn Entry.is_newer_than(self, era: Era) -> Bool { @stored_in >= era }
 
-// Whether a race that recalled this entry has won by its way, after it expired.
-pub spec fn is_outdated(recalled: Entry?, won: Route, now: Moment) -> Bool {
-  recalled is some(entry) and entry.route.via == won.via and entry.expires <= now
-}
-
 pub type Memory { lifetime: Duration, entries: lru.Lru<Trip, Entry> }
   claim lru.is_well_formed(@entries)
   // Entries are timed here, so the cache never drops one by itself as it's read.
@@ -72,9 +67,9 @@ pub fn Memory.peek(self, network: [u8], request: Request) -> Entry? {
   @entries.value(try @entries.peek_index(trip(network, request)))
 }
 
-// Winning again by the same way doesn't extend an entry. A remembered proxy has a head start, so it
-// would go on winning, and the direct way would never be tried again. That goes for the entry that
-// the winning race had recalled too, which may since have expired or been dropped.
+// Stores a route. Winning again by the same way doesn't extend an entry. A remembered proxy has a
+// head start, so it would go on winning, and the direct way would never be tried again. That goes
+// for the entry that the winning race had recalled too, which may since have been dropped.
 pub fn Memory.remember(
   edit self,
   network: [u8],
@@ -84,17 +79,10 @@ pub fn Memory.remember(
   recalled: Entry?,
   era: Era,
 ) {
-  claim if is_outdated(recalled, route, now) {
-    @has_same_routes(old self)
-  } else {
-    @has_remembered(old self, trip(network, request), route, era)
-  }
+  claim @has_remembered(old self, trip(network, request), route, era)
 
   var expires = now + @lifetime
-  if recalled is some(entry) and entry.route.via == route.via {
-    if now >= entry.expires { return }
-    expires = entry.expires
-  }
+  if recalled is some(entry) and entry.route.via == route.via { expires = entry.expires }
 
   key = trip(network, request)
   if @fresh_entry(key, now) is some(entry) and entry.route.via == route.via {

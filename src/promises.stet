@@ -3,10 +3,11 @@
 
 import ./addresses { Address, Family }
 import ./attempts { Attempts }
-import ./memory { Entry }
+import ./memory { Entry, Memory, trip }
 import ./messages { Connection, Failure, Instruction, LookupId, Progress, Query, RaceId, Reason }
 import ./race { Race }
 import ./routes { Request, Route, Via }
+import ./time { Era }
 
 // A lookup that the caller was asked for, and when.
 pub spec data Question { lookup: LookupId, time: Moment }
@@ -327,9 +328,38 @@ pub spec fn is_recorded(before: Race, after: Race, instruction: Instruction, now
   }
 }
 
+// **Remembering.** What an instruction does to the memory, for the network that its race is on.
+pub spec fn has_learned(
+  memory: Memory,
+  before: Memory,
+  race: Race,
+  instruction: Instruction,
+  now: Moment,
+  era: Era,
+) -> Bool {
+  key = trip(race.network, race.plan.request)
+  match instruction {
+    :won(connection) if repeats_expired_way(race, connection.route, now) =>
+      memory.has_same_routes(before)
+    :won(connection) if yields_to_direct_route(race, connection.route, before.entry(key), now) =>
+      memory.has_same_routes(before)
+    :won(connection) => memory.has_remembered(before, key, connection.route, era)
+    :failed(failure)
+      if failure.reason is :exhausted | :timed_out
+        and before.entry(key) is some(entry)
+        and has_seen_fail(race, entry) => memory.has_forgotten(before, key)
+    else => memory.has_same_routes(before)
+  }
+}
+
+// **Remembering.** The race has won by the way that it recalled, after that route expired.
+spec fn repeats_expired_way(race: Race, won: Route, now: Moment) -> Bool {
+  race.remembered is some(entry) and entry.route.via == won.via and entry.expires <= now
+}
+
 // **Newer direct routes.** The win is by a proxy, and the memory holds an unexpired direct route
 // that was stored since the race began, or last began again.
-pub spec fn is_old_news(race: Race, won: Route, held: Entry?, now: Moment) -> Bool {
+spec fn yields_to_direct_route(race: Race, won: Route, held: Entry?, now: Moment) -> Bool {
   won.via is not :direct
     and held is some(entry)
     and entry.route.via is :direct

@@ -411,27 +411,6 @@ pub fn Race.crowd_out(edit self, number: Size) -> Instruction {
   :close(AttemptId { race: @id, number })
 }
 
-// Whether it dialed this route, on its latest network and since the route was stored, and has
-// closed that attempt as a failure.
-pub fn Race.has_seen_fail(self, entry: Entry) -> Bool {
-  claim result == promises.has_seen_fail(self, entry)
-
-  for number in @round_start..@attempts.all.size {
-    attempt = @attempts.all[number]
-    if attempt.route != entry.route or entry.is_newer_than(attempt.dialed_in) { continue }
-    :closed(loss) = attempt.stage else continue
-    if loss is not :race_ended | :network_changed | :crowded_out { return true }
-  }
-
-  false
-}
-
-// Whether this is a direct route that's still good, and was stored while the race ran on its latest
-// network.
-pub fn Race.is_overtaken_by(self, entry: Entry, now: Moment) -> Bool {
-  entry.route.via is :direct and now < entry.expires and entry.is_newer_than(@began_in)
-}
-
 fn Race.connection(self, number: Size) -> Connection {
   require number < @attempts.all.size
 

@@ -89,7 +89,7 @@ data Try {
   loss: Loss? = none,
   is_closed: Bool = false,
   // Whether the network has changed since its dial, or a win has stored its route.
-  is_old_news: Bool = false,
+  is_superseded: Bool = false,
 }
 
 type Decision = won(Size) | failed(Reason)
@@ -337,7 +337,7 @@ fn PlainRacer.learn(edit self, race: PlainRace, ending: Instruction, now: Moment
   key = trip(race.network, race.request)
   :won(Connection { route, .. }) = ending else {
     for each in race.tries {
-      if each.is_old_news or each.loss is some(:race_ended | :crowded_out) { continue }
+      if each.is_superseded or each.loss is some(:race_ended | :crowded_out) { continue }
       @notes.retain(note => note.trip != key or note.route != each.route)
     }
 
@@ -356,7 +356,7 @@ fn PlainRacer.learn(edit self, race: PlainRace, ending: Instruction, now: Moment
     if other.is_queued or trip(other.network, other.request) != key { continue }
     other.seen_stored.push(route)
     for edit each in other.tries {
-      if each.route == route { each.is_old_news = true }
+      if each.route == route { each.is_superseded = true }
     }
   }
 
@@ -479,7 +479,7 @@ pub fn PlainRacer.move_to(edit self, network: u8, now: Moment) {
 
     for edit each in race.tries {
       each.loss = each.loss else Loss.network_changed
-      each.is_old_news = true
+      each.is_superseded = true
     }
 
     race = PlainRace {

@@ -125,9 +125,9 @@ proof fn recalls_unlearn_nothing(
   now: Moment,
   era: Era,
 ) {
-  require has_learned(learned, start, race, ending, now, era)
+  require promises.has_learned(learned, start, race, ending, now, era)
   require after.has_same_routes(learned) and after.has_room() == learned.has_room()
-  claim has_learned(after, start, race, ending, now, era)
+  claim promises.has_learned(after, start, race, ending, now, era)
 }
 
 proof fn waking_early_is_allowed(race: Race, due: Moment, time: Moment) {
