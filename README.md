@@ -197,7 +197,7 @@ They also take the library's word for these, which are only tested:
 - Why an attempt lost, such as `timed_out` or `crowded_out`.
 - Which requests share a server or a remembered route, and when that route expires.
 
-The claims are in racer.stet, src/promises.stet, src/routes.stet and src/places.stet.
+The claims are in racer.stet, src/racer/, src/promises.stet, src/routes.stet and src/places.stet.
 
 ## What's only tested
 tests/agreement.tests compares every instruction and receipt with those of a plain Racer, which shares
