@@ -61,7 +61,7 @@ pub spec fn is_all_zeros(address: Address) -> Bool {
 
 // Whether it's in 127.0.0.0/8, or is ::1.
 pub fn Address.is_loopback(self) -> Bool {
-  claim result == is_own_machine(self)
+  claim result == is_in_loopback_range(self)
 
   match self {
     :ipv6(six) => six.bytes == [0, 0, 0, 0, 0, 0, 0, 0, 0, 0, 0, 0, 0, 0, 0, 1]
@@ -70,7 +70,7 @@ pub fn Address.is_loopback(self) -> Bool {
 }
 
 // RFC 1122, section 3.2.1.3, and RFC 4291, section 2.5.3.
-pub spec fn is_own_machine(address: Address) -> Bool {
+pub spec fn is_in_loopback_range(address: Address) -> Bool {
   match address {
     :ipv6(six) => six.bytes[15] == 1 and every i in 0..15 { six.bytes[i] == 0 }
     :ipv4(four) => four is [127, _, _, _]
@@ -101,11 +101,4 @@ pub fn parse(host: [u8]) -> Address? {
       :ipv6(Ipv6 { bytes })
     }
   }
-}
-
-// Reads the address in a zoned host, like fe80::1%eth0. Returns none for any other host. Only the
-// caller's resolver knows what the zone means.
-pub fn parse_zoned(host: [u8]) -> Address? {
-  address = try parse(host[..try host.find('%')])
-  if address is :ipv6(_) { address } else { none }
 }

@@ -105,9 +105,7 @@ pub spec fn is_fair(race: Race, instruction: Instruction, now: Moment) -> Bool {
 // **Local servers.** A race that may go straight to the caller's own machine has no use for a
 // proxy, which would reach another.
 pub spec fn is_left_out(request: Request, via: Via) -> Bool {
-  via is :proxy(_)
-    and request.policy is :direct_first
-    and routes.means_own_machine(request.server.host)
+  via is :proxy(_) and request.policy is :direct_first and routes.is_local_host(request.server.host)
 }
 
 // **Proxy only.** The server's name isn't looked up, since even that would give it away.

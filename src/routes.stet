@@ -20,36 +20,78 @@ pub spec fn Endpoint.is_written_as(self, address: Address) -> Bool {
   addresses.parse(@host) is some(written) and written.unmapped() == address
 }
 
+// The three kinds of host. A zoned one has an IPv6 address and a zone. Whatever is neither of the
+// first two is a name, even if it's a bad one.
+type HostKind = address(Address) | zoned(Address, [u8]) | name
+
+fn kind_of(host: [u8]) -> HostKind {
+  if addresses.parse(host) is some(address) { return :address(address) }
+  zone_start = host.find('%') else return :name
+  address = addresses.parse(host[..zone_start]) else return :name
+  if address is :ipv6(_) { :zoned(address, host[zone_start + 1..]) } else { :name }
+}
+
+// What follows the last dot, once the root's dot has been taken off the end.
+fn last_label(host: [u8]) -> [u8] {
+  name = host.strip_suffix(".") else host
+  if name.find_last('.') is some(dot) { name[dot + 1..] } else { name }
+}
+
+fn Endpoint.is_valid(self) -> Bool { @port != 0 and is_host(@host) }
+
+fn is_host(host: [u8]) -> Bool {
+  // A zero byte would have a C resolver look up a different name, and a line break would add to a
+  // proxy's handshake.
+  if host.any(byte => byte <= ' ' or byte == 0x7f) { return false }
+
+  match kind_of(host) {
+    :address(_) => true
+    :zoned(_, zone) => is_well_spelled(zone)
+    :name => is_well_spelled(host) and not is_number(last_label(host))
+  }
+}
+
+// A proxy would take one of these to end the host, or to begin a port, a user or an escape.
+const delimiters = ascii_set(`:/\@?#%[]`)
+
+// The rule for both a name and a zone.
+fn is_well_spelled(text: [u8]) -> Bool { not text.is_empty() and text.find_in(delimiters) is none }
+
+// A resolver or a proxy may take a name that ends in one for an address, and that may be local.
+fn is_number(label: [u8]) -> Bool {
+  if label is ['0', 'x' | 'X', ..] { return label[2..].all(byte => byte.to_digit(16) is not none) }
+  not label.is_empty() and label.all(byte => byte.is_digit())
+}
+
 // Whether the host, as it's written, means the machine of whoever reads it.
 fn Endpoint.is_local(self) -> Bool {
-  claim result == means_own_machine(@host)
+  claim result == is_local_host(@host)
 
-  if is_localhost(@host) { return true }
-  written = (addresses.parse(@host) else addresses.parse_zoned(@host)) else return false
-  address = written.unmapped()
-  address.is_loopback() or address.is_unspecified()
+  // This comes before the kinds, since it also goes for a zoned host like fe80::1%a.localhost.
+  if last_label(@host).equals_no_case_ascii("localhost") { return true }
+
+  match kind_of(@host) {
+    :address(written) | :zoned(written, _) => {
+      address = written.unmapped()
+      address.is_loopback() or address.is_unspecified()
+    }
+    :name => false
+  }
 }
 
-fn is_localhost(host: [u8]) -> Bool {
-  claim result == is_under_localhost(host)
-
-  name = host.strip_suffix(".") else host
-  name.equals_no_case_ascii("localhost")
-    or name.last_items(".localhost".size).equals_no_case_ascii(".localhost")
-}
-
-pub spec fn means_own_machine(host: [u8]) -> Bool {
+// **Local servers.** Which hosts are local, stated apart from the code above.
+pub spec fn is_local_host(host: [u8]) -> Bool {
   opaque
   is_under_localhost(host)
-    or (addresses.parse(host) is some(written) and reaches_own_machine(written))
+    or (addresses.parse(host) is some(written) and is_loopback_or_zeros(written))
     or (host.find('%') is some(zone_start)
       and addresses.parse(host[..zone_start]) is some(zoned)
       and zoned is :ipv6(_)
-      and reaches_own_machine(zoned))
+      and is_loopback_or_zeros(zoned))
 }
 
-spec fn reaches_own_machine(written: Address) -> Bool {
-  addresses.is_own_machine(written.unmapped()) or addresses.is_all_zeros(written.unmapped())
+spec fn is_loopback_or_zeros(written: Address) -> Bool {
+  addresses.is_in_loopback_range(written.unmapped()) or addresses.is_all_zeros(written.unmapped())
 }
 
 // RFC 6761, section 6.3: the name's last label is localhost, and the root's dot may follow it.
@@ -76,31 +118,6 @@ pub data Request { server: Endpoint, policy: Policy, proxies: List<Endpoint> = [
 // is also bad if its last label is a number, as in 127.1 or 0x7f000001. A name or a zone is bad if
 // it's empty or has any of : / \ @ ? # % [ ].
 pub type BadRequest = bad_server | bad_proxy(Size) | no_proxy
-
-fn Endpoint.is_valid(self) -> Bool { @port != 0 and is_host(@host) }
-
-fn is_host(host: [u8]) -> Bool {
-  // A zero byte would have a C resolver look up a different name, and a line break would add to a
-  // proxy's handshake.
-  if host.is_empty() or host.any(byte => byte <= ' ' or byte == 0x7f) { return false }
-  if addresses.parse(host) is not none { return true }
-  if addresses.parse_zoned(host) is not none and host.cut('%').1 is some(zone) {
-    return not zone.is_empty() and zone.find_in(delimiters) is none
-  }
-
-  host.find_in(delimiters) is none and not ends_in_number(host)
-}
-
-// A proxy would take one of these to end the host, or to begin a port, a user or an escape.
-const delimiters = ascii_set(`:/\@?#%[]`)
-
-// A resolver or a proxy may take such a name for an address, and that may be a local one.
-fn ends_in_number(host: [u8]) -> Bool {
-  name = host.strip_suffix(".") else host
-  label = if name.find_last('.') is some(dot) { name[dot + 1..] } else { name }
-  if label is ['0', 'x' | 'X', ..] { return label[2..].all(byte => byte.to_digit(16) is not none) }
-  not label.is_empty() and label.all(byte => byte.is_digit())
-}
 
 pub fn Request.problem(self) -> BadRequest? {
   if not @server.is_valid() { return :bad_server }

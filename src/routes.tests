@@ -1,4 +1,4 @@
-import ./samples { endpoint, request }
+import ./samples { endpoint, request, v4, v6 }
 
 test "a request that can't be dialed is refused" {
   bad = each(
@@ -20,6 +20,12 @@ test "a name is bad just if its last label is a number" {
   dot = each("", ".")
   expect not is_host(name + each("0", "08", "99999999999999999999", "0x", "0X", "0xaF09") + dot)
   expect is_host(name + each("1a", "a1", "x1", "0xg", "00x1", "1x1", "-1", "ff", "1..", "١") + dot)
+}
+
+test "a host is an address, an IPv6 address with a zone, or else a name" {
+  expect kind_of("192.0.2.1") == :address(v4(1)) and kind_of("2001:db8::1") == :address(v6(1))
+  expect kind_of("2001:db8::1%a%b") == :zoned(v6(1), "a%b")
+  expect kind_of(each("a.test", "", "192.0.2.1%lo", "%lo", "[::1]")) == :name
 }
 
 test "only a direct-first request has the direct way" {
