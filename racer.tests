@@ -1,7 +1,5 @@
 import ./src/messages { Connection, Failure }
-import ./src/samples { at, direct, endpoint, request, v4, v6 }
-
-fn literal(host: Str) -> Request { Request { server: endpoint(host), policy: :direct_first } }
+import ./src/samples { at, direct, request, request_to, v4, v6 }
 
 fn Racer.expect_dial(edit self, ms: Int, address: Address) -> AttemptId {
   :dial(dial) = @next(at(ms)) else panic("expected a dial")
@@ -24,9 +22,9 @@ test "bad settings and bad requests are refused" {
 
 test "races run side by side, and share one wake-up" {
   var racer = Racer.new(Settings {}, "home")
-  expect racer.start(literal("192.0.2.1"), at(0)) == 1
+  expect racer.start(request_to("192.0.2.1"), at(0)) == 1
   first = racer.expect_dial(0, v4(1))
-  expect racer.start(literal("192.0.2.2"), at(5)) == 2
+  expect racer.start(request_to("192.0.2.2"), at(5)) == 2
   second = racer.expect_dial(5, v4(2))
   expect racer.next(at(5)) == :wake_at(at(10_000))
 
@@ -70,7 +68,7 @@ test "a race waits for the rest of an answer, and a failure says how each lookup
 
 test "every race begins again on a new network, and none does on the same one" {
   var racer = Racer.new(Settings {}, "home")
-  for host in ["192.0.2.1", "192.0.2.2"] { _ = racer.start(literal(host), at(0)) }
+  for host in ["192.0.2.1", "192.0.2.2"] { _ = racer.start(request_to(host), at(0)) }
   (first, second) = (racer.expect_dial(0, v4(1)), racer.expect_dial(0, v4(2)))
   racer.network_changed("home", at(50))
   expect racer.next(at(50)) == :wake_at(at(10_000))
@@ -130,12 +128,12 @@ test "a failure forgets what worked, and a cancel doesn't" {
 
 test "a win is remembered for the network that it was on, though it's heard of on the next" {
   var racer = Racer.new(Settings {}, "home")
-  _ = racer.start(literal("192.0.2.1"), at(0))
+  _ = racer.start(request_to("192.0.2.1"), at(0))
   _ = racer.handshake_succeeded(racer.expect_dial(0, v4(1)))
   racer.network_changed("office", at(1))
   expect racer.next(at(1)) is :won(_)
-  expect racer.memory.recall("home", literal("192.0.2.1"), at(1))?.route == direct(v4(1))
-  expect racer.memory.recall("office", literal("192.0.2.1"), at(1)) is none
+  expect racer.memory.recall("home", request_to("192.0.2.1"), at(1))?.route == direct(v4(1))
+  expect racer.memory.recall("office", request_to("192.0.2.1"), at(1)) is none
 }
 
 test "a race that moves and then wins is remembered for the network that it moved to" {
@@ -177,7 +175,8 @@ test "a race that runs out of time before it dials forgets nothing" {
 
 test "a network change uses the older race's route first, whichever other races have ended" {
   var racer = Racer.new(Settings { memory_size: 2 }, "home")
-  (older, newer, other) = (literal("192.0.2.1"), literal("192.0.2.2"), literal("192.0.2.3"))
+  (older, newer, other) =
+    (request_to("192.0.2.1"), request_to("192.0.2.2"), request_to("192.0.2.3"))
   racer.memory.remember("home", older, direct(v4(1)), at(0), recalled: none, era: 0)
   racer.memory.remember("home", newer, direct(v4(2)), at(0), recalled: none, era: 0)
 
@@ -194,7 +193,7 @@ test "a network change uses the older race's route first, whichever other races 
 
 // Returns a Racer that found at time 0 that only the proxy works, and the request that it ran.
 fn behind_a_firewall() -> (Racer, Request) {
-  wanted = Request { ..literal("192.0.2.1"), proxies: [endpoint("192.0.2.9", 3128)] }
+  wanted = request_to("192.0.2.1", ["192.0.2.9"])
   var racer = Racer.new(Settings { memory_lifetime: 1m }, "home")
   _ = racer.start(wanted, at(-2000))
   expect racer.finish(v4(9), at(-2000)) == [v4(1), v4(9)]
@@ -226,17 +225,17 @@ test "nor does it replace the route that a later race has found" {
 
 test "a race holds its place until its ending is given" {
   var racer = Racer.new(Settings { max_races: 1 }, "home")
-  _ = racer.start(literal("192.0.2.1"), at(0))
+  _ = racer.start(request_to("192.0.2.1"), at(0))
   first = racer.expect_dial(0, v4(1))
   _ = racer.cancel(1)
   expect racer.next(at(0)) == :close(first)
-  expect racer.start(literal("192.0.2.2"), at(0)) == 2 and not racer.races[2].has_begun
+  expect racer.start(request_to("192.0.2.2"), at(0)) == 2 and not racer.races[2].has_begun
   expect racer.next(at(0)) is :failed(_) and racer.races[2].has_begun
 }
 
 test "a freed place passes over races that are canceled or out of time" {
   var racer = Racer.new(Settings { max_races: 1 }, "home")
-  for n in 1..=4 { _ = racer.start(literal("192.0.2.{n}"), at(n)) }
+  for n in 1..=4 { _ = racer.start(request_to("192.0.2.{n}"), at(n)) }
   _ = racer.handshake_succeeded(racer.expect_dial(4, v4(1)))
   _ = racer.cancel(3)
   expect racer.next(at(24_002)) is :won(_)

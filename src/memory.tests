@@ -1,6 +1,6 @@
-import ./samples { at, direct, endpoint, request, v4 }
+import ./samples { at, by_proxy, direct, endpoint, request, request_to, v4 }
 
-const proxied = Route { via: :proxy(0), address: :ipv4([192, 0, 2, 9]), port: 3128 }
+const proxied = by_proxy(v4(9))
 
 // A win by a race that had recalled nothing.
 fn Memory.win(edit self, network: [u8], wanted: Request, route: Route, now: Moment) {
@@ -15,7 +15,7 @@ test "a route is only recalled for the same request on the same network" {
   expect memory.recall("home", wanted, at(1))?.route == direct(v4(1))
   expect memory.recall("cafe", wanted, at(1)) is none
 
-  shouted = Request { ..request(:direct_first, ["PROXY"]), server: endpoint("Example.COM") }
+  shouted = request_to("Example.COM", ["PROXY"])
   expect memory.recall("office", shouted, at(1))?.route == proxied
 
   other = each(request(:proxy_only, ["proxy"]), request(), Request {

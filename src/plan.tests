@@ -1,4 +1,4 @@
-import ./samples { at, direct, request, v4 }
+import ./samples { at, by_proxy, direct, request, v4 }
 
 const standard = Settings {}
 
@@ -7,7 +7,7 @@ test "the next way is due after a delay, or as soon as the latest one has failed
   expect plan.fallback_time(attempts, standard, at(5)) == at(5)
   plan.fall_back(at(5))
   route = plan.give(:proxy(0), at(5)) else panic("the proxy is an address")
-  expect route == Route { via: :proxy(0), address: v4(1), port: 3128 }
+  expect route == by_proxy(v4(1))
   number = attempts.dial(route, at(5), era: 0)
   expect plan.fallback_time(attempts, standard, at(30)) == at(2005)
 
@@ -54,7 +54,7 @@ test "the ways that have started take turns" {
 }
 
 test "a remembered way goes first, unless the request forbids it" {
-  remembered = Route { via: :proxy(1), address: v4(1), port: 3128 }
+  remembered = by_proxy(v4(1), 1)
   var plan = Plan.new(request(:direct_first, ["a", "b", "c"]), remembered)
   expect plan.unstarted == [:proxy(1), :direct, :proxy(0), :proxy(2)]
   plan.fall_back(at(0))

@@ -37,13 +37,27 @@ pub fn at(ms: Int) -> Moment { Moment.epoch() + ms * 1ms }
 
 pub fn direct(address: Address) -> Route { Route { via: :direct, address, port: 443 } }
 
+pub fn by_proxy(address: Address, index: Size = 0) -> Route {
+  Route { via: :proxy(index), address, port: 3128 }
+}
+
 pub fn endpoint(host: Str, port: u16 = 443) -> Endpoint { Endpoint { host: copy host.bytes, port } }
 
-// A request for example.com:443, with these proxies on port 3128.
-pub fn request(policy: Policy = :direct_first, proxies: [Str] = []) -> Request {
+// A request for this host, with these proxies on port 3128.
+pub fn request_to(
+  host: Str,
+  proxies: [Str] = [],
+  policy: Policy = :direct_first,
+  port: u16 = 443,
+) -> Request {
   Request {
-    server: endpoint("example.com"),
+    server: endpoint(host, port),
     policy,
-    proxies: proxies.map(host => endpoint(host, 3128)),
+    proxies: proxies.map(each => endpoint(each, 3128)),
   }
+}
+
+// The same for example.com, where the host doesn't matter.
+pub fn request(policy: Policy = :direct_first, proxies: [Str] = []) -> Request {
+  request_to("example.com", proxies, policy)
 }

@@ -6,7 +6,7 @@ import /racer { Racer }
 import /src/addresses { Address }
 import /src/messages { AttemptId, LookupId, Progress }
 import /src/routes { Request }
-import /src/samples { at, blocked, endpoint, link_local, mapped, request, v4, v6 }
+import /src/samples { at, blocked, link_local, mapped, request, request_to, v4, v6 }
 import /src/settings { Settings }
 import ./plain { PlainRacer, literal_host }
 
@@ -53,12 +53,12 @@ fn draw_request(edit rng: Rng) -> Request {
     request(:proxy_only, ["proxy"]),
     request(:proxy_only, [literal_host, "proxy", "proxy"]),
     request(:direct_first, ["proxy", literal_host, "spare"]),
-    Request { ..request(:direct_first, ["proxy"]), server: endpoint(literal_host, 80) },
-    Request { ..request(), server: endpoint("EXAMPLE.com") },
-    Request { ..request(), server: endpoint("example.com", 80) },
-    Request { ..request(:direct_first, ["proxy", literal_host]), server: endpoint(local) },
-    Request { ..request(:proxy_only, ["proxy", literal_host]), server: endpoint(local) },
-    Request { ..request(:direct_first, [local]), server: endpoint(lookalike) },
+    request_to(literal_host, ["proxy"], port: 80),
+    request_to("EXAMPLE.com"),
+    request_to("example.com", port: 80),
+    request_to(local, ["proxy", literal_host]),
+    request_to(local, ["proxy", literal_host], :proxy_only),
+    request_to(lookalike, [local]),
   ])
 }
 

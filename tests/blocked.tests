@@ -1,8 +1,8 @@
 // A DNS blocker answers with 0.0.0.0 or ::, and a dial of either reaches the caller's own machine.
 
 import /src/addresses { Address, Ipv6 }
-import /src/routes { Policy, Request }
-import /src/samples { blocked, direct, endpoint, mapped, request, v4 }
+import /src/routes { Policy }
+import /src/samples { blocked, direct, mapped, request, request_to, v4 }
 import ./scenes { Reply, Scene, Script }
 
 fn address(text: Str) -> Address { addresses.parse(text) else panic("it's an address") }
@@ -27,7 +27,7 @@ test "the rest of a blocked answer is dialed" {
 
 test "a host that's written as 0.0.0.0 is dialed" {
   var scene = Scene.new()
-  wanted = Request { ..request(), server: endpoint("0.0.0.0") }
+  wanted = request_to("0.0.0.0")
   expect scene.race(Script { working: [direct(address("0.0.0.0"))] }, wanted)
     == "0 dial 0.0.0.0, 60 won 0.0.0.0"
 }
@@ -59,6 +59,6 @@ test "loopback is dialed, and so is any address that's one bit from a blocked on
 test "a server or a proxy that's written as any blocked address is dialed" {
   var scene = Scene.new()
   host = each("0.0.0.0", "::ffff:0.0.0.0", "::")
-  wanted = each(Request { ..request(), server: endpoint(host) }, request(:proxy_only, [host]))
+  wanted = each(request_to(host), request(:proxy_only, [host]))
   expect scene.race(Script {}, wanted).starts_with("0 dial")
 }

@@ -1,7 +1,6 @@
 // Dials that are due when `max_open` sockets are open.
 
-import /src/routes { Request }
-import /src/samples { direct, endpoint, request, v4 }
+import /src/samples { direct, request_to, v4 }
 import /src/settings { Settings }
 import ./scenes { Reply, Scene, Script }
 
@@ -17,7 +16,7 @@ test "one race's dial crowds out another's older attempt" {
   var scene = Scene.new(Settings { max_races: 2, max_open: 3 })
   first = scene.start(Script {})
   scene.play(100ms)
-  second = scene.start(Script {}, Request { ..request(), server: endpoint("b.test") })
+  second = scene.start(Script {}, request_to("b.test"))
   expect scene.finish(first).contains(" 10265 exhausted [crowded_out, timed_out] ")
   expect scene.finish(second).contains(" 10265 exhausted [timed_out, timed_out] ")
   expect scene.sockets == [

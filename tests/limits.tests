@@ -3,8 +3,7 @@
 import random
 import /racer { Racer }
 import /src/messages { AttemptId, RaceId }
-import /src/routes { Request }
-import /src/samples { at, endpoint, request, v4, v6 }
+import /src/samples { at, request_to, v4, v6 }
 import /src/settings { Settings }
 
 // A race has begun once it has asked for a lookup.
@@ -82,7 +81,7 @@ test "no limit is passed, no place is wasted, and no race is robbed" (seed: u64)
     match rng.below(40) {
       0..=3 => {
         server = rng.below(3)
-        wanted = Request { ..request(:direct_first, ["proxy"]), server: endpoint("{server}.test") }
+        wanted = request_to("{server}.test", ["proxy"])
         watcher.runs[watcher.racer.start(wanted, watcher.now)] = Run { server }
       }
       4..=11 => {

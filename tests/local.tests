@@ -3,17 +3,11 @@
 
 import random { Rng }
 import /racer { Racer }
-import /src/routes { Policy, Request, Route }
-import /src/samples { at, direct, endpoint, loopback, request, v4, v6 }
+import /src/routes { Request }
+import /src/samples { at, by_proxy, direct, endpoint, loopback, request_to, v4, v6 }
 import /src/settings { Settings }
-import ./scenes { Reply, Scene, Script }
+import ./scenes { Reply, Scene, Script, ipv4_only }
 import /src/addresses { Address }
-
-fn request_for(host: Str, policy: Policy = :direct_first) -> Request {
-  Request { ..request(policy, ["p.test"]), server: endpoint(host) }
-}
-
-fn by_proxy(address: Address) -> Route { Route { via: :proxy(0), address, port: 3128 } }
 
 // The proxy works, and the server refuses. If its host is a name, that's at ::1 and 127.0.0.1.
 fn refusing(host: Str) -> Script {
@@ -34,7 +28,7 @@ const both_refused = "15 dial ::1, 35 dial 127.0.0.1, "
 test "a local name that refuses fails without its proxy" {
   var scene = Scene.new()
   host = each("localhost", "LOCALHOST", "localhost.", "app.localhost", "a.b.LocalHost.")
-  id = scene.start(refusing(host), request_for(host))
+  id = scene.start(refusing(host), request_to(host, ["p.test"]))
   expect scene.finish(id) == both_refused
   expect scene.lookups(id) == ["0 {host}", "0 {host}"]
 }
@@ -51,7 +45,7 @@ test "a local address that refuses fails after one dial, with no lookup" {
     ("::", "::"),
     ("::ffff:0.0.0.0", "0.0.0.0"),
   )
-  id = scene.start(refusing(host), request_for(host))
+  id = scene.start(refusing(host), request_to(host, ["p.test"]))
   expect scene.finish(id) == "0 dial {dialed}, 20 exhausted [connect_failed(111)] []"
   expect scene.lookups(id).is_empty()
 }
@@ -64,7 +58,7 @@ test "a local address with a zone is looked up, and fails without its proxy" {
     ipv4: Reply { found: [] },
   }
 
-  id = scene.start(script, request_for("::1%lo"))
+  id = scene.start(script, request_to("::1%lo", ["p.test"]))
   expect scene.finish(id)
     == "15 dial ::1, 35 exhausted [connect_failed(111)] [ipv6 answered, ipv4 answered]"
   expect scene.lookups(id) == ["0 ::1%lo", "0 ::1%lo"]
@@ -72,17 +66,13 @@ test "a local address with a zone is looked up, and fails without its proxy" {
 
 test "a zone makes its host local if it ends in .localhost, and not if it's only localhost" {
   var scene = Scene.new()
-  script = Script {
-    ipv6: Reply { found: [] },
-    working: [by_proxy(v4(1))],
-    refusing: [direct(v4(1))],
-  }
-
-  id = scene.start(script, request_for("fe80::1%a.localhost"))
+  script = Script { ..ipv4_only, working: [by_proxy(v4(1))], refusing: [direct(v4(1))] }
+  id = scene.start(script, request_to("fe80::1%a.localhost", ["p.test"]))
   expect scene.finish(id)
     == "15 dial 192.0.2.1, 35 exhausted [connect_failed(111)] [ipv6 answered, ipv4 answered]"
   expect scene.lookups(id) == ["0 fe80::1%a.localhost", "0 fe80::1%a.localhost"]
-  expect scene.race(script, request_for(each("fe80::1%localhost", "fe80::1%0x1")))
+  other = each("fe80::1%localhost", "fe80::1%0x1")
+  expect scene.race(script, request_to(other, ["p.test"]))
     == "15 dial 192.0.2.1, 50 dial proxy 192.0.2.1, 110 won proxy 192.0.2.1"
 }
 
@@ -90,14 +80,14 @@ test "a slow local server is waited for" {
   var scene = Scene.new()
   var script = Script { ..silent("127.0.0.1"), handshake_time: 3s }
   script.working.push(direct(loopback(:ipv4)))
-  id = scene.start(script, request_for("127.0.0.1"))
+  id = scene.start(script, request_to("127.0.0.1", ["p.test"]))
   expect scene.finish(id) == "0 dial 127.0.0.1, 3000 won 127.0.0.1"
   expect scene.lookups(id).is_empty()
 }
 
 test "a network change doesn't bring the proxy back" {
   var scene = Scene.new()
-  id = scene.start(silent("localhost"), request_for("localhost"))
+  id = scene.start(silent("localhost"), request_to("localhost", ["p.test"]))
   scene.play(1s)
   scene.move_to("work")
   expect scene.finish(id)
@@ -108,21 +98,21 @@ test "a network change doesn't bring the proxy back" {
 
 test "a local name whose lookups are overdue fails without its proxy" {
   var scene = Scene.new()
-  expect scene.race(Script { ipv6: none, ipv4: none }, request_for("localhost"))
+  expect scene.race(Script { ipv6: none, ipv4: none }, request_to("localhost", ["p.test"]))
     == "8000 exhausted [] [ipv6 pending, ipv4 pending]"
 }
 
 test "a name that only resolves to loopback falls back to its proxy" {
   var scene = Scene.new()
   host = each("notlocalhost", "localhost.test", "127.0.0.1.test")
-  expect scene.race(refusing(host), request_for(host))
+  expect scene.race(refusing(host), request_to(host, ["p.test"]))
     == "15 dial ::1, 35 dial 127.0.0.1, 70 dial proxy 2001:db8::1, 130 won proxy 2001:db8::1"
 }
 
 test "an address that isn't loopback falls back to its proxy" {
   var scene = Scene.new()
   host = each("128.0.0.1", "::2", "0.0.0.1")
-  expect scene.race(refusing(host), request_for(host))
+  expect scene.race(refusing(host), request_to(host, ["p.test"]))
     .ends_with(", 35 dial proxy 2001:db8::1, 95 won proxy 2001:db8::1")
 }
 
@@ -134,30 +124,30 @@ test "a local proxy is used for another server" {
     refusing: [direct(v6(1)), direct(v4(1))],
   }
 
-  wanted = Request { ..request(:direct_first, ["localhost"]), server: endpoint("a.test") }
+  wanted = request_to("a.test", ["localhost"])
   expect scene.race(script, wanted)
     == "15 dial 2001:db8::1, 35 dial 192.0.2.1, 70 dial proxy ::1, 130 won proxy ::1"
 }
 
 test "a bad proxy is refused, though it would be left out" {
   var racer = Racer.new(Settings {}, "home")
-  wanted = Request { ..request_for("localhost"), proxies: [endpoint("p.test", 0)] }
+  wanted = Request { ..request_to("localhost"), proxies: [endpoint("p.test", 0)] }
   expect racer.start(wanted, at(0)) fails :bad_proxy(0)
 }
 
 test "a proxy-only local server goes by its proxy, and a direct-first race doesn't learn that" {
   var scene = Scene.new()
   host = each("localhost", "127.0.0.1", "::1", "0.0.0.0")
-  id = scene.start(refusing(host), request_for(host, :proxy_only))
+  id = scene.start(refusing(host), request_to(host, ["p.test"], :proxy_only))
   expect scene.finish(id) == "15 dial proxy 2001:db8::1, 75 won proxy 2001:db8::1"
   expect scene.lookups(id) == ["0 p.test", "0 p.test"]
-  expect not scene.race(refusing(host), request_for(host)).contains("proxy")
+  expect not scene.race(refusing(host), request_to(host, ["p.test"])).contains("proxy")
 }
 
 test "a local server's route is remembered, for requests with the same proxies" {
   var scene = Scene.new()
   script = Script { loopback_names: ["localhost"], working: [direct(loopback(:ipv4))] }
-  wanted = request_for("localhost")
+  wanted = request_to("localhost", ["p.test"])
   unaided = "15 dial ::1, 265 dial 127.0.0.1, 325 won 127.0.0.1"
   expect scene.race(script, wanted) == unaided
   expect scene.race(script, wanted) == "15 dial 127.0.0.1, 75 won 127.0.0.1"
@@ -166,8 +156,8 @@ test "a local server's route is remembered, for requests with the same proxies" 
 
 test "a local race waits for a place, and then leaves its proxy out" {
   var scene = Scene.new(Settings { max_races_per_server: 1 })
-  first = scene.start(refusing("localhost"), request_for("localhost"))
-  second = scene.start(refusing("localhost"), request_for("localhost"))
+  first = scene.start(refusing("localhost"), request_to("localhost", ["p.test"]))
+  second = scene.start(refusing("localhost"), request_to("localhost", ["p.test"]))
   expect scene.finish(first) == both_refused
   expect scene.finish(second).starts_with("70 dial ::1, 90 dial 127.0.0.1, 110 exhausted")
   expect scene.lookups(second) == ["55 localhost", "55 localhost"]
@@ -206,7 +196,7 @@ test "however my own machine's address is spelled, no proxy is asked for it" (se
   spelling = spell_own_machine(edit rng)
   host = each(spelling, spelling.upper_ascii())
   var scene = Scene.new()
-  story = scene.race(refusing(host), request_for(host)) catch e {
+  story = scene.race(refusing(host), request_to(host, ["p.test"])) catch e {
     expect e is :bad_server and not host.has(':')
     return
   }

@@ -1,22 +1,18 @@
 // Races that have to wait for a place.
 
 import random
-import /src/routes { Request, Route }
-import /src/samples { direct, endpoint, request, v4, v6 }
+import /src/samples { by_proxy, direct, request, request_to, v4, v6 }
 import /src/settings { Settings }
-import ./scenes { Reply, Scene, Script }
+import ./scenes { Scene, Script, by_ipv4, ipv4_only, quick_win, slow_win }
 
 const by_either = Script { working: [direct(v6(1)), direct(v4(1))] }
-const by_ipv4 = Script { working: [direct(v4(1))] }
-const slow_win = "15 dial 2001:db8::1, 265 dial 192.0.2.1, 325 won 192.0.2.1"
-
-fn to(host: Str, port: u16 = 443) -> Request {
-  Request { ..request(), server: endpoint(host, port) }
-}
 
 test "200 races go 32 at a time" {
   var scene = Scene.new()
-  for id in 1..=200 { expect scene.start(by_either, to("host{id}.test")) == id }
+  for id in 1..=200 {
+    expect scene.start(by_either, request_to("host{id}.test")) == id
+  }
+
   scene.play(1ms)
   for id in 1..=200 {
     expect scene.lookups(id).size == if id <= 32 { 2 } else { 0 }
@@ -30,8 +26,8 @@ test "200 races go 32 at a time" {
 
 test "a server's seventh race waits, holds up no other, and gains from the win before it" {
   var scene = Scene.new()
-  for _ in 1..=6 { _ = scene.start(by_ipv4, to("a.test")) }
-  for host in ["A.TEST", "b.test"] { _ = scene.start(by_ipv4, to(host)) }
+  for _ in 1..=6 { _ = scene.start(by_ipv4, request_to("a.test")) }
+  for host in ["A.TEST", "b.test"] { _ = scene.start(by_ipv4, request_to(host)) }
   for id in [1, 2, 3, 4, 5, 6, 8] { expect scene.finish(id) == slow_win }
   expect scene.finish(7) == "340 dial 192.0.2.1, 400 won 192.0.2.1"
 }
@@ -39,19 +35,17 @@ test "a server's seventh race waits, holds up no other, and gains from the win b
 test "a server is a host and a port, whatever the policy and the proxies" {
   var scene = Scene.new(Settings { max_races_per_server: 1 })
   _ = scene.start(by_either)
-  by_proxy = scene.start(Script {}, request(:proxy_only, ["proxy"]))
-  other_port = scene.start(Script {}, to("example.com", 80))
+  proxy_only = scene.start(Script {}, request(:proxy_only, ["proxy"]))
+  other_port = scene.start(Script {}, request_to("example.com", port: 80))
   scene.play(1s)
-  expect scene.lookups(by_proxy)[0] == "75 proxy"
+  expect scene.lookups(proxy_only)[0] == "75 proxy"
   expect scene.lookups(other_port)[0] == "0 example.com"
 }
 
 test "waiting uses up none of the direct way's head start" {
   var scene = Scene.new(Settings { max_races: 1 })
-  script = Script { working: [Route { via: :proxy(0), address: v6(1), port: 3128 }] }
-  for host in ["a.test", "b.test"] {
-    _ = scene.start(script, Request { ..to(host), proxies: [endpoint("proxy", 3128)] })
-  }
+  script = Script { working: [by_proxy(v6(1))] }
+  for host in ["a.test", "b.test"] { _ = scene.start(script, request_to(host, ["proxy"])) }
 
   expect scene.finish(1).ends_with(" 2075 won proxy 2001:db8::1")
   expect scene.finish(2).ends_with(" 4150 won proxy 2001:db8::1")
@@ -66,7 +60,7 @@ test "waiting uses up none of a lookup's time" {
 
 test "a queued race is canceled, or times out, without ever beginning" {
   var scene = Scene.new(Settings { max_races: 1, race_timeout: 5s })
-  for host in ["a.test", "b.test", "c.test"] { _ = scene.start(Script {}, to(host)) }
+  for host in ["a.test", "b.test", "c.test"] { _ = scene.start(Script {}, request_to(host)) }
   scene.play(100ms)
   scene.cancel(2)
   scene.play(900ms)
@@ -80,8 +74,8 @@ test "the queue keeps its order through a network change, and begins on the new 
   var scene = Scene.new(Settings { max_races: 1 })
   expect scene.race(by_ipv4) == slow_win
   scene.move_to("office")
-  _ = scene.start(by_either, to("a.test"))
-  (second, third) = (scene.start(by_ipv4), scene.start(by_either, to("b.test")))
+  _ = scene.start(by_either, request_to("a.test"))
+  (second, third) = (scene.start(by_ipv4), scene.start(by_either, request_to("b.test")))
   scene.move_to("home")
   expect scene.finish(second) == "90 dial 192.0.2.1, 150 won 192.0.2.1"
   expect scene.finish(third) == "165 dial 2001:db8::1, 225 won 2001:db8::1"
@@ -89,22 +83,23 @@ test "the queue keeps its order through a network change, and begins on the new 
 
 test "a race that never begins doesn't change which route is dropped next" {
   var scene = Scene.new(Settings { max_races: 1, memory_size: 2 })
-  for host in ["a.test", "b.test"] { expect scene.race(by_ipv4, to(host)) == slow_win }
-  _ = scene.start(by_ipv4, to("c.test"))
-  queued = scene.start(by_ipv4, to("a.test"))
+  for host in ["a.test", "b.test"] { expect scene.race(by_ipv4, request_to(host)) == slow_win }
+  _ = scene.start(by_ipv4, request_to("c.test"))
+  queued = scene.start(by_ipv4, request_to("a.test"))
   for network in ["office", "home"] { scene.move_to(network) }
   scene.cancel(queued)
   expect scene.finish(queued) == "0 canceled [] []"
-  expect scene.race(by_ipv4, to("b.test")) == "15 dial 192.0.2.1, 75 won 192.0.2.1"
-  expect scene.race(by_ipv4, to("a.test")) == slow_win
+  expect scene.race(by_ipv4, request_to("b.test")) == quick_win
+  expect scene.race(by_ipv4, request_to("a.test")) == slow_win
 }
-
-const silent = Script { ipv6: Reply { found: [] } }
 
 test "under steady overload, races go on winning as fast as the server allows" {
   var scene = Scene.new()
   for _ in 1..=6000 {
-    _ = scene.start(Script { ..silent, working: [direct(v4(1))], handshake_time: 1s }, to("a.test"))
+    _ = scene.start(
+      Script { ..ipv4_only, working: [direct(v4(1))], handshake_time: 1s },
+      request_to("a.test"),
+    )
     scene.play(100ms)
   }
 
@@ -124,7 +119,7 @@ test "under steady overload, races go on winning as fast as the server allows" {
 // Race 2 is queued behind race 1, which would keep its place until its deadline.
 fn behind_a_silent_server() -> Scene {
   var scene = Scene.new(Settings { max_races: 1, attempt_timeout: 60s })
-  for host in ["a.test", "b.test"] { _ = scene.start(silent, to(host)) }
+  for host in ["a.test", "b.test"] { _ = scene.start(ipv4_only, request_to(host)) }
   scene
 }
 
@@ -158,8 +153,8 @@ test "under any load, a server that needs under a fifth of the time wins every r
   handshake_time = 1ms * (20 + rng.below(fifth - 35))
   (servers, longest_pause) = (1 + rng.below(3), 1 + rng.below(fifth / 2))
   for _ in 1..=100 {
-    script = Script { ..silent, working: [direct(v4(1))], handshake_time }
-    _ = scene.start(script, to("{rng.below(servers)}.test"))
+    script = Script { ..ipv4_only, working: [direct(v4(1))], handshake_time }
+    _ = scene.start(script, request_to("{rng.below(servers)}.test"))
     scene.play(1ms * rng.below(longest_pause))
   }
 

@@ -4,7 +4,7 @@ import /racer { Racer }
 import /src/addresses { Address }
 import /src/messages { AttemptId, LookupId, RaceId }
 import /src/routes { Request, Route }
-import /src/samples { at, link_local, loopback, request, v4, v6 }
+import /src/samples { at, direct, link_local, loopback, request, v4, v6 }
 import /src/settings { Settings }
 
 pub data Reply { found: List<Address>, delay: Duration = 15ms }
@@ -22,6 +22,14 @@ pub data Script {
   // How long after its dial a working route finishes its handshake.
   handshake_time: Duration = 60ms,
 }
+
+// No name has an IPv6 address, and 192.0.2.1 is silent.
+pub const ipv4_only = Script { ipv6: Reply { found: [] } }
+
+// Only the IPv4 address works. A race wins slowly, or quickly if it dials that address first.
+pub const by_ipv4 = Script { working: [direct(v4(1))] }
+pub const slow_win = "15 dial 2001:db8::1, 265 dial 192.0.2.1, 325 won 192.0.2.1"
+pub const quick_win = "15 dial 192.0.2.1, 75 won 192.0.2.1"
 
 type News =
   | answer(LookupId, List<Address>)

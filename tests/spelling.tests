@@ -1,19 +1,15 @@
 // Which hosts a request may have, as its server or as a proxy.
 
 import /racer { Racer }
-import /src/routes { Endpoint, Request, Route }
-import /src/samples { at, direct, endpoint, link_local, request, v4 }
+import /src/routes { Endpoint, Request }
+import /src/samples { at, by_proxy, direct, link_local, request, request_to, v4 }
 import /src/settings { Settings }
-import ./scenes { Reply, Scene, Script }
-
-fn to(host: Str, proxy: Str = "p.test") -> Request {
-  Request { ..request(:direct_first, [proxy]), server: endpoint(host) }
-}
+import ./scenes { Reply, Scene, Script, ipv4_only }
 
 fn expect_refused(host: Str) {
   var racer = Racer.new(Settings {}, "home")
-  expect racer.start(to(host), at(0)) fails :bad_server
-  expect racer.start(to("a.test", proxy: host), at(0)) fails :bad_proxy(0)
+  expect racer.start(request_to(host, ["p.test"]), at(0)) fails :bad_server
+  expect racer.start(request_to("a.test", [host]), at(0)) fails :bad_proxy(0)
 }
 
 test "a number that a resolver would take for an address is refused" {
@@ -26,14 +22,10 @@ test "a host with brackets, a port, a user or an empty zone is refused" {
 
 test "a host that only comes close to a bad one is looked up, and falls back to its proxy" {
   var scene = Scene.new()
-  script = Script {
-    ipv6: Reply { found: [] },
-    refusing: [direct(v4(1))],
-    working: [Route { via: :proxy(0), address: v4(1), port: 3128 }],
-  }
+  script = Script { ..ipv4_only, refusing: [direct(v4(1))], working: [by_proxy(v4(1))] }
 
   host = each("1.test", "a.0xg", "my_host", "fe80::1%eth0.100")
-  id = scene.start(script, to(host))
+  id = scene.start(script, request_to(host, ["p.test"]))
   expect scene.finish(id) == "15 dial 192.0.2.1, 50 dial proxy 192.0.2.1, 110 won proxy 192.0.2.1"
   expect scene.lookups(id) == ["0 {host}", "0 {host}", "35 p.test", "35 p.test"]
 }
@@ -43,7 +35,7 @@ test "a zoned proxy is looked up as it's written, and dialed with the scope that
   script = Script {
     ipv6: Reply { found: [link_local(3)] },
     ipv4: Reply { found: [] },
-    working: [Route { via: :proxy(0), address: link_local(3), port: 3128 }],
+    working: [by_proxy(link_local(3))],
   }
 
   id = scene.start(script, request(:proxy_only, ["fe80::1%eth0"]))
@@ -77,7 +69,8 @@ test "a name or a zone may hold any byte but a blank, a control or one that divi
 
 test "only an IPv6 address may have a colon or a zone" {
   address = each("2001:db8::1", "::ffff:192.0.2.1", "1:2:3:4:5:6:7:8")
-  expect to(address).problem() is none and to("{address}%1").problem() is none
+  expect request_to(address, ["p.test"]).problem() is none
+    and request_to("{address}%1", ["p.test"]).problem() is none
   expect_refused(
     each(
       "[{address}]",
