@@ -1,4 +1,4 @@
-import ./samples { endpoint, request, v4, v6 }
+import ./samples { endpoint, request, request_to, v4, v6 }
 
 test "a request that can't be dialed is refused" {
   bad = each(
@@ -63,7 +63,6 @@ test "all zeros is local, and so is a local IPv6 address with a zone" {
 
 test "a name that only looks local isn't" {
   host = each(
-    "",
     ".",
     "..",
     "localhos",
@@ -76,15 +75,14 @@ test "a name that only looks local isn't" {
     "a.localhost..",
     "localhoſt",
     "127.0.0.1.test",
-    "127.0.0.1.",
-    "127.1",
-    "127.0.0.01",
-    "127.0.0.256",
-    "[::1]",
-    "127.0.0.1%lo",
     "fe80::1%lo",
   )
-  expect not endpoint(host).is_local()
+  expect is_host(host) and not endpoint(host).is_local()
+}
+
+test "a bad host that looks local is kept from a proxy by being refused, and not by being local" {
+  host = each("", "127.0.0.1.", "127.1", "127.0.0.01", "127.0.0.256", "[::1]", "127.0.0.1%lo")
+  expect request_to(host, ["p.test"]).problem() == :bad_server and not endpoint(host).is_local()
 }
 
 test "no other address is local, even with 127.0.0.1 inside it" {
