@@ -159,6 +159,9 @@ pub fn Race.new(id: RaceId, request: Request, settings: Settings, now: Moment) -
   proved require settings.problem() is none
 
   deadline = now + settings.race_timeout
+
+  // The fifth is rounded down, so this is four fifths rounded up. Multiplying by 4 first would be
+  // wrong for the longest timeouts, since a Duration is clamped to its range.
   queue_deadline = now + (settings.race_timeout - settings.race_timeout / 5)
   Race { id, settings, deadline, queue_deadline, plan: Plan.new(request), attempts: Attempts.new() }
 }

@@ -157,6 +157,8 @@ pub fn Request.ways(self) -> List<Via> {
 
   var ways = List<Via>()
   if @policy is :direct_first { ways.push(:direct) }
+
+  // The loop would handle an empty list, but `uses_proxies` would parse the host for nothing.
   if @proxies.is_empty() or not @uses_proxies() { return ways }
 
   for index in 0..@proxies.size {

@@ -17,6 +17,7 @@ pub fn Schedule.new() -> Schedule {
   Schedule {}
 }
 
+// A race that's set to `long_ago` is due at once, even if the clock steps back.
 pub fn Schedule.set(edit self, id: RaceId, time: Moment) {
   claim terminates
   claim every now: Moment {

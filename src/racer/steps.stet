@@ -154,7 +154,8 @@ fn Racer.make_room(edit self, dialer: RaceId, now: Moment) -> Instruction {
   instruction = race.crowd_out(number)
   @sockets.set(id, race.usage())
 
-  // That attempt may have been holding up its race's next dial, or its next way.
+  // That attempt may have been holding up its race's next dial, or its next way. That race is due
+  // `now` and not `long_ago`, or an older one would go before the dialer and take its room.
   if id != dialer { @schedule.set(id, now) }
   instruction
 }
