@@ -4,6 +4,7 @@ set -e
 
 stet build --lib c racer.stet -o dist/c
 python3 -B hosts/c/header_test.py
+python3 -B hosts/c/readme_test.py
 
 # Takes the program's name, and then its source files and any flags.
 compile() {

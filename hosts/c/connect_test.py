@@ -190,6 +190,14 @@ class ConnectTest(CallerTest):
                 else: status, outcome = 1, "proxy: no HTTP reply"
                 self.assertEqual(self.ask_proxy(f"{interim}HTTP/1.1 {code}{reason}\r\n\r\n", status), outcome)
 
+    def test_a_reply_needs_crlf_line_ends(self):
+        self.assertEqual(self.ask_proxy("HTTP/1.1 200 OK\n\n", 1), "proxy: no HTTP reply")
+
+    def test_a_reply_has_to_fit_in_about_4_kb(self):
+        for size, status, outcome in [(4094, 0, "won proxy"), (4095, 1, "proxy: no HTTP reply")]:
+            reply = "HTTP/1.1 200 OK\r\nVia: ".ljust(size - 4, "x") + "\r\n\r\n"
+            self.assertEqual(self.ask_proxy(reply, status), outcome)
+
     def test_bad_arguments(self):
         for arguments in ["", "app.test", "app.test 65536", "--proxy app.test 80", "--proxy-only app.test 80"]:
             self.assertEqual(self.connect(arguments, 2), ([], []))
