@@ -31,11 +31,8 @@ fn kind_of(host: [u8]) -> HostKind {
   if address is :ipv6(_) { :zoned(address, host[zone_start + 1..]) } else { :name }
 }
 
-// What follows the last dot, once the root's dot has been taken off the end.
-fn last_label(host: [u8]) -> [u8] {
-  name = host.strip_suffix(".") else host
-  if name.find_last('.') is some(dot) { name[dot + 1..] } else { name }
-}
+// A name may end in one dot, which stands for the root.
+fn without_final_dot(host: [u8]) -> [u8] { host.strip_suffix(".") else host }
 
 fn Endpoint.is_valid(self) -> Bool { @port != 0 and is_host(@host) }
 
@@ -47,7 +44,7 @@ fn is_host(host: [u8]) -> Bool {
   match kind_of(host) {
     :address(_) => true
     :zoned(_, zone) => is_well_spelled(zone)
-    :name => is_well_spelled(host) and not is_number(last_label(host))
+    :name => is_well_spelled(host) and not ends_in_number(host)
   }
 }
 
@@ -57,8 +54,10 @@ const delimiters = ascii_set(`:/\@?#%[]`)
 // The rule for both a name and a zone.
 fn is_well_spelled(text: [u8]) -> Bool { not text.is_empty() and text.find_in(delimiters) is none }
 
-// A resolver or a proxy may take a name that ends in one for an address, and that may be local.
-fn is_number(label: [u8]) -> Bool {
+// A resolver or a proxy may take such a name for an address, and that may be a local one.
+fn ends_in_number(host: [u8]) -> Bool {
+  name = without_final_dot(host)
+  label = if name.find_last('.') is some(dot) { name[dot + 1..] } else { name }
   if label is ['0', 'x' | 'X', ..] { return label[2..].all(byte => byte.to_digit(16) is not none) }
   not label.is_empty() and label.all(byte => byte.is_digit())
 }
@@ -68,7 +67,7 @@ fn Endpoint.is_local(self) -> Bool {
   claim result == is_local_host(@host)
 
   // This comes before the kinds, since it also goes for a zoned host like fe80::1%a.localhost.
-  if last_label(@host).equals_no_case_ascii("localhost") { return true }
+  if is_localhost(@host) { return true }
 
   match kind_of(@host) {
     :address(written) | :zoned(written, _) => {
@@ -77,6 +76,14 @@ fn Endpoint.is_local(self) -> Bool {
     }
     :name => false
   }
+}
+
+fn is_localhost(host: [u8]) -> Bool {
+  claim result == is_under_localhost(host)
+
+  name = without_final_dot(host)
+  name.equals_no_case_ascii("localhost")
+    or name.last_items(".localhost".size).equals_no_case_ascii(".localhost")
 }
 
 // **Local servers.** Which hosts are local, stated apart from the code above.
