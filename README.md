@@ -82,14 +82,14 @@ The silent address costs only its head start:
 
 ## What you can rely on
 It's proved that a race ends only once, with one winner or with a failure that lists every attempt, and
-that you're told to close each loser exactly once. A race doesn't repeat a dial unless the network
+that you're told to close each loser exactly once. A race doesn't dial a route twice unless the network
 changes, never dials a proxy-only server directly, spaces its dials out, and never has you sleep past its
-deadline. The limits on races and sockets are never passed. All of that holds whatever you report, and
+deadline. The limits on races and sockets are never exceeded. All of that holds whatever you report, and
 in whatever order.
 
 The order in which addresses and proxies are tried is only tested. So are which settings and hosts are
-refused, most of how the memory ages, and all of the C code. [What's proved](#whats-proved) and
-[What's only tested](#whats-only-tested) give the exact terms.
+refused, when a remembered route expires or is dropped, and all of the C code.
+[What's proved](#whats-proved) and [What's only tested](#whats-only-tested) give the exact terms.
 
 The header from `stet build` calls the claims "not proved", because that command doesn't run the prover.
 `stet prove` proves them all. So does `stet release --lib c racer.stet -o dist/c`, which builds the library
